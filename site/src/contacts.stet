@@ -1,0 +1,59 @@
+// Finds the seeds that a seed rests on. Each such contact is one step of a spiral.
+import ./disc { Disc, center, distance_squared }
+
+// The way that a spiral turns on the screen, as it's followed outward.
+pub type Hand = clockwise | counterclockwise
+
+// `inner` and `outer` are positions in the head's list of discs.
+pub data Contact { inner: Size, outer: Size, hand: Hand }
+
+// Places are whole numbers, so discs that touch can still be a hair apart.
+pub fn touches(disc: Disc, newer: Disc) -> Bool {
+  reach = disc.radius + newer.radius + 3 + newer.radius / 500
+  distance_squared(disc.at, newer.at) <= reach * reach
+}
+
+// The contacts of a seed with the two sides of its notch. A pebble can be one of those sides, but
+// is no part of a spiral.
+pub fn contacts_under(discs: [Disc], index: Size) -> List<Contact> {
+  require index < discs.size
+  claim every contact in result {
+    other = min(contact.inner, contact.outer)
+    other < index
+      and max(contact.inner, contact.outer) == index
+      and discs[other].kind == :seed
+      and discs[index].kind == :seed
+      and touches(discs[other], discs[index])
+  }
+
+  if discs[index].kind != :seed { return [] }
+  sides_of_notch(discs[..index], discs[index])
+    .filter(side => discs[side].kind == :seed)
+    .map(side => contact_between(discs, side, index))
+}
+
+// If a seed happens to touch three discs or more, the sides are the outermost two.
+fn sides_of_notch(earlier: [Disc], seed: Disc) -> List<Size> {
+  claim every side in result { side < earlier.size and touches(earlier[side], seed) }
+
+  var touching = List<Size>()
+  for index, disc in earlier {
+    if disc.kind != :tip and touches(disc, seed) { touching.push(index) }
+  }
+
+  touching.sort_by(
+    index => sideways(seed, earlier[index]) / (seed.radius + earlier[index].radius + 1)
+  )
+  if touching.size > 2 { [touching[0], touching[touching.size - 1]] } else { touching }
+}
+
+fn contact_between(discs: [Disc], a: Size, b: Size) -> Contact {
+  is_a_lower = distance_squared(discs[a].at, center) <= distance_squared(discs[b].at, center)
+  (inner, outer) = if is_a_lower { (a, b) } else { (b, a) }
+  is_clockwise = sideways(discs[inner], discs[outer]) > 0
+  Contact { inner, outer, hand: if is_clockwise { :clockwise } else { :counterclockwise } }
+}
+
+// This is positive if `to` lies clockwise of the line from the center through `from`, and grows
+// with its distance from that line.
+fn sideways(from: Disc, to: Disc) -> Int { from.at.x * to.at.y - from.at.y * to.at.x }

@@ -1,0 +1,41 @@
+import ./disc { Point }
+import ./head { Head }
+
+type SeedRadius = Int where 2000 <= it <= 4000
+
+fn seed_at(x: Int, y: Int) -> Disc { Disc { at: Point { x, y }, radius: 250 } }
+
+fn grown_from(radii: [SeedRadius]) -> List<Disc> {
+  var head = Head(radii.size)
+  for radius in radii { expect head.sow(radius) }
+  head.discs
+}
+
+test "a row splits where two seeds rest on the same side of one" {
+  discs = [
+    seed_at(-300, -49_600), seed_at(0, -50_000), seed_at(497, -50_055), seed_at(140, -50_480),
+  ]
+  spirals = Spirals(discs)
+  expect spirals.counts_at(49_900.0) == Pair { clockwise: 1 }
+  expect spirals.counts_at(50_020.0) == Pair { clockwise: 2 }
+  expect spirals.junctions[1].gain(:clockwise) == 1
+  expect spirals.junctions.map(junction => junction.rows.clockwise) == [0, 0, 0, 3]
+}
+
+test "a count changes only at the splits and merges, and by just their gain" (
+  radii: List<SeedRadius>,
+  hand: Hand,
+) {
+  spirals = Spirals(grown_from(radii))
+  for edge in spirals.junctions {
+    inside = spirals.junctions.filter(junction => junction.height <= edge.height)
+    expect spirals.counts_at(edge.height).of(hand) == inside.sum(junction => junction.gain(hand))
+  }
+}
+
+test "taking discs back leaves no trace of them" (radii: List<SeedRadius>) {
+  discs = grown_from(radii)
+  var spirals = Spirals(discs)
+  spirals.follow(discs[..discs.size / 2])
+  expect spirals == Spirals(discs[..discs.size / 2])
+}
