@@ -7,9 +7,10 @@ pub type Hand = clockwise | counterclockwise
 // `inner` and `outer` are positions in the head's list of discs.
 pub data Contact { inner: Size, outer: Size, hand: Hand }
 
-// Places are whole numbers, so discs that touch can still be a hair apart.
+// Places are whole numbers, so discs that touch can still be a hair apart. On a side that's nearly
+// level, the lowest whole point can be some way along the curve, hence the square root.
 pub fn touches(disc: Disc, newer: Disc) -> Bool {
-  reach = disc.radius + newer.radius + 3 + newer.radius / 500
+  reach = disc.radius + newer.radius + newer.radius.isqrt() / 2 + 2
   distance_squared(disc.at, newer.at) <= reach * reach
 }
 

@@ -17,7 +17,7 @@ test "a seed in a notch continues one spiral each way" {
 }
 
 test "a near miss isn't a contact" {
-  expect contacts_under([right, left, disc_at(0, -5410)], 2) == []
+  expect contacts_under([right, left, disc_at(0, -5415)], 2) == []
 }
 
 test "no spiral runs through a pebble" {

@@ -38,3 +38,6 @@ pub fn Disc.gap_to(self, other: Disc) -> F64 {
 
 // How far the disc's middle is from the center of the head.
 pub fn Disc.height(self) -> F64 { distance(@at, center) }
+
+// The disc's direction from the center, in radians.
+pub fn Disc.bearing(self) -> F64 { F64(@at.y).atan2(F64(@at.x)) }

@@ -1,0 +1,76 @@
+// Grows a head from a packet, and keeps a diary of the spiral counts at its rim.
+import ./disc { Disc, Point, Radius, largest_radius }
+import ./head { Head }
+import ./packets { Packet, Percent }
+import ./spirals { Pair, Spirals }
+
+// How things stood just after a disc was laid. `scale` multiplies the packet's sizes. The seeds
+// reach as far as `edge`, and `counts` were taken at `rim`, inside which they're all buried.
+pub data Entry { scale: F64 = 1.0, edge: F64 = 0.0, rim: F64 = 0.0, counts: Pair = Pair {} }
+
+// The diary has an entry for each disc of the head.
+pub type Garden {
+  pub readonly packet: Packet,
+  pub readonly head: Head,
+  pub readonly spirals: Spirals,
+  pub readonly diary: List<Entry>,
+}
+
+pub fn Garden.new(packet: Packet) -> Garden {
+  head = Head(packet.count)
+  Garden { packet, spirals: Spirals(head.discs), head, diary: [Entry {}] }
+}
+
+pub fn Garden.latest(self) -> Entry { @diary[@diary.size - 1] }
+
+// The radius of the next seed, if the scale stays as it is.
+pub fn Garden.seed_radius(self) -> Radius { @packet.radius(@head.seeds_placed(), @latest().scale) }
+
+pub fn Garden.pebble_radius(self) -> Radius { min(@seed_radius() * 12 / 5, largest_radius) }
+
+// Sows one seed, whose size is a step nearer to the one that's wanted.
+pub fn Garden.sow(edit self, wanted: Percent) {
+  (before, placed) = (@latest(), @head.seeds_placed())
+  scale = eased(before.scale, F64(wanted) / 100.0, placed)
+  if not @head.sow(@packet.radius(placed, scale)) { return }
+
+  @spirals.follow(@head.discs)
+  seed = @head.discs[@head.discs.size - 1]
+  edge = max(before.edge, seed.height() + F64(seed.radius))
+  rim = max(before.rim, @lowest_in_reach_of(seed) - 1.0)
+  @diary.push(Entry { scale, edge, rim, counts: @spirals.counts_at(rim) })
+}
+
+// A lap of the rim takes about three times the square root of the seeds placed. So the size can
+// change by about half in a lap, however large the head is.
+fn eased(scale: F64, wanted: F64, placed: Int) -> F64 {
+  step = 1.0 + 0.15 / F64(placed + 1).sqrt()
+  wanted.clamp(scale / step, scale * step)
+}
+
+// The height of the lowest seed that another like this one could still touch. Any farther out, a
+// count would miss the contacts that are yet to be made.
+fn Garden.lowest_in_reach_of(self, seed: Disc) -> F64 {
+  underside = seed.height() - F64(seed.radius)
+  var lowest = seed.height()
+  for index, disc in @head.discs {
+    height = @spirals.junctions[index].height
+    if disc.kind == :seed and height + F64(disc.radius) >= underside {
+      lowest = min(lowest, height)
+    }
+  }
+
+  lowest
+}
+
+pub fn Garden.wedge(edit self, goal: Point) {
+  if not @head.wedge(@pebble_radius(), goal) { return }
+  @spirals.follow(@head.discs)
+  @diary.push(@latest())
+}
+
+pub fn Garden.take_back(edit self) {
+  @head.take_back()
+  @spirals.follow(@head.discs)
+  @diary.truncate(@head.discs.size)
+}

@@ -1,0 +1,36 @@
+// The packets on the shelf. They differ in nothing but the sizes of their seeds.
+import shading
+import ./disc { Radius, largest_radius }
+
+// The first `alike` seeds of a packet are all of one size.
+pub table Packet | label: Str    | count: Size | alike: Int | about: Str {
+  sunflower      | "Sunflower"   | 1600        | 1          | "Each seed is a little larger than the last."
+  five_alike     | "Five alike"  | 1400        | 5          | "A sunflower whose first five seeds are one size."
+  seven_alike    | "Seven alike" | 1500        | 7          | "A sunflower whose first seven seeds are one size."
+  eight_alike    | "Eight alike" | 1600        | 8          | "A sunflower whose first eight seeds are one size."
+  wild           | "Wild mix"    | 1200        | 1          | "Each seed is up to a tenth too large or too small."
+  peas           | "Peas"        | 800         | 800        | "Every seed is the same size."
+}
+
+// A percentage of the size that a seed has in its packet.
+pub type Percent = Int where 40 <= it <= 200
+
+// The first seed is equally low all around the tip, and the search has to try that whole circle. So
+// a packet starts small.
+const pea_radius = 2000.0
+
+// The radius of the seed that follows `placed` others, at this scale.
+pub fn Packet.radius(self, placed: Int, scale: F64) -> Radius {
+  number = F64(max(placed + 1, @alike))
+  natural = match self {
+    :peas => pea_radius
+    :wild => growth(number) * (0.9 + 0.2 * F64(shading.random(placed)))
+    else => growth(number)
+  }
+
+  (natural * scale).to_int_clamped(1, largest_radius)
+}
+
+// Seeds grow quickly at first, and then as the square root of their number. The head outgrows them
+// only slowly, which gives each set of rows time to settle before it has to split.
+fn growth(number: F64) -> F64 { 8200.0 * number.sqrt() * number / (number + 40.0) }
