@@ -1,0 +1,56 @@
+// Draws the seeds. Each fills just the disc that the rules gave it.
+import shading { Quad, Rgb, Rgba, Vec2, cos, exp, rgb, smoothstep, srgb }
+import ./light { coverage, dome, lit }
+import ../framing { Framing }
+import ../world { World }
+
+const heart_green = srgb(0xa9b545)
+const chestnut = srgb(0x8f4a1c)
+const amber = srgb(0xc9781f)
+const pollen = srgb(0xffc93c)
+
+// `age` is in seconds.
+pub data Bead { at: Vec2, radius: F32, color: Rgb, age: F32 }
+
+pub fn seeds(world: World, framing: Framing) -> List<Bead> {
+  var beads = List<Bead>()
+  for index, disc in world.garden.head.discs {
+    if disc.kind != :seed { continue }
+    (at, age) = (framing.place(disc.at), F32(world.age_of(index)))
+
+    // A new seed swells into its place, so that it's never seen to overlap another.
+    radius = framing.length(F64(disc.radius)) * (1 - 0.8 * exp(-age * 12))
+    beads.push(Bead { at, radius, color: ripeness(at.length()), age })
+  }
+
+  beads
+}
+
+fn ripeness(height: F32) -> Rgb {
+  heart_green.mix(chestnut, smoothstep(0.03, 0.4, height)).mix(amber, smoothstep(0.5, 1, height))
+}
+
+pub fn Bead.quad(self, pixel_size: F32) -> Quad { Quad.square(@at, @radius + pixel_size) }
+
+pub fn Bead.seed_color(self, at: Vec2, pixel_size: F32) -> Rgba {
+  offset = (at - @at) / @radius
+  outward = @at.normalize_or_zero()
+  (along, across) = (offset.dot(outward), offset.cross(outward))
+
+  // The husk's stripes run away from the center, and draw together at its ends.
+  stripes = cos(across / (1.15 - along * along * 0.7) * 15)
+  is_large = smoothstep(5, 20, @radius / pixel_size)
+  husk = @color * (1 + stripes * 0.2 * is_large)
+
+  // A young seed still has its floret, whose five lobes wither in a few seconds.
+  lobes = 0.56 + 0.14 * cos(across.atan2(along + 0.0001) * 5)
+  floret_size = lobes * smoothstep(9, 2, @age)
+  floret =
+    coverage(offset.length() - floret_size, 0.06 + pixel_size / @radius) * smoothstep(9, 7, @age)
+  throat = smoothstep(0.05, 0.35, offset.length())
+  surface = husk.mix(amber.mix(pollen, throat), floret)
+
+  flash = rgb(1, 0.8, 0.4) * exp(-@age * 4)
+  edge = coverage((offset.length() - 1) * @radius, pixel_size)
+  (lit(surface, dome(offset), 0.22) + flash).with_alpha(edge)
+}

@@ -1,0 +1,23 @@
+// There are three kinds of place. The plot has the rules' whole numbers. In the picture, the
+// flower's face has a radius of 1.0. The stage is measured in CSS pixels from its top left corner.
+import shading { Camera2d, Vec2, vec2 }
+import ./disc { Point }
+
+// How much of the picture lies between the center and the stage's nearest edge.
+const half_view = 1.4
+
+// `span` is the length in the plot that's 1.0 in the picture.
+pub data Framing { width: F64, height: F64, span: F64 }
+
+fn Framing.pixels_per_unit(self) -> F64 { max(min(@width, @height), 1.0) / 2.0 / half_view }
+
+pub fn Framing.camera(self) -> Camera2d {
+  size = vec2(F32(@width), F32(@height)) / F32(@pixels_per_unit())
+  Camera2d { top_left: size * -0.5, size }
+}
+
+pub fn Framing.length(self, in_plot: F64) -> F32 { F32(in_plot / @span) }
+
+pub fn Framing.place(self, point: Point) -> Vec2 {
+  vec2(@length(F64(point.x)), @length(F64(point.y)))
+}

@@ -1,0 +1,50 @@
+// The canvas that the flower is drawn on.
+import browser
+import gpu
+import graphics
+import ./art/scene
+import ./framing { Framing }
+import ./state
+
+var screen: HTMLCanvasElement? = none
+var has_gpu: Bool? = none
+var size = (1.0, 1.0)
+
+live framing = Framing { width: @size.0, height: @size.1, span: state.world.span }
+
+// A browser may take its GPU away, as after a long sleep. The flower isn't kept there, so it lives.
+task find_gpu {
+  loop {
+    @has_gpu = await gpu.start()
+    if @has_gpu == true {
+      await gpu.lost()
+      @has_gpu = none
+    }
+
+    await sleep(2s)
+  }
+}
+
+task paint {
+  run while @has_gpu == true and @screen is some(canvas)
+
+  loop {
+    _ = await Window.next_frame()
+    graphics.resize_to_display(canvas)
+    @size = (F64(canvas.client_width), F64(canvas.client_height))
+    scene.draw(canvas, state.world, @framing)
+  }
+}
+
+pub view Stage() {
+  <div class="stage">
+    <canvas
+      role="img"
+      aria-label="A flower head, which grows by one seed at a time"
+      on.mount={@screen = element}
+    ></canvas>
+    if @has_gpu == false {
+      <p class="alert warning">"This page needs WebGPU to draw the flower."</p>
+    }
+  </div>
+}
