@@ -1,5 +1,5 @@
 // Draws the seeds. Each fills just the disc that the rules gave it.
-import shading { Quad, Rgb, Rgba, Vec2, cos, exp, rgb, smoothstep, srgb }
+import shading { Quad, Rgb, Rgba, Vec2, cos, exp, smoothstep, srgb }
 import ./light { coverage, dome, lit }
 import ../framing { Framing }
 import ../world { World }
@@ -9,8 +9,8 @@ const chestnut = srgb(0x8f4a1c)
 const amber = srgb(0xc9781f)
 const pollen = srgb(0xffc93c)
 
-// `age` is in seconds.
-pub data Bead { at: Vec2, radius: F32, color: Rgb, age: F32 }
+// `age` is in seconds, and `floret` runs from 0.0 when it has withered to 1.0 when it's fresh.
+pub data Bead { at: Vec2, radius: F32, color: Rgb, age: F32, floret: F32 = 0 }
 
 pub fn seeds(world: World, framing: Framing) -> List<Bead> {
   var beads = List<Bead>()
@@ -20,7 +20,9 @@ pub fn seeds(world: World, framing: Framing) -> List<Bead> {
 
     // A new seed swells into its place, so that it's never seen to overlap another.
     radius = framing.length(F64(disc.radius)) * (1 - 0.8 * exp(-age * 12))
-    beads.push(Bead { at, radius, color: ripeness(at.length()), age })
+    depth = (world.garden.latest().edge - disc.height()) / F64(disc.radius)
+    floret = smoothstep(8, 3.5, F32(depth))
+    beads.push(Bead { at, radius, color: ripeness(at.length()), age, floret })
   }
 
   beads
@@ -42,15 +44,14 @@ pub fn Bead.seed_color(self, at: Vec2, pixel_size: F32) -> Rgba {
   is_large = smoothstep(5, 20, @radius / pixel_size)
   husk = @color * (1 + stripes * 0.2 * is_large)
 
-  // A young seed still has its floret, whose five lobes wither in a few seconds.
-  lobes = 0.56 + 0.14 * cos(across.atan2(along + 0.0001) * 5)
-  floret_size = lobes * smoothstep(9, 2, @age)
+  // A seed near the edge still has its floret, with five lobes.
+  lobes = (0.48 + 0.38 * cos(across.atan2(along + 0.0001) * 2.5).abs()) * @floret
   floret =
-    coverage(offset.length() - floret_size, 0.06 + pixel_size / @radius) * smoothstep(9, 7, @age)
+    coverage(offset.length() - lobes, 0.04 + pixel_size / @radius) * smoothstep(0.1, 0.4, @floret)
   throat = smoothstep(0.05, 0.35, offset.length())
-  surface = husk.mix(amber.mix(pollen, throat), floret)
+  surface = husk.mix(chestnut.mix(pollen, throat), floret)
 
-  flash = rgb(1, 0.8, 0.4) * exp(-@age * 4)
+  flash = exp(-@age * 4)
   edge = coverage((offset.length() - 1) * @radius, pixel_size)
-  (lit(surface, dome(offset), 0.22) + flash).with_alpha(edge)
+  (lit(surface, dome(offset), 0.22) * (1 + flash * 2) + pollen * flash.powi(3)).with_alpha(edge)
 }

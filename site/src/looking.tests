@@ -1,0 +1,38 @@
+// Helpers for the tests that look at the picture.
+import test_tabs { BrowserTab, TestColor, css, open_blank_tab, wait }
+
+// Drawing in software is slow, so it's left off until there's something to look at.
+pub fn open_with_gpu() -> BrowserTab {
+  tab = open_blank_tab()
+  tab.add_gpu()
+  tab.resize(1000, 560)
+  tab.visit("/")
+  tab.set_frame_rate(20)
+  tab.set_gpu_drawing(false)
+  tab
+}
+
+// Lets everything come to rest, and draws it.
+pub fn develop(tab: BrowserTab) {
+  tab.set_gpu_drawing(false)
+  wait(3s)
+  tab.set_gpu_drawing(true)
+  wait(100ms)
+}
+
+// Takes a place in the picture, where the face's radius is 1.0, to pixels of the canvas.
+pub fn on_canvas(tab: BrowserTab, x: F64, y: F64) -> (F64, F64) {
+  box = tab.bounding_box(css("canvas"))
+  (box.width / 2.0 + x * box.height / 2.8, box.height / 2.0 + y * box.height / 2.8)
+}
+
+pub fn color_in_picture(tab: BrowserTab, x: F64, y: F64) -> TestColor {
+  (column, row) = on_canvas(tab, x, y)
+  tab.color_at(css("canvas"), column, row)
+}
+
+pub fn is_warm(color: TestColor) -> Bool {
+  color.r > 100 and color.r > color.b + 50 and color.g > color.b
+}
+
+pub fn is_dark(color: TestColor) -> Bool { max(color.r, max(color.g, color.b)) < 75 }
