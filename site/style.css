@@ -2,12 +2,43 @@
 
 @palette { color: #f2b632; gray: warm }
 
-:root { --font-heading: "Iowan Old Style", "Palatino Linotype", Palatino, Georgia, serif; }
+:root {
+  --font-size: 14px;
+  --font-heading: "Iowan Old Style", "Palatino Linotype", Palatino, Georgia, serif;
+  --clockwise: #ffcf5c;
+  --counterclockwise: #8fb8ff;
+}
 
-html, body { margin: 0; height: 100%; background: #0c1512; }
+html, body { margin: 0; height: 100%; }
 
-main { display: grid; height: 100dvh; }
+main { display: grid; grid-template: 100dvh / minmax(0, 1fr) 380px; }
 
-.stage { position: relative; min-width: 0; min-height: 0; overflow: hidden; }
+.stage { position: relative; overflow: hidden; background: #0b1c24; }
 .stage canvas { position: absolute; inset: 0; width: 100%; height: 100%; touch-action: none; }
-.stage .alert { position: absolute; inset: 1rem 1rem auto; }
+.stage .alert { position: absolute; inset: 40% 1rem auto; }
+
+aside { display: flex; flex-direction: column; gap: 14px; padding: 18px 20px; overflow-y: auto; }
+aside h1 { font-size: 25px; font-weight: 500; color: #ffe9b0; }
+aside h2 { font: 600 11px var(--font-sans); letter-spacing: 0.09em; text-transform: uppercase; }
+aside h2, aside small, aside dt { color: var(--muted-foreground); }
+aside section { display: grid; gap: 9px; padding-top: 12px; border-top: 1px solid var(--border); }
+aside header { display: flex; justify-content: space-between; align-items: baseline; }
+aside header, .counts { font-variant-numeric: lining-nums tabular-nums; }
+
+.counts { display: grid; grid-template-columns: repeat(3, 1fr); gap: 0; margin: 0; }
+.counts div { display: flex; flex-direction: column-reverse; text-align: center; }
+.counts dd { margin: 0; font-family: var(--font-heading); font-size: 44px; line-height: 48px; }
+.counts dt { font-size: 12px; }
+.counts .turn dd { font-size: 28px; }
+.clockwise { color: var(--clockwise); }
+.counterclockwise { color: var(--counterclockwise); }
+
+.slider { display: grid; grid-template-columns: auto 1fr auto; gap: 10px; align-items: center; }
+.buttons { display: grid; grid-auto-flow: column; grid-auto-columns: 1fr; gap: 8px; }
+aside .segmented { display: flex; width: 100%; }
+aside .segmented button { flex: 1; padding-inline: 4px; }
+
+/* On a narrow screen the flower stays at the top, and the panel scrolls below it. */
+@media (max-width: 760px) and (orientation: portrait) {
+  main { grid-template: min(110vw, 58dvh) minmax(0, 1fr) / minmax(0, 1fr); height: 100dvh; }
+}

@@ -1,7 +1,18 @@
+import ./controls { PacketControls, SowingControls }
+import ./readout { Readout }
 import ./stage { Stage }
 
 view Page() {
   <main class="dark">
     <Stage/>
+    <aside>
+      <hgroup>
+        <h1>"Room for One More Seed"</h1>
+        <p>"Each seed settles in the innermost notch where it fits. Nobody supplies an angle."</p>
+      </hgroup>
+      <Readout/>
+      <SowingControls/>
+      <PacketControls/>
+    </aside>
   </main>
 }

@@ -1,4 +1,4 @@
-// Helpers for the tests that look at the picture.
+// Helpers for the tests that play with the page and look at its picture.
 import test_tabs { BrowserTab, TestColor, css, open_blank_tab, wait }
 
 // Drawing in software is slow, so it's left off until there's something to look at.
@@ -10,6 +10,20 @@ pub fn open_with_gpu() -> BrowserTab {
   tab.set_frame_rate(20)
   tab.set_gpu_drawing(false)
   tab
+}
+
+pub fn placed(tab: BrowserTab) -> Int {
+  tab.texts(css("#tally"))[0].cut(' ').0.replace(",", "").to_int() else panic("no tally")
+}
+
+// Leaves the page paused, with exactly this many seeds placed.
+pub fn sow_until(tab: BrowserTab, count: Int) {
+  tab.click("Hurry")
+  while placed(tab) < count - 100 { wait(1s) }
+  while placed(tab) < count - 10 { wait(100ms) }
+  tab.click("Pause")
+  while placed(tab) < count { tab.click("One more seed") }
+  expect placed(tab) == count
 }
 
 // Lets everything come to rest, and draws it.

@@ -1,5 +1,6 @@
 // What the page knows, and all the ways to change it.
-import ./world { World }
+import ./packets { Packet, Percent }
+import ./world { Pace, World }
 
 pub var world = World(:sunflower)
 
@@ -12,4 +13,13 @@ task keep_time {
     @world.step(min(now - last_frame, 50.0) / 1000.0)
     last_frame = now
   }
+}
+
+pub fn open_packet(packet: Packet) { @world = World(packet) }
+pub fn set_pace(pace: Pace) { @world.pace = pace }
+pub fn set_seed_size(size: Percent) { @world.seed_size = size }
+
+pub fn sow_one() {
+  @world.pace = :pause
+  @world.sow()
 }

@@ -1,10 +1,19 @@
 // A garden in time: it's sown at a steady pace, while the view draws back to keep it in sight.
 import ./garden { Garden }
-import ./packets { Packet }
+import ./packets { Packet, Percent }
+
+pub table Pace | label: Str | speed: F64 {
+  rewind       | "Rewind"   | 4.0
+  pause        | "Pause"    | 0.0
+  grow         | "Grow"     | 1.0
+  hurry        | "Hurry"    | 4.0
+}
 
 // `laid_at` has the time at which each disc was laid. `span` is the length in the plot that's drawn
 // as the radius of the flower's face, and follows the edge of the seeds smoothly.
 pub type World {
+  pub pace: Pace = :grow,
+  pub seed_size: Percent = 100,
   pub readonly garden: Garden,
   pub readonly span: F64,
   pub readonly time: F64 = 0.0,
@@ -20,7 +29,7 @@ pub fn World.new(packet: Packet) -> World {
 // The face is wide enough for the seeds that are about to come.
 fn span_for(garden: Garden) -> F64 {
   radius = F64(garden.seed_radius())
-  max(garden.latest().edge + radius * 0.6, radius * 4.0)
+  max(garden.latest().edge + radius * 0.6, radius * 3.5)
 }
 
 // The seconds since a disc was laid.
@@ -28,9 +37,9 @@ pub fn World.age_of(self, index: Size) -> F64 { @time - @laid_at[index] }
 
 pub fn World.step(edit self, seconds: F64) {
   @time += seconds
-  @seeds_due += @seeds_a_second() * seconds
+  @seeds_due += @seeds_a_second() * @pace.speed * seconds
   while @seeds_due >= 1.0 {
-    @sow()
+    if @pace == :rewind { @take_back() } else { @sow() }
     @seeds_due -= 1.0
   }
 
@@ -41,8 +50,14 @@ pub fn World.step(edit self, seconds: F64) {
 fn World.seeds_a_second(self) -> F64 { min(1.5 + F64(@garden.head.seeds_placed()) / 12.0, 20.0) }
 
 pub fn World.sow(edit self) {
-  @garden.sow(100)
+  @garden.sow(@seed_size)
   @note_change()
+}
+
+fn World.take_back(edit self) {
+  @garden.take_back()
+  @note_change()
+  if @garden.head.discs.size == 1 { (@pace, @seeds_due) = (:pause, 1.0) }
 }
 
 fn World.note_change(edit self) {

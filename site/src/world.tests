@@ -17,3 +17,11 @@ test "the face keeps pace with the seeds" {
     expect 0.3 < world.garden.latest().edge / world.span < 1.02
   }
 }
+
+test "rewinding returns every seed to the packet, and then stops" {
+  var world = World(:sunflower)
+  run_for(edit world, 10)
+  world.pace = :rewind
+  run_for(edit world, 5)
+  expect (world.garden.head.seeds_left, world.pace) == (1600, :pause)
+}

@@ -1,0 +1,74 @@
+// The controls for sowing.
+import icons { Icon }
+import ./packets { Packet }
+import ./state
+import ./world { Pace }
+
+pub view SowingControls() {
+  live size = state.world.seed_size
+  live size_now = (state.world.garden.latest().scale * 100.0).round().to_int_clamped()
+
+  <section>
+    <header>
+      <h2>"Coming seeds"</h2>
+      <output id="size">
+        if @size_now == @size { "{@size}%" } else { "{@size_now}% → {@size}%" }
+      </output>
+    </header>
+    <div class="slider">
+      <small>"Shrink"</small>
+      <input
+        type="range"
+        aria-label="Seed size"
+        min="40"
+        max="200"
+        value={@size}
+        on.input={state.set_seed_size(value)}
+      />
+      <small>"Swell"</small>
+    </div>
+    <div class="buttons">
+      <button disabled={state.world.garden.head.seeds_left == 0} on.click={state.sow_one()}>
+        "One more seed"
+      </button>
+    </div>
+    <div class="segmented" role="group" aria-label="Pace">
+      for pace in Pace.all { <PaceButton pace={pace}/> }
+    </div>
+  </section>
+}
+
+view PaceButton(pace: Pace) {
+  <button aria-pressed={state.world.pace == pace} on.click={state.set_pace(pace)}>
+    match pace {
+      :rewind => <Icon name={icons.rewind}/>
+      :pause => <Icon name={icons.pause}/>
+      :grow => <Icon name={icons.play}/>
+      :hurry => <Icon name={icons.fast_forward}/>
+    }
+    {pace.label}
+  </button>
+}
+
+pub view PacketControls() {
+  live packet = state.world.garden.packet
+  live placed = state.world.garden.head.seeds_placed()
+  live left = state.world.garden.head.seeds_left
+
+  <section>
+    <header>
+      <h2>"Packet"</h2>
+      <span id="tally">
+        "{@placed.with_commas()} placed + {@left.with_commas()} left = {@packet.count.with_commas()}"
+      </span>
+    </header>
+    <progress aria-label="Seeds placed" max={@packet.count} value={@placed}></progress>
+    <div class="buttons">
+      <select aria-label="Kind of seed" value={@packet} on.change={state.open_packet(value)}>
+        for choice in Packet.all { <option value={choice.name}>{choice.label}</option> }
+      </select>
+      <button class.primary={@left == 0} on.click={state.open_packet(@packet)}>"Start over"</button>
+    </div>
+    <small>{@packet.about}</small>
+  </section>
+}

@@ -1,0 +1,33 @@
+// Says what the contacts show.
+import ./findings { sequence_of, steady_turn }
+import ./spirals { Pair }
+import ./state
+
+pub view Readout() {
+  live counts = state.world.garden.latest().counts
+  live turn = steady_turn(state.world.garden.head.discs)
+
+  <section>
+    <header>
+      <h2>"At the rim"</h2>
+      <span id="verdict">{verdict(@counts)}</span>
+    </header>
+    <dl class="counts">
+      <div class="clockwise"><dt>"spirals clockwise"</dt><dd>{@counts.clockwise}</dd></div>
+      <div class="counterclockwise">
+        <dt>"the other way"</dt><dd>{@counts.counterclockwise}</dd>
+      </div>
+      <div class="turn">
+        match @turn {
+          some(degrees) => { <dt>"measured turn"</dt><dd>"{degrees.to_fixed(1)}°"</dd> }
+          none => { <dt>"no steady turn"</dt><dd>"–"</dd> }
+        }
+      </div>
+    </dl>
+  </section>
+}
+
+fn verdict(counts: Pair) -> Text {
+  if min(counts.clockwise, counts.counterclockwise) == 0 { return "Too few seeds to count" }
+  sequence_of(counts)?.label else "Not a famous pair"
+}
