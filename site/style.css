@@ -7,6 +7,9 @@
   --font-heading: "Iowan Old Style", "Palatino Linotype", Palatino, Georgia, serif;
   --clockwise: #ffcf5c;
   --counterclockwise: #8fb8ff;
+  --split: #3fe8c0;
+  --merge: #ff4f9e;
+  --glass: rgb(14 16 14 / 0.92);
 }
 
 html, body { margin: 0; height: 100%; }
@@ -16,6 +19,15 @@ main { display: grid; grid-template: 100dvh / minmax(0, 1fr) 380px; }
 .stage { position: relative; overflow: hidden; background: #0b1c24; }
 .stage canvas { position: absolute; inset: 0; width: 100%; height: 100%; touch-action: none; }
 .stage .alert { position: absolute; inset: 40% 1rem auto; }
+
+.lenses { position: absolute; top: 12px; left: 12px; background: var(--glass); }
+.segmented [aria-pressed="true"] { background: #ffe9b0; color: #24130a; }
+
+.legend { position: absolute; top: 12px; right: 12px; margin: 0; list-style: none; }
+.legend { padding: 6px 12px; border-radius: 8px; background: var(--glass); pointer-events: none; }
+.legend li::before { content: "● "; }
+.splits::before { color: var(--split); }
+.merges::before { color: var(--merge); }
 
 aside { display: flex; flex-direction: column; gap: 14px; padding: 18px 20px; overflow-y: auto; }
 aside h1 { font-size: 25px; font-weight: 500; color: #ffe9b0; }

@@ -1,5 +1,6 @@
-// The controls for sowing.
+// The controls for sowing the head, and for looking at it.
 import icons { Icon }
+import ./lens { Lens }
 import ./packets { Packet }
 import ./state
 import ./world { Pace }
@@ -71,4 +72,14 @@ pub view PacketControls() {
     </div>
     <small>{@packet.about}</small>
   </section>
+}
+
+pub view LensPicker() {
+  <div class="segmented lenses" role="group" aria-label="What to show">
+    for choice in Lens.all {
+      <button aria-pressed={state.chosen_lens == choice} on.click={state.set_lens(choice)}>
+        {choice.label}
+      </button>
+    }
+  </div>
 }

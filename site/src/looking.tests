@@ -1,5 +1,7 @@
 // Helpers for the tests that play with the page and look at its picture.
 import test_tabs { BrowserTab, TestColor, css, open_blank_tab, wait }
+import ./disc { Point }
+import ./garden { Garden }
 
 // Drawing in software is slow, so it's left off until there's something to look at.
 pub fn open_with_gpu() -> BrowserTab {
@@ -44,6 +46,27 @@ pub fn color_in_picture(tab: BrowserTab, x: F64, y: F64) -> TestColor {
   (column, row) = on_canvas(tab, x, y)
   tab.color_at(css("canvas"), column, row)
 }
+
+// The garden that the page should be showing.
+pub fn sunflower(seeds: Int) -> Garden {
+  var garden = Garden(:sunflower)
+  for _ in 0..seeds { garden.sow(100) }
+  garden
+}
+
+pub fn in_picture(garden: Garden, point: Point) -> (F64, F64) {
+  span = garden.latest().edge + 0.6 * F64(garden.seed_radius())
+  (F64(point.x) / span, F64(point.y) / span)
+}
+
+pub fn color_in_plot(tab: BrowserTab, garden: Garden, point: Point) -> TestColor {
+  (x, y) = in_picture(garden, point)
+  color_in_picture(tab, x, y)
+}
+
+pub fn is_mint(color: TestColor) -> Bool { color.g > color.r + 70 and color.g > color.b }
+pub fn is_rose(color: TestColor) -> Bool { color.r > color.b + 40 and color.b > color.g + 30 }
+pub fn is_blue(color: TestColor) -> Bool { color.b > max(color.r, color.g) + 10 }
 
 pub fn is_warm(color: TestColor) -> Bool {
   color.r > 100 and color.r > color.b + 50 and color.g > color.b

@@ -3,6 +3,7 @@ import browser
 import gpu
 import graphics
 import ./art/scene
+import ./controls { LensPicker }
 import ./framing { Framing }
 import ./state
 
@@ -32,7 +33,7 @@ task paint {
     _ = await Window.next_frame()
     graphics.resize_to_display(canvas)
     @size = (F64(canvas.client_width), F64(canvas.client_height))
-    scene.draw(canvas, state.world, @framing)
+    scene.draw(canvas, state.world, state.chosen_lens, @framing)
   }
 }
 
@@ -43,6 +44,11 @@ pub view Stage() {
       aria-label="A flower head, which grows by one seed at a time"
       on.mount={@screen = element}
     ></canvas>
+    <LensPicker/>
+    <ul class="legend">
+      <li class="splits">"A row splits"</li>
+      <li class="merges">"Rows merge"</li>
+    </ul>
     if @has_gpu == false {
       <p class="alert warning">"This page needs WebGPU to draw the flower."</p>
     }

@@ -1,5 +1,9 @@
 import test_tabs { wait }
-import ./looking { color_in_picture, develop, is_dark, is_warm, open_with_gpu }
+import ./disc { Point }
+import ./looking {
+  color_in_picture, color_in_plot, develop, is_blue, is_dark, is_mint, is_rose, is_warm,
+  open_with_gpu, sow_until, sunflower,
+}
 
 with test_tabs
 
@@ -23,4 +27,49 @@ test "the flower is drawn again when a lost GPU comes back" {
   wait(3s)
   develop(tab)
   expect is_warm(color_in_picture(tab, 0.0, -1.17))
+}
+
+test "each seed is drawn in its place, and painted only if a count changes there" {
+  set_time_limit(3m)
+  tab = open_with_gpu()
+  sow_until(tab, 240)
+  tab.type("Seed size", "200")
+  sow_until(tab, 340)
+  develop(tab)
+
+  var garden = sunflower(240), splits = 0, merges = 0
+  for _ in 0..100 { garden.sow(200) }
+  for index in 130..=340 by 2 {
+    junction = garden.spirals.junctions[index]
+    color = color_in_plot(tab, garden, garden.head.discs[index].at)
+    gain = junction.gain(:clockwise) + junction.gain(:counterclockwise)
+    if gain == 0 or junction.height > garden.latest().rim {
+      expect is_warm(color)
+    } else if gain > 0 {
+      expect is_mint(color)
+      splits += 1
+    } else {
+      expect is_rose(color)
+      merges += 1
+    }
+  }
+
+  expect splits > 0 and merges > 0
+}
+
+test "contacts and rows are gold if they run clockwise, and blue if they run the other way" {
+  set_time_limit(3m)
+  (tab, garden) = (open_with_gpu(), sunflower(40))
+  sow_until(tab, 40)
+  tab.click("Contacts")
+  develop(tab)
+  for contact in garden.spirals.contacts[60..] {
+    (from, to) = (garden.head.discs[contact.inner].at, garden.head.discs[contact.outer].at)
+    color = color_in_plot(tab, garden, Point { x: (from.x + to.x) / 2, y: (from.y + to.y) / 2 })
+    expect if contact.hand == :clockwise { is_warm(color) } else { is_blue(color) }
+  }
+
+  tab.click("Other way")
+  develop(tab)
+  expect garden.head.discs[34..].all(seed => is_blue(color_in_plot(tab, garden, seed.at)))
 }

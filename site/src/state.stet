@@ -1,8 +1,10 @@
 // What the page knows, and all the ways to change it.
+import ./lens { Lens }
 import ./packets { Packet, Percent }
 import ./world { Pace, World }
 
 pub var world = World(:sunflower)
+pub var chosen_lens = Lens.flower
 
 task keep_time {
   var last_frame = await Window.next_frame()
@@ -16,6 +18,7 @@ task keep_time {
 }
 
 pub fn open_packet(packet: Packet) { @world = World(packet) }
+pub fn set_lens(choice: Lens) { @chosen_lens = choice }
 pub fn set_pace(pace: Pace) { @world.pace = pace }
 pub fn set_seed_size(size: Percent) { @world.seed_size = size }
 

@@ -1,18 +1,18 @@
 // Draws the seeds. Each fills just the disc that the rules gave it.
 import shading { Quad, Rgb, Rgba, Vec2, cos, exp, smoothstep, srgb }
+import ./dyes
 import ./light { coverage, dome, lit }
 import ../framing { Framing }
+import ../lens { Lens }
 import ../world { World }
 
-const heart_green = srgb(0xa9b545)
-const chestnut = srgb(0x8f4a1c)
-const amber = srgb(0xc9781f)
+const throat_brown = srgb(0x8f4a1c)
 const pollen = srgb(0xffc93c)
 
 // `age` is in seconds, and `floret` runs from 0.0 when it has withered to 1.0 when it's fresh.
 pub data Bead { at: Vec2, radius: F32, color: Rgb, age: F32, floret: F32 = 0 }
 
-pub fn seeds(world: World, framing: Framing) -> List<Bead> {
+pub fn seeds(world: World, lens: Lens, framing: Framing) -> List<Bead> {
   var beads = List<Bead>()
   for index, disc in world.garden.head.discs {
     if disc.kind != :seed { continue }
@@ -20,16 +20,22 @@ pub fn seeds(world: World, framing: Framing) -> List<Bead> {
 
     // A new seed swells into its place, so that it's never seen to overlap another.
     radius = framing.length(F64(disc.radius)) * (1 - 0.8 * exp(-age * 12))
-    depth = (world.garden.latest().edge - disc.height()) / F64(disc.radius)
-    floret = smoothstep(8, 3.5, F32(depth))
-    beads.push(Bead { at, radius, color: ripeness(at.length()), age, floret })
+    var bead = Bead { at, radius, color: dyes.of_husk(at.length()), age }
+    if lens.change_at(world.garden, index) is some(change) {
+      bead.color = dyes.of_change(change) * 0.8
+    } else if lens.hand is some(hand) {
+      bead.color = dyes.of_row(hand, world.garden.spirals.junctions[index].rows.of(hand)) * 0.35
+    } else if lens == :contacts {
+      bead.color = dyes.ash
+    } else {
+      depth = (world.garden.latest().edge - disc.height()) / F64(disc.radius)
+      bead.floret = smoothstep(6.5, 3, F32(depth))
+    }
+
+    beads.push(bead)
   }
 
   beads
-}
-
-fn ripeness(height: F32) -> Rgb {
-  heart_green.mix(chestnut, smoothstep(0.03, 0.4, height)).mix(amber, smoothstep(0.5, 1, height))
 }
 
 pub fn Bead.quad(self, pixel_size: F32) -> Quad { Quad.square(@at, @radius + pixel_size) }
@@ -49,9 +55,11 @@ pub fn Bead.seed_color(self, at: Vec2, pixel_size: F32) -> Rgba {
   floret =
     coverage(offset.length() - lobes, 0.04 + pixel_size / @radius) * smoothstep(0.1, 0.4, @floret)
   throat = smoothstep(0.05, 0.35, offset.length())
-  surface = husk.mix(chestnut.mix(pollen, throat), floret)
+  surface = husk.mix(throat_brown.mix(pollen, throat), floret)
 
   flash = exp(-@age * 4)
   edge = coverage((offset.length() - 1) * @radius, pixel_size)
-  (lit(surface, dome(offset), 0.22) * (1 + flash * 2) + pollen * flash.powi(3)).with_alpha(edge)
+  (
+    lit(surface, dome(offset), 0.03 + @color.r * 0.3) * (1 + flash * 2) + pollen * flash.powi(3)
+  ).with_alpha(edge)
 }

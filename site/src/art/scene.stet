@@ -5,18 +5,21 @@ import graphics { Frame, RenderPass }
 import shading { Quad, Vec2, black }
 import ./backdrop
 import ./beads
+import ./ink
 import ./petals
 import ../framing { Framing }
+import ../lens { Lens }
 import ../world { World }
 
-pub fn draw(canvas: HTMLCanvasElement, world: World, framing: Framing) {
+pub fn draw(canvas: HTMLCanvasElement, world: World, lens: Lens, framing: Framing) {
   frame = Frame.new(canvas)
   camera = framing.camera()
   pixel_size = camera.size.y / F32(frame.height)
   frame.render_to_screen(black, (edit pass) => {
     pass.camera = camera
     draw_flower(edit pass, world, pixel_size)
-    draw_seeds(edit pass, world, framing, pixel_size)
+    draw_seeds(edit pass, world, lens, framing, pixel_size)
+    draw_ink(edit pass, world, lens, framing, pixel_size)
   })
 }
 
@@ -38,11 +41,26 @@ fn draw_flower(edit pass: RenderPass, world: World, pixel_size: F32) {
   )
 }
 
-fn draw_seeds(edit pass: RenderPass, world: World, framing: Framing, pixel_size: F32) {
+fn draw_seeds(edit pass: RenderPass, world: World, lens: Lens, framing: Framing, pixel_size: F32) {
   pass.draw_quads(
-    gpu.Buffer.of(beads.seeds(world, framing)),
+    gpu.Buffer.of(beads.seeds(world, lens, framing)),
     :alpha,
     seed => seed.quad(pixel_size),
     (pixel, seed) => seed.seed_color(pixel.position_2d(), pixel_size),
+  )
+}
+
+fn draw_ink(edit pass: RenderPass, world: World, lens: Lens, framing: Framing, pixel_size: F32) {
+  pass.draw_quads(
+    gpu.Buffer.of(ink.glows(world, lens, framing)),
+    :add,
+    glow => Quad.square(glow.at, glow.radius),
+    (pixel, glow) => glow.color_at(pixel.position_2d()),
+  )
+  pass.draw_quads(
+    gpu.Buffer.of(ink.strokes(world, lens, framing)),
+    :alpha,
+    stroke => stroke.quad(pixel_size),
+    (pixel, stroke) => stroke.color_at(pixel.position_2d(), pixel_size),
   )
 }
