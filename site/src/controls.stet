@@ -1,5 +1,6 @@
 // The controls for sowing the head, and for looking at it.
 import icons { Icon }
+import ./disc { center }
 import ./lens { Lens }
 import ./packets { Packet }
 import ./state
@@ -31,6 +32,9 @@ pub view SowingControls() {
     <div class="buttons">
       <button disabled={state.world.garden.head.seeds_left == 0} on.click={state.sow_one()}>
         "One more seed"
+      </button>
+      <button disabled={not state.world.garden.can_wedge()} on.click={state.wedge(center)}>
+        "Wedge in a pebble"
       </button>
     </div>
     <div class="segmented" role="group" aria-label="Pace">

@@ -1,8 +1,12 @@
 // Grows a head from a packet, and keeps a diary of the spiral counts at its rim.
-import ./disc { Disc, Point, Radius, largest_radius }
+import ./disc { Disc, Point, Radius, center, largest_radius }
 import ./head { Head }
 import ./packets { Packet, Percent }
+import ./room { nearest_room }
 import ./spirals { Pair, Spirals }
+
+// Hundreds of pebbles could push the seeds out to the edge of the plot.
+const most_pebbles = 40
 
 // How things stood just after a disc was laid. `scale` multiplies the packet's sizes. The seeds
 // reach as far as `edge`, and `counts` were taken at `rim`, inside which they're all buried.
@@ -26,13 +30,30 @@ pub fn Garden.latest(self) -> Entry { @diary[@diary.size - 1] }
 // The radius of the next seed, if the scale stays as it is.
 pub fn Garden.seed_radius(self) -> Radius { @packet.radius(@head.seeds_placed(), @latest().scale) }
 
-pub fn Garden.pebble_radius(self) -> Radius { min(@seed_radius() * 12 / 5, largest_radius) }
+fn Garden.pebble_radius(self) -> Radius { min(@seed_radius() * 12 / 5, largest_radius) }
+
+pub fn Garden.can_wedge(self) -> Bool {
+  @head.seeds_left > 0 and @head.discs.count(disc => disc.kind == :pebble) < most_pebbles
+}
+
+// Where `sow` would put a seed.
+pub fn Garden.next_seed(self, wanted: Percent) -> Disc? {
+  if @head.seeds_left == 0 { return none }
+  radius = @packet.radius(@head.seeds_placed(), @next_scale(wanted))
+  Disc { at: try nearest_room(@head.discs, radius, center), radius }
+}
+
+// Where `wedge` would put a pebble.
+pub fn Garden.next_pebble(self, goal: Point) -> Disc? {
+  if not @can_wedge() { return none }
+  radius = @pebble_radius()
+  Disc { at: try nearest_room(@head.discs, radius, goal), radius, kind: :pebble }
+}
 
 // Sows one seed, whose size is a step nearer to the one that's wanted.
 pub fn Garden.sow(edit self, wanted: Percent) {
-  (before, placed) = (@latest(), @head.seeds_placed())
-  scale = eased(before.scale, F64(wanted) / 100.0, placed)
-  if not @head.sow(@packet.radius(placed, scale)) { return }
+  (before, scale) = (@latest(), @next_scale(wanted))
+  if not @head.sow(@packet.radius(@head.seeds_placed(), scale)) { return }
 
   @spirals.follow(@head.discs)
   seed = @head.discs[@head.discs.size - 1]
@@ -43,9 +64,9 @@ pub fn Garden.sow(edit self, wanted: Percent) {
 
 // A lap of the rim takes about three times the square root of the seeds placed. So the size can
 // change by about half in a lap, however large the head is.
-fn eased(scale: F64, wanted: F64, placed: Int) -> F64 {
-  step = 1.0 + 0.15 / F64(placed + 1).sqrt()
-  wanted.clamp(scale / step, scale * step)
+fn Garden.next_scale(self, wanted: Percent) -> F64 {
+  (scale, step) = (@latest().scale, 1.0 + 0.15 / F64(@head.seeds_placed() + 1).sqrt())
+  (F64(wanted) / 100.0).clamp(scale / step, scale * step)
 }
 
 // The height of the lowest seed that another like this one could still touch. Any farther out, a
@@ -64,7 +85,7 @@ fn Garden.lowest_in_reach_of(self, seed: Disc) -> F64 {
 }
 
 pub fn Garden.wedge(edit self, goal: Point) {
-  if not @head.wedge(@pebble_radius(), goal) { return }
+  if not @can_wedge() or not @head.wedge(@pebble_radius(), goal) { return }
   @spirals.follow(@head.discs)
   @diary.push(@latest())
 }

@@ -59,6 +59,24 @@ test "a pebble upsets the counts, and taking it back restores them" {
   expect garden == grown(:sunflower, 300)
 }
 
+test "seeds and pebbles go where they were shown" {
+  var garden = grown(:wild, 30)
+  seed = garden.next_seed(150)
+  garden.sow(150)
+  expect garden.head.discs.last() == seed
+
+  pebble = garden.next_pebble(Point { x: 9000, y: -500 })
+  garden.wedge(Point { x: 9000, y: -500 })
+  expect garden.head.discs.last() == pebble
+}
+
+test "there are only forty pebbles" {
+  var garden = Garden(:sunflower)
+  for _ in 0..45 { garden.wedge(center) }
+  expect garden.head.discs.count(disc => disc.kind == :pebble) == 40
+  expect garden.next_pebble(center) is none
+}
+
 test "every packet fits the plot at any size, and each seed lies in a notch" {
   set_time_limit(5m)
   packet = Packet.all[each(0..Packet.all.size)]

@@ -1,6 +1,6 @@
 // Helpers for the tests that play with the page and look at its picture.
 import test_tabs { BrowserTab, TestColor, css, open_blank_tab, wait }
-import ./disc { Point }
+import ./disc { Disc, Point }
 import ./garden { Garden }
 
 // Drawing in software is slow, so it's left off until there's something to look at.
@@ -64,6 +64,20 @@ pub fn color_in_plot(tab: BrowserTab, garden: Garden, point: Point) -> TestColor
   color_in_picture(tab, x, y)
 }
 
+// Whether there are white dashes along the top of this circle.
+pub fn has_hoop(tab: BrowserTab, garden: Garden, circle: Disc) -> Bool {
+  for step in -6..=6 {
+    (angle, radius) = (F64(step) * 0.07, F64(circle.radius))
+    x = circle.at.x + (angle.sin() * radius).to_int_clamped()
+    y = circle.at.y - (angle.cos() * radius).to_int_clamped()
+    color = color_in_plot(tab, garden, Point { x, y })
+    if min(color.r, color.b) > 235 { return true }
+  }
+
+  false
+}
+
+pub fn is_gray(color: TestColor) -> Bool { color.g > 90 and (color.r - color.b).abs() < 30 }
 pub fn is_mint(color: TestColor) -> Bool { color.g > color.r + 70 and color.g > color.b }
 pub fn is_rose(color: TestColor) -> Bool { color.r > color.b + 40 and color.b > color.g + 30 }
 pub fn is_blue(color: TestColor) -> Bool { color.b > max(color.r, color.g) + 10 }

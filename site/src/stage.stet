@@ -4,14 +4,29 @@ import gpu
 import graphics
 import ./art/scene
 import ./controls { LensPicker }
+import ./focus { Focus, focus_at }
 import ./framing { Framing }
 import ./state
 
 var screen: HTMLCanvasElement? = none
 var has_gpu: Bool? = none
 var size = (1.0, 1.0)
+var pointer: (F64, F64)? = none
 
 live framing = Framing { width: @size.0, height: @size.1, span: state.world.span }
+
+live in_focus = match @pointer {
+  some((x, y)) => focus_at(state.world.garden, @framing.point_under(x, y))
+  none => Focus.nothing
+}
+
+fn tap(event: PointerEvent) {
+  @pointer = (event.x, event.y)
+  if @in_focus is :offer(pebble) {
+    state.wedge(pebble.at)
+    @pointer = none
+  }
+}
 
 // A browser may take its GPU away, as after a long sleep. The flower isn't kept there, so it lives.
 task find_gpu {
@@ -33,7 +48,7 @@ task paint {
     _ = await Window.next_frame()
     graphics.resize_to_display(canvas)
     @size = (F64(canvas.client_width), F64(canvas.client_height))
-    scene.draw(canvas, state.world, state.chosen_lens, @framing)
+    scene.draw(canvas, state.world, state.chosen_lens, @in_focus, @framing)
   }
 }
 
@@ -43,6 +58,9 @@ pub view Stage() {
       role="img"
       aria-label="A flower head, which grows by one seed at a time"
       on.mount={@screen = element}
+      on.click={tap(event)}
+      on.pointermove={@pointer = (event.x, event.y)}
+      on.pointerleave={if not event.touch { @pointer = none }}
     ></canvas>
     <LensPicker/>
     <ul class="legend">

@@ -1,8 +1,8 @@
-import test_tabs { wait }
+import test_tabs { css, wait }
 import ./disc { Point }
 import ./looking {
-  color_in_picture, color_in_plot, develop, is_blue, is_dark, is_mint, is_rose, is_warm,
-  open_with_gpu, sow_until, sunflower,
+  color_in_picture, color_in_plot, develop, has_hoop, in_picture, is_gray, on_canvas, is_blue,
+  is_dark, is_mint, is_rose, is_warm, open_with_gpu, sow_until, sunflower,
 }
 
 with test_tabs
@@ -72,4 +72,32 @@ test "contacts and rows are gold if they run clockwise, and blue if they run the
   tab.click("Other way")
   develop(tab)
   expect garden.head.discs[34..].all(seed => is_blue(color_in_plot(tab, garden, seed.at)))
+}
+
+test "a pause shows where the next seed will go" {
+  set_time_limit(3m)
+  (tab, garden) = (open_with_gpu(), sunflower(30))
+  sow_until(tab, 30)
+  develop(tab)
+  expect has_hoop(tab, garden, sunflower(31).head.discs[31])
+}
+
+test "pointing beside the seeds offers a pebble, and a click wedges it in" {
+  set_time_limit(3m)
+  (tab, garden) = (open_with_gpu(), sunflower(100))
+  sow_until(tab, 100)
+  goal = Point { x: -400_000, y: 330_000 }
+  pebble = garden.next_pebble(goal) else panic("there's room")
+  (across, down) = in_picture(garden, goal)
+  (x, y) = on_canvas(tab, across, down)
+  tab.point_at(css("canvas"), x, y)
+  develop(tab)
+  expect has_hoop(tab, garden, pebble)
+  expect not is_gray(color_in_plot(tab, garden, pebble.at))
+
+  tab.pointer_down()
+  tab.pointer_up()
+  develop(tab)
+  expect is_gray(color_in_plot(tab, garden, pebble.at))
+  expect tab.is_visible("100 placed + 1,500 left = 1,600")
 }

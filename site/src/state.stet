@@ -1,4 +1,5 @@
 // What the page knows, and all the ways to change it.
+import ./disc { Point }
 import ./lens { Lens }
 import ./packets { Packet, Percent }
 import ./world { Pace, World }
@@ -20,7 +21,8 @@ task keep_time {
 pub fn open_packet(packet: Packet) { @world = World(packet) }
 pub fn set_lens(choice: Lens) { @chosen_lens = choice }
 pub fn set_pace(pace: Pace) { @world.pace = pace }
-pub fn set_seed_size(size: Percent) { @world.seed_size = size }
+pub fn set_seed_size(size: Percent) { @world.set_seed_size(size) }
+pub fn wedge(goal: Point) { @world.wedge(goal) }
 
 pub fn sow_one() {
   @world.pace = :pause

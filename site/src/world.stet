@@ -1,4 +1,5 @@
 // A garden in time: it's sown at a steady pace, while the view draws back to keep it in sight.
+import ./disc { Disc, Point }
 import ./garden { Garden }
 import ./packets { Packet, Percent }
 
@@ -10,13 +11,15 @@ pub table Pace | label: Str | speed: F64 {
 }
 
 // `laid_at` has the time at which each disc was laid. `span` is the length in the plot that's drawn
-// as the radius of the flower's face, and follows the edge of the seeds smoothly.
+// as the radius of the flower's face, and follows the edge of the seeds smoothly. `next_seed` is
+// only worked out during a pause.
 pub type World {
   pub pace: Pace = :grow,
-  pub seed_size: Percent = 100,
+  pub readonly seed_size: Percent = 100,
   pub readonly garden: Garden,
   pub readonly span: F64,
   pub readonly time: F64 = 0.0,
+  pub readonly next_seed: Disc? = none,
   laid_at: List<F64> = [0.0],
   seeds_due: F64 = 1.0,
 }
@@ -43,6 +46,7 @@ pub fn World.step(edit self, seconds: F64) {
     @seeds_due -= 1.0
   }
 
+  @next_seed = if @pace == :pause { @next_seed else @garden.next_seed(@seed_size) } else { none }
   @span *= (span_for(@garden) / @span).pow(1.0 - (-5.0 * seconds).exp())
 }
 
@@ -51,6 +55,16 @@ fn World.seeds_a_second(self) -> F64 { min(1.5 + F64(@garden.head.seeds_placed()
 
 pub fn World.sow(edit self) {
   @garden.sow(@seed_size)
+  @note_change()
+}
+
+pub fn World.wedge(edit self, goal: Point) {
+  @garden.wedge(goal)
+  @note_change()
+}
+
+pub fn World.set_seed_size(edit self, size: Percent) {
+  @seed_size = size
   @note_change()
 }
 
@@ -64,4 +78,5 @@ fn World.note_change(edit self) {
   count = @garden.head.discs.size
   @laid_at.truncate(count)
   @laid_at.grow_by(count - @laid_at.size, @time)
+  @next_seed = none
 }

@@ -1,5 +1,5 @@
 // Everything is lit by one low sun, from the upper left.
-import shading { Rgb, Vec2, Vec3, rgb, saturate, sqrt, vec2, vec3 }
+import shading { Rgb, Rgba, Vec2, Vec3, rgb, saturate, sqrt, vec2, vec3 }
 
 pub const sunward = vec2(-0.6, -0.8)
 
@@ -20,3 +20,9 @@ pub fn lit(color: Rgb, normal: Vec3, gloss: F32) -> Rgb {
 
 // How much of a pixel a shape covers, given how far outside the shape its middle is.
 pub fn coverage(outside: F32, pixel_size: F32) -> F32 { saturate(0.5 - outside / pixel_size) }
+
+// A shape that covers `solid` of a pixel, in front of its own shadow.
+pub fn over_shadow(color: Rgb, solid: F32, shadow: F32) -> Rgba {
+  alpha = solid + shadow * (1 - solid)
+  (color * (solid / max(alpha, 0.001))).with_alpha(alpha)
+}

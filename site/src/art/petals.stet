@@ -1,10 +1,9 @@
 // Petals and leaves. They're only a frame, and their numbers have nothing to do with the seeds'.
 import math { tau }
 import shading {
-  Quad, Rgb, Rgba, Vec2, abs, black, cos, direction, noise, random, saturate, sin, smoothstep, srgb,
-  vec2,
+  Quad, Rgb, Rgba, Vec2, abs, cos, direction, noise, random, saturate, sin, smoothstep, srgb, vec2,
 }
-import ./light { coverage, sunward }
+import ./light { coverage, over_shadow, sunward }
 
 // The whorls go from back to front. Each blade fades from its `base` color to its `tip`.
 table Whorl | count: Size | length: F32 | width: F32 | base: u32 | tip: u32 {
@@ -70,8 +69,5 @@ pub fn Blade.color_at(self, at: Vec2, pixel_size: F32) -> Rgba {
     0.84 + pleats * side.dot(sunward) - cos(spread * 7) * 0.04 + streaks + at.dot(sunward) * 0.08
   color = @base.mix(@tip, smoothstep(0.15, 0.75, along)) * light
 
-  solid = coverage(outside, pixel_size * 1.3)
-  shadow = smoothstep(0.035, -0.02, outside) * 0.55
-  alpha = solid + shadow * (1 - solid)
-  black.mix(color, solid / max(alpha, 0.001)).with_alpha(alpha)
+  over_shadow(color, coverage(outside, pixel_size * 1.3), smoothstep(0.035, -0.02, outside) * 0.55)
 }

@@ -5,21 +5,27 @@ import graphics { Frame, RenderPass }
 import shading { Quad, Vec2, black }
 import ./backdrop
 import ./beads
+import ./hoops
 import ./ink
+import ./pebbles
 import ./petals
+import ../disc { Disc }
+import ../focus { Focus }
 import ../framing { Framing }
 import ../lens { Lens }
 import ../world { World }
 
-pub fn draw(canvas: HTMLCanvasElement, world: World, lens: Lens, framing: Framing) {
+pub fn draw(canvas: HTMLCanvasElement, world: World, lens: Lens, focus: Focus, framing: Framing) {
   frame = Frame.new(canvas)
   camera = framing.camera()
   pixel_size = camera.size.y / F32(frame.height)
   frame.render_to_screen(black, (edit pass) => {
     pass.camera = camera
     draw_flower(edit pass, world, pixel_size)
+    draw_pebbles(edit pass, world, framing, pixel_size)
     draw_seeds(edit pass, world, lens, framing, pixel_size)
     draw_ink(edit pass, world, lens, framing, pixel_size)
+    draw_hoops(edit pass, world, focus, framing, pixel_size)
   })
 }
 
@@ -38,6 +44,15 @@ fn draw_flower(edit pass: RenderPass, world: World, pixel_size: F32) {
     :alpha,
     quad => quad,
     (pixel, _) => backdrop.face(pixel.position_2d(), pixel_size),
+  )
+}
+
+fn draw_pebbles(edit pass: RenderPass, world: World, framing: Framing, pixel_size: F32) {
+  pass.draw_quads(
+    gpu.Buffer.of(pebbles.among(world.garden.head.discs, framing)),
+    :alpha,
+    pebble => pebble.quad(),
+    (pixel, pebble) => pebble.color_at(pixel.position_2d(), pixel_size),
   )
 }
 
@@ -62,5 +77,23 @@ fn draw_ink(edit pass: RenderPass, world: World, lens: Lens, framing: Framing, p
     :alpha,
     stroke => stroke.quad(pixel_size),
     (pixel, stroke) => stroke.color_at(pixel.position_2d(), pixel_size),
+  )
+}
+
+fn draw_hoops(
+  edit pass: RenderPass,
+  world: World,
+  focus: Focus,
+  framing: Framing,
+  pixel_size: F32,
+) {
+  var circles = List<Disc>()
+  if world.next_seed is some(seed) { circles.push(seed) }
+  if focus is :offer(pebble) { circles.push(pebble) }
+  pass.draw_quads(
+    gpu.Buffer.of(circles.map(circle => hoops.around(circle, framing))),
+    :alpha,
+    hoop => hoop.quad(),
+    (pixel, hoop) => hoop.color_at(pixel.position_2d(), pixel_size),
   )
 }
