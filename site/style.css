@@ -20,6 +20,10 @@ main { display: grid; grid-template: 100dvh / minmax(0, 1fr) 380px; }
 .stage canvas { position: absolute; inset: 0; width: 100%; height: 100%; touch-action: none; }
 .stage .alert { position: absolute; inset: 40% 1rem auto; }
 
+.numbers { position: absolute; inset: 0; width: 100%; height: 100%; pointer-events: none; }
+.numbers text { font-size: 11px; font-weight: 700; text-anchor: middle; dominant-baseline: central; }
+.numbers text { fill: white; stroke: #160c06; stroke-width: 6px; stroke-linejoin: round; paint-order: stroke; }
+
 .lenses { position: absolute; top: 12px; left: 12px; background: var(--glass); }
 .segmented [aria-pressed="true"] { background: #ffe9b0; color: #24130a; }
 

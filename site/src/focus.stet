@@ -2,10 +2,30 @@
 import ./disc { Disc, Point, center, distance }
 import ./garden { Garden }
 
-// Beyond the seeds, the pointer offers a pebble.
-pub type Focus = nothing | offer(pebble: Disc)
+// Among the seeds, the pointer picks one to trace and a ring to count on. Beyond them, it offers a
+// pebble.
+pub type Focus = nothing | probe(seed: Size, ring: F64) | offer(pebble: Disc)
 
 pub fn focus_at(garden: Garden, point: Point) -> Focus {
-  if distance(point, center) <= garden.latest().rim { return :nothing }
+  height = distance(point, center)
+  if height < garden.latest().rim {
+    return :probe(nearest_seed(garden.head.discs, point), height)
+  }
+
   :offer(garden.next_pebble(point) else return :nothing)
+}
+
+fn nearest_seed(discs: [Disc], point: Point) -> Size {
+  var nearest: Size = 0, least_gap = F64.infinity()
+  for index, disc in discs {
+    gap = distance(disc.at, point) - F64(disc.radius)
+    if disc.kind == :seed and gap < least_gap { (nearest, least_gap) = (index, gap) }
+  }
+
+  nearest
+}
+
+// The radius of the ring that the spirals are counted on.
+pub fn Focus.ring_in(self, garden: Garden) -> F64 {
+  if self is :probe(_, ring) { ring } else { garden.latest().rim }
 }

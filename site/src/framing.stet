@@ -22,6 +22,12 @@ pub fn Framing.place(self, point: Point) -> Vec2 {
   vec2(@length(F64(point.x)), @length(F64(point.y)))
 }
 
+// Takes a place in the plot to the stage.
+pub fn Framing.on_stage(self, x: F64, y: F64) -> (F64, F64) {
+  scale = @pixels_per_unit() / @span
+  (@width / 2.0 + x * scale, @height / 2.0 + y * scale)
+}
+
 pub fn Framing.point_under(self, x: F64, y: F64) -> Point {
   scale = @span / @pixels_per_unit()
   Point {

@@ -37,7 +37,7 @@ pub fn develop(tab: BrowserTab) {
 }
 
 // Takes a place in the picture, where the face's radius is 1.0, to pixels of the canvas.
-pub fn on_canvas(tab: BrowserTab, x: F64, y: F64) -> (F64, F64) {
+fn on_canvas(tab: BrowserTab, x: F64, y: F64) -> (F64, F64) {
   box = tab.bounding_box(css("canvas"))
   (box.width / 2.0 + x * box.height / 2.8, box.height / 2.0 + y * box.height / 2.8)
 }
@@ -54,9 +54,15 @@ pub fn sunflower(seeds: Int) -> Garden {
   garden
 }
 
-pub fn in_picture(garden: Garden, point: Point) -> (F64, F64) {
+fn in_picture(garden: Garden, point: Point) -> (F64, F64) {
   span = garden.latest().edge + 0.6 * F64(garden.seed_radius())
   (F64(point.x) / span, F64(point.y) / span)
+}
+
+pub fn point_in_plot(tab: BrowserTab, garden: Garden, point: Point) {
+  (across, down) = in_picture(garden, point)
+  (x, y) = on_canvas(tab, across, down)
+  tab.point_at(css("canvas"), x, y)
 }
 
 pub fn color_in_plot(tab: BrowserTab, garden: Garden, point: Point) -> TestColor {

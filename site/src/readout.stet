@@ -2,14 +2,17 @@
 import ./findings { sequence_of, steady_turn }
 import ./spirals { Pair }
 import ./state
+import ./viewpoint
 
 pub view Readout() {
-  live counts = state.world.garden.latest().counts
+  live counts = state.world.garden.spirals.counts_at(viewpoint.focus.ring_in(state.world.garden))
   live turn = steady_turn(state.world.garden.head.discs)
 
   <section>
     <header>
-      <h2>"At the rim"</h2>
+      <h2>
+        if viewpoint.focus is :probe(_, _) { "On your ring" } else { "At the rim" }
+      </h2>
       <span id="verdict">{verdict(@counts)}</span>
     </header>
     <dl class="counts">

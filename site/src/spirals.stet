@@ -85,3 +85,23 @@ pub fn Spirals.counts_at(self, ring: F64) -> Pair {
     counterclockwise: @crossing(ring, :counterclockwise).size,
   }
 }
+
+// The spiral through a seed: inward to where it starts, and outward along all that it splits into.
+pub fn Spirals.through(self, seed: Size, hand: Hand) -> List<Contact> {
+  var found = List<Contact>(), innermost = seed, reached = Set.of([seed])
+  for contact in reverse @contacts {
+    if contact.hand == hand and contact.outer == innermost {
+      found.push(contact)
+      innermost = contact.inner
+    }
+  }
+
+  for contact in @contacts {
+    if contact.hand == hand and reached.has(contact.inner) {
+      found.push(contact)
+      reached.add(contact.outer)
+    }
+  }
+
+  found
+}

@@ -20,6 +20,8 @@ test "a row splits where two seeds rest on the same side of one" {
   expect spirals.counts_at(50_020.0) == Pair { clockwise: 2 }
   expect spirals.junctions[1].gain(:clockwise) == 1
   expect spirals.junctions.map(junction => junction.rows.clockwise) == [0, 0, 0, 3]
+  expect spirals.through(0, :clockwise).map(contact => contact.outer) == [1, 2, 3]
+  expect spirals.through(3, :clockwise).map(contact => contact.outer) == [3, 1]
 }
 
 test "a count changes only at the splits and merges, and by just their gain" (

@@ -3,30 +3,14 @@ import browser
 import gpu
 import graphics
 import ./art/scene
+import ./contacts { Hand }
 import ./controls { LensPicker }
-import ./focus { Focus, focus_at }
-import ./framing { Framing }
+import ./numbering { labels }
 import ./state
+import ./viewpoint
 
 var screen: HTMLCanvasElement? = none
 var has_gpu: Bool? = none
-var size = (1.0, 1.0)
-var pointer: (F64, F64)? = none
-
-live framing = Framing { width: @size.0, height: @size.1, span: state.world.span }
-
-live in_focus = match @pointer {
-  some((x, y)) => focus_at(state.world.garden, @framing.point_under(x, y))
-  none => Focus.nothing
-}
-
-fn tap(event: PointerEvent) {
-  @pointer = (event.x, event.y)
-  if @in_focus is :offer(pebble) {
-    state.wedge(pebble.at)
-    @pointer = none
-  }
-}
 
 // A browser may take its GPU away, as after a long sleep. The flower isn't kept there, so it lives.
 task find_gpu {
@@ -47,8 +31,8 @@ task paint {
   loop {
     _ = await Window.next_frame()
     graphics.resize_to_display(canvas)
-    @size = (F64(canvas.client_width), F64(canvas.client_height))
-    scene.draw(canvas, state.world, state.chosen_lens, @in_focus, @framing)
+    viewpoint.resize(F64(canvas.client_width), F64(canvas.client_height))
+    scene.draw(canvas, state.world, state.chosen_lens, viewpoint.focus, viewpoint.framing)
   }
 }
 
@@ -58,10 +42,11 @@ pub view Stage() {
       role="img"
       aria-label="A flower head, which grows by one seed at a time"
       on.mount={@screen = element}
-      on.click={tap(event)}
-      on.pointermove={@pointer = (event.x, event.y)}
-      on.pointerleave={if not event.touch { @pointer = none }}
+      on.pointerup={viewpoint.tap(event)}
+      on.pointermove={viewpoint.move(event)}
+      on.pointerleave={viewpoint.leave(event)}
     ></canvas>
+    if state.chosen_lens.hand is some(hand) { <Numbers hand={hand}/> }
     <LensPicker/>
     <ul class="legend">
       <li class="splits">"A row splits"</li>
@@ -71,4 +56,14 @@ pub view Stage() {
       <p class="alert warning">"This page needs WebGPU to draw the flower."</p>
     }
   </div>
+}
+
+view Numbers(hand: Hand) {
+  live ring = viewpoint.focus.ring_in(state.world.garden)
+
+  <svg class="numbers">
+    for label in labels(state.world.garden, @ring, hand, viewpoint.framing) {
+      <text x={label.x} y={label.y}>{label.number}</text>
+    }
+  </svg>
 }

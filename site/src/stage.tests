@@ -1,8 +1,8 @@
 import test_tabs { css, wait }
-import ./disc { Point }
+import ./disc { Disc, Point, center }
 import ./looking {
-  color_in_picture, color_in_plot, develop, has_hoop, in_picture, is_gray, on_canvas, is_blue,
-  is_dark, is_mint, is_rose, is_warm, open_with_gpu, sow_until, sunflower,
+  color_in_picture, color_in_plot, develop, has_hoop, is_gray, point_in_plot, is_blue, is_dark,
+  is_mint, is_rose, is_warm, open_with_gpu, sow_until, sunflower,
 }
 
 with test_tabs
@@ -88,9 +88,7 @@ test "pointing beside the seeds offers a pebble, and a click wedges it in" {
   sow_until(tab, 100)
   goal = Point { x: -400_000, y: 330_000 }
   pebble = garden.next_pebble(goal) else panic("there's room")
-  (across, down) = in_picture(garden, goal)
-  (x, y) = on_canvas(tab, across, down)
-  tab.point_at(css("canvas"), x, y)
+  point_in_plot(tab, garden, goal)
   develop(tab)
   expect has_hoop(tab, garden, pebble)
   expect not is_gray(color_in_plot(tab, garden, pebble.at))
@@ -100,4 +98,25 @@ test "pointing beside the seeds offers a pebble, and a click wedges it in" {
   develop(tab)
   expect is_gray(color_in_plot(tab, garden, pebble.at))
   expect tab.is_visible("100 placed + 1,500 left = 1,600")
+}
+
+test "pointing at a seed traces its spirals, and counts those that cross its ring" {
+  set_time_limit(3m)
+  (tab, garden) = (open_with_gpu(), sunflower(260))
+  sow_until(tab, 260)
+  seed = garden.head.discs[150]
+  point_in_plot(tab, garden, seed.at)
+  develop(tab)
+  expect tab.is_visible("On your ring") and tab.texts(css(".counts dd"))[..2] == ["21", "13"]
+  expect has_hoop(tab, garden, Disc { at: center, radius: seed.height().to_int_clamped() })
+
+  // Where there are 13 spirals, each goes through every 13th seed.
+  expect is_blue(color_in_plot(tab, garden, garden.head.discs[150 + 13].at))
+  expect not is_blue(color_in_plot(tab, garden, garden.head.discs[150 + 14].at))
+
+  tab.click("Other way")
+  wait(100ms)
+  expect tab.is_visible("At the rim") and tab.count(css(".numbers text")) == 34
+  point_in_plot(tab, garden, seed.at)
+  expect tab.texts(css(".numbers text")).last() == "13"
 }

@@ -38,6 +38,10 @@ fn span_for(garden: Garden) -> F64 {
 // The seconds since a disc was laid.
 pub fn World.age_of(self, index: Size) -> F64 { @time - @laid_at[index] }
 
+pub fn World.newest_at(self, time: F64) -> Size {
+  @laid_at.find_last_where(laid => laid <= time) else 0
+}
+
 pub fn World.step(edit self, seconds: F64) {
   @time += seconds
   @seeds_due += @seeds_a_second() * @pace.speed * seconds

@@ -40,7 +40,7 @@ pub fn seeds(world: World, lens: Lens, framing: Framing) -> List<Bead> {
 
 pub fn Bead.quad(self, pixel_size: F32) -> Quad { Quad.square(@at, @radius + pixel_size) }
 
-pub fn Bead.seed_color(self, at: Vec2, pixel_size: F32) -> Rgba {
+pub fn Bead.color_at(self, at: Vec2, pixel_size: F32) -> Rgba {
   offset = (at - @at) / @radius
   outward = @at.normalize_or_zero()
   (along, across) = (offset.dot(outward), offset.cross(outward))

@@ -1,15 +1,29 @@
-// Dashed circles, which show where something is about to go.
+// Dashed circles, which show where something is about to go, or where the spirals are counted.
 import shading { Quad, Rgba, Vec2, abs, round, sin, smoothstep, white }
 import ./light { coverage, over_shadow }
-import ../disc { Disc }
+import ../disc { Point, center }
+import ../focus { Focus }
 import ../framing { Framing }
+import ../lens { Lens }
+import ../world { World }
 
 pub data Hoop { at: Vec2, radius: F32, thickness: F32 }
 
-pub fn around(disc: Disc, framing: Framing) -> Hoop {
+pub fn all(world: World, lens: Lens, focus: Focus, framing: Framing) -> List<Hoop> {
+  var hoops = List<Hoop>()
+  if world.next_seed is some(seed) { hoops.push(around(seed.at, F64(seed.radius), framing)) }
+  if focus is :offer(pebble) { hoops.push(around(pebble.at, F64(pebble.radius), framing)) }
+  if focus is :probe(_, _) or lens != :flower {
+    hoops.push(around(center, focus.ring_in(world.garden), framing))
+  }
+
+  hoops
+}
+
+fn around(middle: Point, radius: F64, framing: Framing) -> Hoop {
   Hoop {
-    at: framing.place(disc.at),
-    radius: framing.length(F64(disc.radius)),
+    at: framing.place(middle),
+    radius: framing.length(radius),
     thickness: F32(1.1 / framing.pixels_per_unit()),
   }
 }

@@ -2,38 +2,74 @@
 import shading { Quad, Rgb, Rgba, Vec2, saturate, smoothstep }
 import ./dyes
 import ./light { coverage }
+import ../contacts { Contact, Hand }
+import ../focus { Focus }
 import ../framing { Framing }
 import ../lens { Lens }
 import ../world { World }
 
 pub data Stroke { from: Vec2, to: Vec2, radius: F32, color: Rgb }
 
-// A stroke joins the middles of two seeds that touch.
-pub fn strokes(world: World, lens: Lens, framing: Framing) -> List<Stroke> {
-  discs = world.garden.head.discs
-  spirals = world.garden.spirals
-  var found = List<Stroke>()
-  for contact in spirals.contacts {
-    if lens == :flower or not lens.shows(contact.hand) { continue }
-    (inner, outer) = (discs[contact.inner], discs[contact.outer])
-    row = spirals.junctions[contact.outer].rows.of(contact.hand)
-    (thickness, color) = match lens.hand {
-      some(hand) => (0.3, dyes.of_row(hand, row))
-      none => (0.15, dyes.of_hand(contact.hand))
-    }
-
-    radius = framing.length(F64(min(inner.radius, outer.radius)) * thickness)
-    found.push(Stroke { from: framing.place(inner.at), to: framing.place(outer.at), radius, color })
+pub fn strokes(world: World, lens: Lens, focus: Focus, framing: Framing) -> List<Stroke> {
+  lines = match focus {
+    :probe(seed, _) => net(world, lens, 0.4) + spotlight(world, lens, seed)
+    else => net(world, lens, 1) + if lens == :flower { tour(world) } else { [] }
   }
 
-  found
+  lines.map(line => {
+    inner = world.garden.head.discs[line.contact.inner]
+    outer = world.garden.head.discs[line.contact.outer]
+    radius = framing.length(F64(min(inner.radius, outer.radius))) * line.weight
+    Stroke { from: framing.place(inner.at), to: framing.place(outer.at), radius, color: line.color }
+  })
+}
+
+// A contact to draw. `weight` is its width, as a share of the seeds' own.
+data Line { contact: Contact, weight: F32, color: Rgb }
+
+// All the contacts that the lens shows.
+fn net(world: World, lens: Lens, boldness: F32) -> List<Line> {
+  if lens == :flower { return [] }
+  spirals = world.garden.spirals
+  spirals.contacts.filter(contact => lens.shows(contact.hand)).map(contact => match lens.hand {
+    some(hand) => {
+      row = spirals.junctions[contact.outer].rows.of(hand)
+      Line { contact, weight: 0.32 * boldness, color: dyes.of_row(hand, row) }
+    }
+    none => Line { contact, weight: 0.14 * boldness, color: dyes.of_hand(contact.hand) }
+  })
+}
+
+fn spotlight(world: World, lens: Lens, seed: Size) -> List<Line> {
+  Hand.all
+    .filter(hand => lens.shows(hand))
+    .flat_map(hand => world.garden.spirals.through(seed, hand))
+    .map(contact => Line { contact, weight: 0.4, color: dyes.of_hand(contact.hand) })
+}
+
+const tour_seconds = 7.0
+
+// Left alone, the page keeps picking a seed near the rim, and traces its spirals from the center.
+fn tour(world: World) -> List<Line> {
+  if world.pace is :pause | :rewind { return [] }
+  visit = (world.time / tour_seconds).floor()
+  progress = F32(world.time / tour_seconds - visit)
+  seed = max(world.newest_at(visit * tour_seconds) - visit.to_int_clamped() % 30, 0)
+  spotlight(world, :flower, seed).map(line => {
+    height = world.garden.spirals.junctions[line.contact.inner].height / world.span
+    arrival = smoothstep(0, 0.04, progress - F32(height) * 0.3)
+    Line { ..line, weight: 0.24 * arrival * smoothstep(1, 0.9, progress) }
+  })
 }
 
 pub fn Stroke.quad(self, pixel_size: F32) -> Quad { Quad.stroke(@from, @to, @radius + pixel_size) }
 
 pub fn Stroke.color_at(self, at: Vec2, pixel_size: F32) -> Rgba {
   along = saturate((at - @from).dot(@to - @from) / (@to - @from).length_squared())
-  @color.with_alpha(coverage((at - @from.mix(@to, along)).length() - @radius, pixel_size))
+  @color.with_alpha(
+    coverage((at - @from.mix(@to, along)).length() - @radius, pixel_size)
+      * saturate(@radius * 3 / pixel_size)
+  )
 }
 
 pub data Glow { at: Vec2, radius: F32, color: Rgb }

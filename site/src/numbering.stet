@@ -1,0 +1,40 @@
+// Numbers the spirals where they cross the ring, so that anyone can check the count.
+import math { tau }
+import ./contacts { Contact, Hand }
+import ./framing { Framing }
+import ./garden { Garden }
+
+// x and y are on the stage.
+pub data Label { key number: Int, x: F64, y: F64 }
+
+const label_width = 15.0
+
+// The numbers run clockwise from the top. Where they'd crowd, some are skipped, but never the last.
+pub fn labels(garden: Garden, ring: F64, hand: Hand, framing: Framing) -> List<Label> {
+  var places =
+    garden.spirals.crossing(ring, hand).map(contact => crossing_point(garden, contact, ring))
+  places.sort_with((a, b) => clock_angle(a) < clock_angle(b))
+
+  room = tau * F64(framing.length(ring)) * framing.pixels_per_unit() / F64(max(places.size, 1))
+  stride = [1, 2, 5, 10].first_where(stride => F64(stride) * room >= label_width) else places.size
+  var found = List<Label>()
+  for index, place in places {
+    number = index + 1
+    (x, y) = framing.on_stage(place.0, place.1)
+    if number == places.size or (number % stride == 0 and number + stride <= places.size) {
+      found.push(Label { number, x, y })
+    }
+  }
+
+  found
+}
+
+fn clock_angle(place: (F64, F64)) -> F64 { place.0.atan2(-place.1).floor_mod(tau) }
+
+fn crossing_point(garden: Garden, contact: Contact, ring: F64) -> (F64, F64) {
+  (inner, outer) = (garden.head.discs[contact.inner], garden.head.discs[contact.outer])
+  along = (ring - inner.height()) / (outer.height() - inner.height())
+  x = F64(inner.at.x) + F64(outer.at.x - inner.at.x) * along
+  y = F64(inner.at.y) + F64(outer.at.y - inner.at.y) * along
+  (x, y)
+}
