@@ -4,6 +4,7 @@ import ./disc { center }
 import ./lens { Lens }
 import ./packets { Packet }
 import ./state
+import ./viewpoint
 import ./world { Pace }
 
 pub view SowingControls() {
@@ -55,6 +56,11 @@ view PaceButton(pace: Pace) {
   </button>
 }
 
+fn start_over(packet: Packet) {
+  state.open_packet(packet)
+  viewpoint.show_all()
+}
+
 pub view PacketControls() {
   live packet = state.world.garden.packet
   live placed = state.world.garden.head.seeds_placed()
@@ -69,10 +75,10 @@ pub view PacketControls() {
     </header>
     <progress aria-label="Seeds placed" max={@packet.count} value={@placed}></progress>
     <div class="buttons">
-      <select aria-label="Kind of seed" value={@packet} on.change={state.open_packet(value)}>
+      <select aria-label="Kind of seed" value={@packet} on.change={start_over(value)}>
         for choice in Packet.all { <option value={choice.name}>{choice.label}</option> }
       </select>
-      <button class.primary={@left == 0} on.click={state.open_packet(@packet)}>"Start over"</button>
+      <button class.primary={@left == 0} on.click={start_over(@packet)}>"Start over"</button>
     </div>
     <small>{@packet.about}</small>
   </section>

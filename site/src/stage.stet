@@ -2,9 +2,11 @@
 import browser
 import gpu
 import graphics
+import extra/zoomable/buttons
 import ./art/scene
 import ./contacts { Hand }
 import ./controls { LensPicker }
+import ./framing { most_zoom }
 import ./numbering { labels }
 import ./state
 import ./viewpoint
@@ -42,7 +44,10 @@ pub view Stage() {
       role="img"
       aria-label="A flower head, which grows by one seed at a time"
       on.mount={@screen = element}
-      on.pointerup={viewpoint.tap(event)}
+      on.pointerdown={viewpoint.press(event)}
+      on.pointerup={viewpoint.lift(event)}
+      on.pointercancel={viewpoint.cancel(event)}
+      on.wheel={viewpoint.turn_wheel(event)}
       on.pointermove={viewpoint.move(event)}
       on.pointerleave={viewpoint.leave(event)}
     ></canvas>
@@ -52,6 +57,11 @@ pub view Stage() {
       <li class="splits">"A row splits"</li>
       <li class="merges">"Rows merge"</li>
     </ul>
+    <buttons.Buttons
+      can_zoom_in={viewpoint.framing.zoom.scale < most_zoom}
+      can_zoom_out={viewpoint.framing.zoom.scale > 1.0}
+      on.zoom={if value == 0.0 { viewpoint.show_all() } else { viewpoint.zoom_by(value) }}
+    />
     if @has_gpu == false {
       <p class="alert warning">"This page needs WebGPU to draw the flower."</p>
     }

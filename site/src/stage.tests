@@ -120,3 +120,22 @@ test "pointing at a seed traces its spirals, and counts those that cross its rin
   point_in_plot(tab, garden, seed.at)
   expect tab.texts(css(".numbers text")).last() == "13"
 }
+
+test "zooming in magnifies the picture, and dragging moves it" {
+  set_time_limit(3m)
+  (tab, garden) = (open_with_gpu(), sunflower(30))
+  sow_until(tab, 30)
+  pebble = garden.next_pebble(center) else panic("there's room")
+  tab.click("Wedge in a pebble")
+  tab.click("Zoom in")
+
+  // The zoom doubles the pebble's distance from the middle, and the drag brings it back.
+  point_in_plot(tab, garden, pebble.at)
+  tab.pointer_down()
+  point_in_plot(tab, garden, center)
+  tab.pointer_up()
+  develop(tab)
+  above = Point { x: pebble.at.x, y: pebble.at.y - pebble.radius * 3 / 2 }
+  expect is_gray(color_in_plot(tab, garden, pebble.at))
+    and is_gray(color_in_plot(tab, garden, above))
+}
