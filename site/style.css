@@ -49,6 +49,11 @@ aside header, .counts { font-variant-numeric: lining-nums tabular-nums; }
 .clockwise { color: var(--clockwise); }
 .counterclockwise { color: var(--counterclockwise); }
 
+.history { width: 100%; flex: none; overflow: visible; }
+.history polyline { fill: none; stroke: currentColor; stroke-width: 2; stroke-linejoin: round; }
+.history text { fill: currentColor; font-size: 12px; }
+.history .caption { fill: var(--muted-foreground); font-size: 11px; text-anchor: end; }
+
 .slider { display: grid; grid-template-columns: auto 1fr auto; gap: 10px; align-items: center; }
 .buttons { display: grid; grid-auto-flow: column; grid-auto-columns: 1fr; gap: 8px; }
 aside .segmented { display: flex; width: 100%; }

@@ -23,6 +23,8 @@ test "the page counts the spirals and measures the turn" {
   sow_until(tab, 140)
   expect tab.texts(css(".counts dd")) == ["21", "13", "137.5°"]
   expect tab.is_visible("Fibonacci numbers")
+  expect tab.texts(css(".history .clockwise text")) == ["3", "8", "21"]
+  expect tab.texts(css(".history .counterclockwise text")) == ["2", "5", "13"]
 
   // The 13 rows are partway through splitting into 34.
   sow_until(tab, 215)

@@ -1,5 +1,7 @@
 // Says what the contacts show.
+import ./contacts { Hand }
 import ./findings { sequence_of, steady_turn }
+import ./graph { Axes }
 import ./spirals { Pair }
 import ./state
 import ./viewpoint
@@ -27,10 +29,27 @@ pub view Readout() {
         }
       </div>
     </dl>
+    <History/>
   </section>
 }
 
 fn verdict(counts: Pair) -> Text {
   if min(counts.clockwise, counts.counterclockwise) == 0 { return "Too few seeds to count" }
   sequence_of(counts)?.label else "Not a famous pair"
+}
+
+view History() {
+  live axes = Axes.fitting(state.world.garden.diary, state.world.garden.head.seeds_left)
+
+  <svg class="history" viewBox="0 0 {graph.width} {graph.height}" role="img" aria-label="The counts so far">
+    for hand in Hand.all {
+      <g class={if hand == :clockwise { "clockwise" } else { "counterclockwise" }}>
+        <polyline points={@axes.line(state.world.garden.diary, hand)}/>
+        for index, label in @axes.labels(state.world.garden.diary, hand) key index {
+          <text x={label.x} y={label.y}>{label.count}</text>
+        }
+      </g>
+    }
+    <text class="caption" x={graph.width} y={graph.height - 5.0}>"first seed → last"</text>
+  </svg>
 }
