@@ -33,10 +33,16 @@ main { display: grid; grid-template: 100dvh / minmax(0, 1fr) 380px; }
 .splits::before { color: var(--split); }
 .merges::before { color: var(--merge); }
 
+.hint { position: absolute; inset: auto 64px 12px; width: fit-content; margin: 0 auto; padding: 6px 16px; }
+.hint { border-radius: 16px; background: var(--glass); text-align: center; pointer-events: none; }
+
+.help { width: min(34rem, 92vw); }
+.help h2 { font: 22px var(--font-heading); color: #ffe9b0; }
+
 aside { display: flex; flex-direction: column; gap: 14px; padding: 18px 20px; overflow-y: auto; }
 aside h1 { font-size: 25px; font-weight: 500; color: #ffe9b0; }
-aside h2 { font: 600 11px var(--font-sans); letter-spacing: 0.09em; text-transform: uppercase; }
-aside h2, aside small, aside dt { color: var(--muted-foreground); }
+section h2 { font: 600 11px var(--font-sans); letter-spacing: 0.09em; text-transform: uppercase; }
+section h2, aside small, aside dt { color: var(--muted-foreground); }
 aside section { display: grid; gap: 9px; padding-top: 12px; border-top: 1px solid var(--border); }
 aside header { display: flex; justify-content: space-between; align-items: baseline; }
 aside header, .counts { font-variant-numeric: lining-nums tabular-nums; }
@@ -62,4 +68,7 @@ aside .segmented button { flex: 1; padding-inline: 4px; }
 /* On a narrow screen the flower stays at the top, and the panel scrolls below it. */
 @media (max-width: 760px) and (orientation: portrait) {
   main { grid-template: min(110vw, 58dvh) minmax(0, 1fr) / minmax(0, 1fr); height: 100dvh; }
+  .lenses { top: 6px; left: 50%; translate: -50% 0; }
+  .legend { inset: auto auto 6px 6px; padding: 3px 8px; font-size: 11px; }
+  .hint { display: none; }
 }

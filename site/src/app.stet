@@ -1,9 +1,10 @@
 import ./controls { PacketControls, SowingControls }
+import ./keys { Help }
 import ./readout { Readout }
 import ./stage { Stage }
 
 view Page() {
-  <main class="dark">
+  <main class="dark" on.keydown={keys.press(event)}>
     <Stage/>
     <aside>
       <hgroup>
@@ -13,6 +14,7 @@ view Page() {
       <Readout/>
       <SowingControls/>
       <PacketControls/>
+      <Help/>
     </aside>
   </main>
 }

@@ -63,3 +63,22 @@ test "another packet gives other counts" {
   expect tab.is_visible("Lucas numbers")
   expect tab.is_visible("260 placed + 1,240 left = 1,500")
 }
+
+test "the keys work the controls" {
+  tab = open_slowly()
+  sow_until(tab, 12)
+  expect tab.has_text(css(".hint"), "room for one more seed")
+  for key in ["n", "l", "l", "s", "v"] { tab.press(key) }
+  expect placed(tab) == 13 and tab.value("Seed size") == "110"
+  expect tab.attribute("Contacts", "aria-pressed") == "true"
+
+  tab.press("p")
+  expect tab.is_visible("Each seed drops into the lowest notch it can find.")
+  tab.click("How it works")
+  expect tab.is_visible("Swell the coming seeds")
+}
+
+test "no order of clicks breaks the page" {
+  set_time_limit(3m)
+  open_slowly().run_random_steps(80)
+}

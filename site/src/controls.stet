@@ -2,7 +2,7 @@
 import icons { Icon }
 import ./disc { center }
 import ./lens { Lens }
-import ./packets { Packet }
+import ./packets { Packet, largest_size, smallest_size }
 import ./state
 import ./viewpoint
 import ./world { Pace }
@@ -23,8 +23,8 @@ pub view SowingControls() {
       <input
         type="range"
         aria-label="Seed size"
-        min="40"
-        max="200"
+        min={smallest_size}
+        max={largest_size}
         value={@size}
         on.input={state.set_seed_size(value)}
       />

@@ -12,8 +12,11 @@ pub table Packet | label: Str    | count: Size | alike: Int | about: Str {
   peas           | "Peas"        | 800         | 800        | "Every seed is the same size."
 }
 
+pub const smallest_size = 40
+pub const largest_size = 200
+
 // A percentage of the size that a seed has in its packet.
-pub type Percent = Int where 40 <= it <= 200
+pub type Percent = Int where smallest_size <= it <= largest_size
 
 // The first seed is equally low all around the tip, and the search has to try that whole circle. So
 // a packet starts small.

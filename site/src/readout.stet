@@ -41,7 +41,12 @@ fn verdict(counts: Pair) -> Text {
 view History() {
   live axes = Axes.fitting(state.world.garden.diary, state.world.garden.head.seeds_left)
 
-  <svg class="history" viewBox="0 0 {graph.width} {graph.height}" role="img" aria-label="The counts so far">
+  <svg
+    class="history"
+    viewBox="0 0 {graph.width} {graph.height}"
+    role="img"
+    aria-label="The counts so far"
+  >
     for hand in Hand.all {
       <g class={if hand == :clockwise { "clockwise" } else { "counterclockwise" }}>
         <polyline points={@axes.line(state.world.garden.diary, hand)}/>

@@ -7,6 +7,7 @@ import ./art/scene
 import ./contacts { Hand }
 import ./controls { LensPicker }
 import ./framing { most_zoom }
+import ./hints { hint }
 import ./numbering { labels }
 import ./state
 import ./viewpoint
@@ -57,6 +58,7 @@ pub view Stage() {
       <li class="splits">"A row splits"</li>
       <li class="merges">"Rows merge"</li>
     </ul>
+    <p class="hint">{hint(state.world, viewpoint.focus)}</p>
     <buttons.Buttons
       can_zoom_in={viewpoint.framing.zoom.scale < most_zoom}
       can_zoom_out={viewpoint.framing.zoom.scale > 1.0}

@@ -1,5 +1,5 @@
-// Draws the pebbles, which are speckled granite with a vein of quartz.
-import shading { Quad, Rgba, Vec2, abs, direction, noise, random, smoothstep, srgb }
+// Draws the pebbles, which are speckled granite with bands of quartz.
+import shading { Quad, Rgba, Vec2, direction, noise, random, smoothstep, srgb, vec2 }
 import ./light { coverage, dome, lit, over_shadow, sunward }
 import ../disc { Disc }
 import ../framing { Framing }
@@ -23,10 +23,11 @@ pub fn Pebble.quad(self) -> Quad { Quad.square(@at, @radius * 1.5) }
 pub fn Pebble.color_at(self, at: Vec2, pixel_size: F32) -> Rgba {
   offset = (at - @at) / @radius
   speckles = 0.6 + noise(offset * 3 + @grain) * 0.35 + noise(offset * 16 + @grain) * 0.3
-  from_vein = offset.dot(direction(@grain)) - 0.4 + noise(offset * 2 + @grain) * 0.3
-  stone = (granite * speckles).mix(quartz, smoothstep(0.08, 0.03, abs(from_vein)) * 0.8)
+  layers =
+    noise(vec2(offset.dot(direction(@grain)) * 5 + noise(offset * 3 + @grain) * 0.5 + 20, @grain))
+  stone = granite.mix(quartz, smoothstep(0.55, 0.9, layers) * 0.5) * speckles
   over_shadow(
-    lit(stone, dome(offset), 0.06),
+    lit(stone, dome(offset * offset.length()), 0.04),
     coverage((offset.length() - 1) * @radius, pixel_size),
     smoothstep(1.3, 0.8, (offset + sunward * 0.18).length()) * 0.8,
   )
