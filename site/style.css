@@ -37,6 +37,7 @@ main { display: grid; grid-template: 100dvh / minmax(0, 1fr) 380px; }
 .hint { border-radius: 16px; background: var(--glass); text-align: center; pointer-events: none; }
 
 .help { width: min(34rem, 92vw); }
+.help p { color: inherit; }
 .help h2 { font: 22px var(--font-heading); color: #ffe9b0; }
 
 aside { display: flex; flex-direction: column; gap: 14px; padding: 18px 20px; overflow-y: auto; }
@@ -55,7 +56,7 @@ aside header, .counts { font-variant-numeric: lining-nums tabular-nums; }
 .clockwise { color: var(--clockwise); }
 .counterclockwise { color: var(--counterclockwise); }
 
-.history { width: 100%; flex: none; overflow: visible; }
+.history { width: 100%; overflow: visible; border-radius: 4px; background: rgb(255 255 255 / 0.035); }
 .history polyline { fill: none; stroke: currentColor; stroke-width: 2; stroke-linejoin: round; }
 .history text { fill: currentColor; font-size: 12px; }
 .history .caption { fill: var(--muted-foreground); font-size: 11px; text-anchor: end; }

@@ -55,6 +55,8 @@ view History() {
         }
       </g>
     }
-    <text class="caption" x={graph.width} y={graph.height - 5.0}>"first seed → last"</text>
+    <text class="caption" x={graph.width - 6.0} y={graph.height - 6.0}>
+      "the counts, from first seed to last"
+    </text>
   </svg>
 }

@@ -10,9 +10,12 @@ pub table Pace | label: Str | speed: F64 {
   hurry        | "Hurry"    | 4.0
 }
 
+// This many seeds come slowly enough to follow one by one.
+pub const slow_seeds = 36
+
 // `laid_at` has the time at which each disc was laid. `span` is the length in the plot that's drawn
 // as the radius of the flower's face, and follows the edge of the seeds smoothly. `next_seed` is
-// only worked out during a pause.
+// only worked out when there's time to look at it.
 pub type World {
   pub pace: Pace = :grow,
   pub readonly seed_size: Percent = 100,
@@ -50,11 +53,11 @@ pub fn World.step(edit self, seconds: F64) {
     @seeds_due -= 1.0
   }
 
-  @next_seed = if @pace == :pause { @next_seed else @garden.next_seed(@seed_size) } else { none }
+  is_slow = @pace == :pause or (@pace == :grow and @garden.head.seeds_placed() < slow_seeds)
+  @next_seed = if is_slow { @next_seed else @garden.next_seed(@seed_size) } else { none }
   @span *= (span_for(@garden) / @span).pow(1.0 - (-5.0 * seconds).exp())
 }
 
-// The first seeds come slowly enough to follow one by one.
 fn World.seeds_a_second(self) -> F64 { min(1.5 + F64(@garden.head.seeds_placed()) / 12.0, 20.0) }
 
 pub fn World.sow(edit self) {

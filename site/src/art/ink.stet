@@ -6,7 +6,7 @@ import ../contacts { Contact, Hand }
 import ../focus { Focus }
 import ../framing { Framing }
 import ../lens { Lens }
-import ../world { World }
+import ../world { World, slow_seeds }
 
 pub data Stroke { from: Vec2, to: Vec2, radius: F32, color: Rgb }
 
@@ -16,10 +16,12 @@ pub fn strokes(world: World, lens: Lens, focus: Focus, framing: Framing) -> List
     else => net(world, lens, 1) + if lens == :flower { tour(world) } else { [] }
   }
 
+  // Lines stop thickening once the seeds are this large, so that a close look isn't all ink.
+  large_seed = F32(13.0 / framing.pixels_per_unit())
   lines.map(line => {
     inner = world.garden.head.discs[line.contact.inner]
     outer = world.garden.head.discs[line.contact.outer]
-    radius = framing.length(F64(min(inner.radius, outer.radius))) * line.weight
+    radius = min(framing.length(F64(min(inner.radius, outer.radius))), large_seed) * line.weight
     Stroke { from: framing.place(inner.at), to: framing.place(outer.at), radius, color: line.color }
   })
 }
@@ -54,7 +56,8 @@ fn tour(world: World) -> List<Line> {
   if world.pace is :pause | :rewind { return [] }
   visit = (world.time / tour_seconds).floor()
   progress = F32(world.time / tour_seconds - visit)
-  seed = max(world.newest_at(visit * tour_seconds) - visit.to_int_clamped() % 30, 0)
+  seed = world.newest_at(visit * tour_seconds) - visit.to_int_clamped() % 30
+  if seed < slow_seeds { return [] }
   spotlight(world, :flower, seed).map(line => {
     height = world.garden.spirals.junctions[line.contact.inner].height / world.span
     arrival = smoothstep(0, 0.04, progress - F32(height) * 0.3)
