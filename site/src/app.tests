@@ -1,84 +1,155 @@
-import test_tabs { BrowserTab, css, open_tab, wait }
-import ./looking { placed, sow_until }
+import test_tabs { css, wait }
+import ./disc { Disc, Point, center }
+import ./looking {
+  color_in_picture, color_in_plot, develop, has_hoop, is_gray, point_in_plot, is_blue, is_dark,
+  is_mint, is_rose, is_warm, open_with_gpu, sow_until, sunflower,
+}
 
 with test_tabs
 
-test "a browser with no GPU is told so" {
-  tab = open_tab("/")
-  wait(100ms)
-  expect tab.is_visible("This page needs WebGPU to draw the flower.")
-}
-
-fn open_slowly() -> BrowserTab {
-  tab = open_tab("/")
-  tab.set_frame_rate(20)
-  tab
-}
-
-test "the page counts the spirals and measures the turn" {
+test "the first seeds lie on a dark face, among golden petals in a green field" {
   set_time_limit(2m)
-  tab = open_slowly()
-  expect tab.is_visible("Too few seeds to count") and tab.is_visible("no steady turn")
+  tab = open_with_gpu()
+  develop(tab)
+  expect [-0.15, 0.0, 0.15].any(x => is_warm(color_in_picture(tab, x, 0.15)))
+  expect is_dark(color_in_picture(tab, 0.85, 0.0))
+  expect [-0.1, 0.0, 0.1].count(x => color_in_picture(tab, x, -1.17).r > 190) >= 2
 
-  sow_until(tab, 140)
-  expect tab.texts(css(".counts dd")) == ["21", "13", "137.5°"]
-  expect tab.is_visible("Fibonacci numbers")
-  expect tab.texts(css(".history .clockwise text")) == ["3", "8", "21"]
-  expect tab.texts(css(".history .counterclockwise text")) == ["2", "5", "13"]
-
-  // The 13 rows are partway through splitting into 34.
-  sow_until(tab, 215)
-  expect tab.is_visible("Not a famous pair")
+  field = color_in_picture(tab, -1.4, -1.35)
+  expect field.g > max(field.r, 30)
 }
 
-test "the tally follows seeds out of the packet and back in" {
-  tab = open_slowly()
-  sow_until(tab, 12)
-  wait(2s)
-  expect tab.is_visible("12 placed + 1,588 left = 1,600")
-  tab.click("Rewind")
+test "the flower is drawn again when a lost GPU comes back" {
+  set_time_limit(2m)
+  tab = open_with_gpu()
+  wait(1s)
+  tab.lose_gpu(missing_for: 1s)
   wait(3s)
-  expect tab.is_visible("0 placed + 1,600 left = 1,600")
+  develop(tab)
+  expect is_warm(color_in_picture(tab, 0.0, -1.17))
 }
 
-test "the coming seeds ease toward the size that's chosen" {
-  tab = open_slowly()
-  sow_until(tab, 24)
-  tab.type("Seed size", "105")
-  expect tab.is_visible("100% → 105%")
-  tab.click("One more seed")
-  expect tab.is_visible("103% → 105%")
-  tab.click("One more seed")
-  expect tab.is_visible("105%")
-  tab.click("Start over")
-  expect tab.is_visible("100%") and placed(tab) <= 1
-}
-
-test "another packet gives other counts" {
-  set_time_limit(2m)
-  tab = open_slowly()
-  tab.type("Kind of seed", "Seven alike")
-  sow_until(tab, 260)
-  expect tab.texts(css(".counts dd"))[..2] == ["18", "29"]
-  expect tab.is_visible("Lucas numbers")
-  expect tab.is_visible("260 placed + 1,240 left = 1,500")
-}
-
-test "the keys work the controls" {
-  tab = open_slowly()
-  sow_until(tab, 12)
-  expect tab.has_text(css(".hint"), "room for one more seed")
-  for key in ["n", "l", "l", "s", "v"] { tab.press(key) }
-  expect placed(tab) == 13 and tab.value("Seed size") == "110"
-  expect tab.attribute("Contacts", "aria-pressed") == "true"
-
-  tab.press("p")
-  expect tab.is_visible("Each seed drops into the lowest notch it can find.")
-  tab.click("How it works")
-  expect tab.is_visible("Swell the coming seeds")
-}
-
-test "no order of clicks breaks the page" {
+test "each seed is drawn in its place, and painted only if a count changes there" {
   set_time_limit(3m)
-  open_slowly().run_random_steps(80)
+  tab = open_with_gpu()
+  sow_until(tab, 240)
+  tab.type("Seed size", "200")
+  sow_until(tab, 340)
+  develop(tab)
+
+  var garden = sunflower(240), splits = 0, merges = 0
+  for _ in 0..100 { garden.sow(200) }
+  for index in 130..=340 by 2 {
+    junction = garden.spirals.junctions[index]
+    color = color_in_plot(tab, garden, garden.head.discs[index].at)
+    gain = junction.gain(:clockwise) + junction.gain(:counterclockwise)
+    if gain == 0 or junction.height > garden.latest().rim {
+      expect is_warm(color)
+    } else if gain > 0 {
+      expect is_mint(color)
+      splits += 1
+    } else {
+      expect is_rose(color)
+      merges += 1
+    }
+  }
+
+  expect splits > 0 and merges > 0
+}
+
+test "contacts and rows are gold if they run clockwise, and blue if they run the other way" {
+  set_time_limit(3m)
+  (tab, garden) = (open_with_gpu(), sunflower(40))
+  sow_until(tab, 40)
+  tab.click("Contacts")
+  develop(tab)
+  for contact in garden.spirals.contacts[60..] {
+    (from, to) = (garden.head.discs[contact.inner].at, garden.head.discs[contact.outer].at)
+    color = color_in_plot(tab, garden, Point { x: (from.x + to.x) / 2, y: (from.y + to.y) / 2 })
+    expect if contact.hand == :clockwise { is_warm(color) } else { is_blue(color) }
+  }
+
+  tab.click("Other way")
+  develop(tab)
+  expect garden.head.discs[34..].all(seed => is_blue(color_in_plot(tab, garden, seed.at)))
+}
+
+test "a pause shows where the next seed will go" {
+  set_time_limit(3m)
+  (tab, garden) = (open_with_gpu(), sunflower(30))
+  sow_until(tab, 30)
+  develop(tab)
+  expect has_hoop(tab, garden, sunflower(31).head.discs[31])
+}
+
+test "pointing beside the seeds offers a pebble, and a click wedges it in" {
+  set_time_limit(3m)
+  (tab, garden) = (open_with_gpu(), sunflower(100))
+  sow_until(tab, 100)
+  goal = Point { x: -400_000, y: 330_000 }
+  pebble = garden.next_pebble(goal) else panic("there's room")
+  point_in_plot(tab, garden, goal)
+  develop(tab)
+  expect has_hoop(tab, garden, pebble)
+  expect not is_gray(color_in_plot(tab, garden, pebble.at))
+
+  tab.pointer_down()
+  tab.pointer_up()
+  develop(tab)
+  expect is_gray(color_in_plot(tab, garden, pebble.at))
+  expect tab.is_visible("100 placed + 1,500 left = 1,600")
+}
+
+test "pointing at a seed traces its spirals, and counts those that cross its ring" {
+  set_time_limit(3m)
+  (tab, garden) = (open_with_gpu(), sunflower(260))
+  sow_until(tab, 260)
+  seed = garden.head.discs[150]
+  point_in_plot(tab, garden, seed.at)
+  develop(tab)
+  expect tab.is_visible("On your ring") and tab.texts(css(".counts dd"))[..2] == ["21", "13"]
+  expect has_hoop(tab, garden, Disc { at: center, radius: seed.height().to_int_clamped() })
+
+  // Where there are 13 spirals, each goes through every 13th seed.
+  expect is_blue(color_in_plot(tab, garden, garden.head.discs[150 + 13].at))
+  expect not is_blue(color_in_plot(tab, garden, garden.head.discs[150 + 14].at))
+
+  tab.click("Other way")
+  wait(100ms)
+  expect tab.is_visible("At the rim") and tab.count(css(".numbers text")) == 34
+  point_in_plot(tab, garden, seed.at)
+  expect tab.texts(css(".numbers text")).last() == "13"
+}
+
+test "zooming in magnifies the picture, and dragging moves it" {
+  set_time_limit(3m)
+  (tab, garden) = (open_with_gpu(), sunflower(30))
+  sow_until(tab, 30)
+  pebble = garden.next_pebble(center) else panic("there's room")
+  tab.click("Wedge in a pebble")
+  tab.click("Zoom in")
+
+  // The zoom doubles the pebble's distance from the middle, and the drag brings it back.
+  point_in_plot(tab, garden, pebble.at)
+  tab.pointer_down()
+  point_in_plot(tab, garden, center)
+  tab.pointer_up()
+  develop(tab)
+  above = Point { x: pebble.at.x, y: pebble.at.y - pebble.radius * 3 / 2 }
+  expect is_gray(color_in_plot(tab, garden, pebble.at))
+    and is_gray(color_in_plot(tab, garden, above))
+}
+
+test "on a phone, a tap among the seeds counts there, and nothing spills off the screen" {
+  set_time_limit(3m)
+  tab = open_with_gpu()
+  tab.resize(390, 800)
+  sow_until(tab, 140)
+  develop(tab)
+  box = tab.bounding_box(css("canvas"))
+  expect box.width == 390.0 and not tab.overflows_horizontally(css("aside"))
+
+  tab.finger_down(css("canvas"), 195.0 + 45.0, box.height / 2.0)
+  tab.finger_up()
+  expect tab.is_visible("On your ring") and tab.texts(css(".counts dd"))[..2] == ["8", "13"]
 }

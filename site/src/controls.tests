@@ -1,0 +1,84 @@
+import test_tabs { BrowserTab, css, open_tab, wait }
+import ./looking { placed, sow_until }
+
+with test_tabs
+
+test "a browser with no GPU is told so" {
+  tab = open_tab("/")
+  wait(100ms)
+  expect tab.is_visible("This page needs WebGPU to draw the flower.")
+}
+
+fn open_slowly() -> BrowserTab {
+  tab = open_tab("/")
+  tab.set_frame_rate(20)
+  tab
+}
+
+test "the page counts the spirals and measures the turn" {
+  set_time_limit(2m)
+  tab = open_slowly()
+  expect tab.is_visible("Too few seeds to count") and tab.is_visible("no steady turn")
+
+  sow_until(tab, 140)
+  expect tab.texts(css(".counts dd")) == ["21", "13", "137.5°"]
+  expect tab.is_visible("Fibonacci numbers")
+  expect tab.texts(css(".history .clockwise text")) == ["3", "8", "21"]
+  expect tab.texts(css(".history .counterclockwise text")) == ["2", "5", "13"]
+
+  // The 13 rows are partway through splitting into 34.
+  sow_until(tab, 215)
+  expect tab.is_visible("Not a famous pair")
+}
+
+test "the tally follows seeds out of the packet and back in" {
+  tab = open_slowly()
+  sow_until(tab, 12)
+  wait(2s)
+  expect tab.is_visible("12 placed + 1,588 left = 1,600")
+  tab.click("Rewind")
+  wait(3s)
+  expect tab.is_visible("0 placed + 1,600 left = 1,600")
+}
+
+test "the coming seeds ease toward the size that's chosen" {
+  tab = open_slowly()
+  sow_until(tab, 24)
+  tab.type("Seed size", "105")
+  expect tab.is_visible("100% → 105%")
+  tab.click("One more seed")
+  expect tab.is_visible("103% → 105%")
+  tab.click("One more seed")
+  expect tab.is_visible("105%")
+  tab.click("Start over")
+  expect tab.is_visible("100%") and placed(tab) <= 1
+}
+
+test "another packet gives other counts" {
+  set_time_limit(2m)
+  tab = open_slowly()
+  tab.type("Kind of seed", "Seven alike")
+  sow_until(tab, 260)
+  expect tab.texts(css(".counts dd"))[..2] == ["18", "29"]
+  expect tab.is_visible("Lucas numbers")
+  expect tab.is_visible("260 placed + 1,240 left = 1,500")
+}
+
+test "the keys work the controls" {
+  tab = open_slowly()
+  sow_until(tab, 12)
+  expect tab.has_text(css(".hint"), "room for one more seed")
+  for key in ["n", "l", "l", "s", "v"] { tab.press(key) }
+  expect placed(tab) == 13 and tab.value("Seed size") == "110"
+  expect tab.attribute("Contacts", "aria-pressed") == "true"
+
+  tab.press("p")
+  expect tab.is_visible("Each seed drops into the lowest notch it can find.")
+  tab.click("How it works")
+  expect tab.is_visible("Swell the coming seeds")
+}
+
+test "no order of clicks breaks the page" {
+  set_time_limit(3m)
+  open_slowly().run_random_steps(80)
+}
