@@ -19,6 +19,7 @@ pub type Garden {
   pub readonly spirals: Spirals,
   pub readonly diary: List<Entry>,
 }
+  claim @head.starting_count == @packet.count
 
 pub fn Garden.new(packet: Packet) -> Garden {
   head = Head(packet.count)

@@ -1,5 +1,5 @@
 // The flower head, and the packet that its seeds come from. No other module can change either.
-import ./disc { Disc, Kind, Point, Radius, center, distance_squared }
+import ./disc { Disc, Kind, Point, Radius, center, distance_squared, fits }
 import ./room { has_no_room, is_nearest_room, nearest_room }
 
 // `discs` are in the order that they were laid. The first is the tip, which has no size. It keeps
@@ -18,6 +18,13 @@ pub type Head {
 spec fn are_apart(a: Disc, b: Disc) -> Bool {
   (across, down, reach) = (a.at.x - b.at.x, a.at.y - b.at.y, a.radius + b.radius)
   across * across + down * down >= reach * reach
+}
+
+// The search and its claims share `fits` and `distance_squared`. If `fits` were too strict, a seed
+// could pass over a notch that had room, and both would agree. So this pins down what they mean.
+pub proof fn only_an_overlap_rules_a_place_out(discs: [Disc], seed: Disc) {
+  claim fits(discs, seed.at, seed.radius) == every disc in discs { are_apart(disc, seed) }
+  claim distance_squared(center, seed.at) == seed.at.x * seed.at.x + seed.at.y * seed.at.y
 }
 
 // One disc was added, as near to the goal as it could be, and the rest stayed where they were.
