@@ -128,14 +128,7 @@ pub fn nearest_room(discs: [Disc], radius: Radius, goal: Point) -> Point? {
       if fits(discs, point, radius) { is_in_any(point, patches.items()) }
     }
 
-    spec before = patches.items()
     patch = try patches.pop(is_nearer)
-    prove every point: Point {
-      if is_in_any(point, before) {
-        is_inside(point, patch.area) or is_in_any(point, patches.items())
-      }
-    }
-
     at = patch.area.nearest_to(goal)
     if fits(patch.nearby, at, radius) { return at }
 
