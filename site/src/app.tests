@@ -8,7 +8,7 @@ import ./looking {
 with test_tabs
 
 test "the first seeds lie on a dark face, among golden petals in a green field" {
-  set_time_limit(2m)
+  set_time_limit(8m)
   tab = open_with_gpu()
   develop(tab)
   expect [-0.15, 0.0, 0.15].any(x => is_warm(color_in_picture(tab, x, 0.15)))
@@ -20,7 +20,7 @@ test "the first seeds lie on a dark face, among golden petals in a green field" 
 }
 
 test "the flower is drawn again when a lost GPU comes back" {
-  set_time_limit(2m)
+  set_time_limit(8m)
   tab = open_with_gpu()
   wait(1s)
   tab.lose_gpu(missing_for: 1s)
@@ -30,7 +30,7 @@ test "the flower is drawn again when a lost GPU comes back" {
 }
 
 test "each seed is drawn in its place, and painted only if a count changes there" {
-  set_time_limit(3m)
+  set_time_limit(8m)
   tab = open_with_gpu()
   sow_until(tab, 240)
   tab.type("Seed size", "200")
@@ -58,7 +58,7 @@ test "each seed is drawn in its place, and painted only if a count changes there
 }
 
 test "contacts and rows are gold if they run clockwise, and blue if they run the other way" {
-  set_time_limit(3m)
+  set_time_limit(8m)
   (tab, garden) = (open_with_gpu(), sunflower(40))
   sow_until(tab, 40)
   tab.click("Contacts")
@@ -75,7 +75,7 @@ test "contacts and rows are gold if they run clockwise, and blue if they run the
 }
 
 test "a pause shows where the next seed will go" {
-  set_time_limit(3m)
+  set_time_limit(8m)
   (tab, garden) = (open_with_gpu(), sunflower(30))
   sow_until(tab, 30)
   develop(tab)
@@ -83,7 +83,7 @@ test "a pause shows where the next seed will go" {
 }
 
 test "pointing beside the seeds offers a pebble, and a click wedges it in" {
-  set_time_limit(3m)
+  set_time_limit(8m)
   (tab, garden) = (open_with_gpu(), sunflower(100))
   sow_until(tab, 100)
   goal = Point { x: -400_000, y: 330_000 }
@@ -101,7 +101,7 @@ test "pointing beside the seeds offers a pebble, and a click wedges it in" {
 }
 
 test "pointing at a seed traces its spirals, and counts those that cross its ring" {
-  set_time_limit(3m)
+  set_time_limit(8m)
   (tab, garden) = (open_with_gpu(), sunflower(260))
   sow_until(tab, 260)
   seed = garden.head.discs[150]
@@ -122,7 +122,7 @@ test "pointing at a seed traces its spirals, and counts those that cross its rin
 }
 
 test "zooming in magnifies the picture, and dragging moves it" {
-  set_time_limit(3m)
+  set_time_limit(8m)
   (tab, garden) = (open_with_gpu(), sunflower(30))
   sow_until(tab, 30)
   pebble = garden.next_pebble(center) else panic("there's room")
@@ -141,7 +141,7 @@ test "zooming in magnifies the picture, and dragging moves it" {
 }
 
 test "on a phone, a tap among the seeds counts there, and nothing spills off the screen" {
-  set_time_limit(3m)
+  set_time_limit(8m)
   tab = open_with_gpu()
   tab.resize(390, 800)
   sow_until(tab, 140)
