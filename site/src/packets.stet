@@ -1,4 +1,4 @@
-// The packets on the shelf. They differ in nothing but the sizes of their seeds.
+// The packets on the shelf. They differ only in the sizes and number of their seeds.
 import shading
 import ./disc { Radius, largest_radius }
 
