@@ -36,7 +36,7 @@ These are **only tested**:
 - **The center is a point that no seed may cover,** so the first two seeds meet there and make the first notches.
 - **An old hole is a notch too.** Seeds that have shrunk far enough fill the holes before they go back to the rim, and their contacts are counted and painted like any others.
 - **No spiral runs through a pebble,** and a seed that touches three discs is taken to rest on the outer two.
-- **The rim's count is taken about a seed's width in,** where the contacts are complete.
+- **The rim's count is taken about a seed's width in,** where the contacts are complete: even the smallest seed that's still to come couldn't touch one that's inside the rim. That goes by where the slider stands. Moving it down afterward can send seeds into holes inside the rim, and the counts and the paint there then change with the contacts. The graph keeps what was counted at the time.
 
 ## The code
 

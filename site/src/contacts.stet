@@ -1,5 +1,5 @@
 // Finds the seeds that a seed rests on. Each such contact is one step of a spiral.
-import ./disc { Disc, center, distance_squared }
+import ./disc { Disc, Radius, center, distance_squared }
 
 // The way that a spiral turns on the screen, as it's followed outward.
 pub type Hand = clockwise | counterclockwise
@@ -9,8 +9,10 @@ pub data Contact { inner: Size, outer: Size, hand: Hand }
 
 // Places are whole numbers, so discs that touch can still be a hair apart. On a side that's nearly
 // level, the lowest whole point can be some way along the curve, hence the square root.
+pub fn allowance(radius: Radius) -> Int { radius.isqrt() / 2 + 2 }
+
 pub fn touches(disc: Disc, newer: Disc) -> Bool {
-  reach = disc.radius + newer.radius + newer.radius.isqrt() / 2 + 2
+  reach = disc.radius + newer.radius + allowance(newer.radius)
   distance_squared(disc.at, newer.at) <= reach * reach
 }
 

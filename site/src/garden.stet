@@ -1,7 +1,8 @@
 // Grows a head from a packet, and keeps a diary of the spiral counts at its rim.
 import ./disc { Disc, Point, Radius, center, largest_radius }
 import ./head { Head }
-import ./packets { Packet, Percent }
+import ./packets { Packet, Percent, eased }
+import ./rim { buried_ring }
 import ./room { nearest_room }
 import ./spirals { Pair, Spirals }
 
@@ -59,30 +60,13 @@ pub fn Garden.sow(edit self, wanted: Percent) {
   @spirals.follow(@head.discs)
   seed = @head.discs[@head.discs.size - 1]
   edge = max(before.edge, seed.height() + F64(seed.radius))
-  rim = max(before.rim, @lowest_in_reach_of(seed) - 1.0)
+  smallest = @packet.smallest_after(@head.seeds_placed(), scale, wanted)
+  rim = max(before.rim, buried_ring(@head.discs, smallest) else before.rim)
   @diary.push(Entry { scale, edge, rim, counts: @spirals.counts_at(rim) })
 }
 
-// A lap of the rim takes about three times the square root of the seeds placed. So the size can
-// change by about half in a lap, however large the head is.
 fn Garden.next_scale(self, wanted: Percent) -> F64 {
-  (scale, step) = (@latest().scale, 1.0 + 0.15 / F64(@head.seeds_placed() + 1).sqrt())
-  (F64(wanted) / 100.0).clamp(scale / step, scale * step)
-}
-
-// The height of the lowest seed that another like this one could still touch. Any farther out, a
-// count would miss the contacts that are yet to be made.
-fn Garden.lowest_in_reach_of(self, seed: Disc) -> F64 {
-  underside = seed.height() - F64(seed.radius)
-  var lowest = seed.height()
-  for index, disc in @head.discs {
-    height = @spirals.junctions[index].height
-    if disc.kind == :seed and height + F64(disc.radius) >= underside {
-      lowest = min(lowest, height)
-    }
-  }
-
-  lowest
+  eased(@latest().scale, @head.seeds_placed(), wanted)
 }
 
 pub fn Garden.wedge(edit self, goal: Point) {

@@ -34,6 +34,25 @@ pub fn Packet.radius(self, placed: Int, scale: F64) -> Radius {
   (natural * scale).to_int_clamped(1, largest_radius)
 }
 
+// The scale of the seed that follows `placed` others, if the last had this one. A lap of the rim
+// takes about three times the square root of the seeds placed. So the size can change by about half
+// in a lap, however large the head is.
+pub fn eased(scale: F64, placed: Int, wanted: Percent) -> F64 {
+  step = 1.0 + 0.15 / F64(placed + 1).sqrt()
+  (F64(wanted) / 100.0).clamp(scale / step, scale * step)
+}
+
+// The radius of the smallest seed that's still to come, if the wanted size stays as it is.
+pub fn Packet.smallest_after(self, placed: Int, last_scale: F64, wanted: Percent) -> Radius {
+  var smallest: Radius = largest_radius, scale = last_scale
+  for earlier in placed..@count {
+    scale = eased(scale, earlier, wanted)
+    smallest = min(smallest, @radius(earlier, scale))
+  }
+
+  smallest
+}
+
 // Seeds grow quickly at first, and then as the square root of their number. The head outgrows them
 // only slowly, which gives each set of rows time to settle before it has to split.
 fn growth(number: F64) -> F64 { 8200.0 * number.sqrt() * number / (number + 40.0) }

@@ -1,0 +1,31 @@
+// Finds how far out the contacts are complete. Any farther, a count would miss those that are yet to
+// be made.
+import ./contacts { allowance }
+import ./disc { Disc, Radius, center }
+import ./room { nearest_room }
+
+// A ring inside which no coming seed can touch another, if none is smaller than this. The last disc
+// has to be a seed that has just been sown. It's none if the rim should stay where it is for now.
+pub fn buried_ring(discs: [Disc], smallest: Radius) -> F64? {
+  // A larger seed can't reach as deep as a smaller one, so only the smallest needs to be tried.
+  newest = discs[discs.size - 1]
+  if newest.radius <= smallest { return ring_under(discs, newest) }
+
+  // Trying it takes as long as sowing it, so that's done only about a dozen times in a lap.
+  if discs.size % (discs.size.isqrt() / 4 + 1) != 0 { return none }
+  ring_under(discs, Disc { at: try nearest_room(discs, smallest, center), radius: smallest })
+}
+
+// The ring just inside the lowest seed that a disc as low as this one could touch.
+fn ring_under(discs: [Disc], deepest: Disc) -> F64 {
+  underside = deepest.height() - F64(deepest.radius + allowance(deepest.radius))
+  var lowest = deepest.height()
+  for disc in discs {
+    height = disc.height()
+    if disc.kind == :seed and height + F64(disc.radius) >= underside {
+      lowest = min(lowest, height)
+    }
+  }
+
+  lowest - 1.0
+}
