@@ -4,7 +4,7 @@ A flower head that grows by one rule: each seed settles as near to the center as
 
     stet run    # serves the page, for a browser that has WebGPU
 
-- **Shrink or swell** the coming seeds. A seed is painted green where a row splits or begins, and pink where one merges or ends.
+- **Shrink or swell** the coming seeds. A seed is painted green where a row splits or begins, and pink where one merges or ends. One that splits a row one way and merges rows the other is half green and half pink. A view of the rows that run one way paints only their changes.
 - **Wedge in a pebble** by clicking beside the seeds, and see whether the pattern heals. There are forty.
 - **Point at a seed** to trace its spirals, and to count those that cross a ring there.
 - **Change the view** to see the contacts, or the rows that run one way, numbered so that a class can check the count. Zoom in as far as the first seed.

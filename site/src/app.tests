@@ -1,8 +1,9 @@
 import test_tabs { css, wait }
 import ./disc { Disc, Point, center }
+import ./contacts { Hand }
 import ./looking {
-  color_in_picture, color_in_plot, develop, has_hoop, is_gray, point_in_plot, is_blue, is_dark,
-  is_mint, is_rose, is_warm, open_with_gpu, sow_until, sunflower,
+  color_in_picture, color_in_plot, develop, grown, has_hoop, is_gray, point_in_plot, is_blue,
+  is_dark, is_mint, is_rose, is_warm, open_with_gpu, sow_until, sunflower,
 }
 
 with test_tabs
@@ -42,19 +43,44 @@ test "each seed is drawn in its place, and painted only if a count changes there
   for index in 130..=340 by 2 {
     junction = garden.spirals.junctions[index]
     color = color_in_plot(tab, garden, garden.head.discs[index].at)
-    gain = junction.gain(:clockwise) + junction.gain(:counterclockwise)
-    if gain == 0 or junction.height > garden.latest().rim {
+    gains = Hand.all.map(hand => junction.gain(hand))
+    if gains == [0, 0] or junction.height > garden.latest().rim {
       expect is_warm(color)
-    } else if gain > 0 {
+    } else if gains.all(gain => gain >= 0) {
       expect is_mint(color)
       splits += 1
     } else {
-      expect is_rose(color)
+      expect gains.all(gain => gain <= 0) and is_rose(color)
       merges += 1
     }
   }
 
   expect splits > 0 and merges > 0
+}
+
+test "a seed that splits a row one way and merges rows the other is half green and half pink" {
+  set_time_limit(8m)
+  tab = open_with_gpu()
+  tab.type("Kind of seed", "Wild mix")
+  sow_until(tab, 70)
+  develop(tab)
+
+  garden = grown(:wild, 70)
+  (seed, junction) = (garden.head.discs[33], garden.spirals.junctions[33])
+  expect (junction.gain(:clockwise), junction.gain(:counterclockwise)) == (-1, 1)
+  left = Point { ..seed.at, x: seed.at.x - seed.radius / 3 }
+  right = Point { ..seed.at, x: seed.at.x + seed.radius / 3 }
+  expect is_mint(color_in_plot(tab, garden, left)) and is_rose(color_in_plot(tab, garden, right))
+
+  // This view shows only the split. Its rows are drawn over the seed, and hide some of the paint.
+  tab.click("Other way")
+  develop(tab)
+  right_half = [-1, 0, 1].map(step => {
+    at = Point { x: seed.at.x + seed.radius / 2, y: seed.at.y + step * seed.radius / 2 }
+    color_in_plot(tab, garden, at)
+  })
+
+  expect right_half.any(is_mint) and not right_half.any(is_rose)
 }
 
 test "contacts and rows are gold if they run clockwise, and blue if they run the other way" {

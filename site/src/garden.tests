@@ -1,15 +1,10 @@
 import ./contacts { touches }
 import ./disc { center }
 import ./findings { plateaus, steady_turn }
+import ./looking { grown }
 
 fn grow(edit garden: Garden, seeds: Int, size: Percent = 100) {
   for _ in 0..seeds { garden.sow(size) }
-}
-
-fn grown(packet: Packet, seeds: Int) -> Garden {
-  var garden = Garden(packet)
-  grow(edit garden, seeds)
-  garden
 }
 
 fn story(garden: Garden) -> Text {

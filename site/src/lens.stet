@@ -12,18 +12,22 @@ pub table Lens     | label: Str  | hand: Hand? {
 
 pub fn Lens.shows(self, hand: Hand) -> Bool { @hand is none or @hand == hand }
 
-pub type Change = split | merge
+// At a seed that does both, a row splits one way and rows merge the other way.
+pub type Change = split | merge | both
 
 // Beyond the rim, a row that stops hasn't merged. It's only waiting for its next seed.
 pub fn Lens.change_at(self, garden: Garden, index: Size) -> Change? {
   junction = garden.spirals.junctions[index]
   if junction.height > garden.latest().rim { return none }
-  for hand in Hand.all {
-    gain = junction.gain(hand)
-    if @shows(hand) and gain != 0 {
-      return if gain > 0 { :split } else { :merge }
-    }
-  }
+  change_of(
+    Hand.all.any(hand => @shows(hand) and junction.gain(hand) > 0),
+    Hand.all.any(hand => @shows(hand) and junction.gain(hand) < 0),
+  )
+}
 
-  none
+table change_of(splits: Bool, merges: Bool) -> Change? {
+  true  | true  => :both
+  true  | false => :split
+  false | true  => :merge
+  false | false => none
 }

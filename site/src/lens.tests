@@ -1,3 +1,5 @@
+import ./looking { grown }
+
 test "between two plateaus, a seed is painted for each spiral that's gained" {
   var garden = Garden(:sunflower)
   for _ in 0..300 { garden.sow(100) }
@@ -10,4 +12,27 @@ test "between two plateaus, a seed is painted for each spiral that's gained" {
     == List.filled(21, Change.split)
   expect outer.filter_map(index => Lens.counterclockwise.change_at(garden, index)).size == 21
   expect outer.filter_map(index => Lens.clockwise.change_at(garden, index)).is_empty()
+}
+
+test "a seed that splits one way and merges the other shows both, whichever way is which" {
+  garden = grown(:wild, 160)
+  expect Lens.all.filter_map(lens => lens.change_at(garden, 33)) == [:both, :both, :merge, :split]
+  expect Lens.all.filter_map(lens => lens.change_at(garden, 101)) == [:both, :both, :split, :merge]
+}
+
+test "a seed's paint says how the counts differ on rings just inside and outside its middle" {
+  set_time_limit(2m)
+  garden = grown(:wild, 500)
+  for index, disc in garden.head.discs {
+    inside = garden.spirals.counts_at(disc.height() - 0.001)
+    outside = garden.spirals.counts_at(disc.height() + 0.001)
+    is_buried = disc.height() <= garden.latest().rim
+    for lens in Lens.all {
+      steps =
+        Hand.all.filter(hand => lens.shows(hand)).map(hand => outside.of(hand) - inside.of(hand))
+      change = lens.change_at(garden, index)
+      expect (change is some(:split | :both)) == (is_buried and steps.any(step => step > 0))
+      expect (change is some(:merge | :both)) == (is_buried and steps.any(step => step < 0))
+    }
+  }
 }

@@ -2,6 +2,7 @@
 import test_tabs { BrowserTab, TestColor, css, open_blank_tab, wait }
 import ./disc { Disc, Point }
 import ./garden { Garden }
+import ./packets { Packet }
 
 // Drawing in software is slow, so it's left off until there's something to look at.
 pub fn open_with_gpu() -> BrowserTab {
@@ -48,11 +49,13 @@ pub fn color_in_picture(tab: BrowserTab, x: F64, y: F64) -> TestColor {
 }
 
 // The garden that the page should be showing.
-pub fn sunflower(seeds: Int) -> Garden {
-  var garden = Garden(:sunflower)
+pub fn grown(packet: Packet, seeds: Int) -> Garden {
+  var garden = Garden(packet)
   for _ in 0..seeds { garden.sow(100) }
   garden
 }
+
+pub fn sunflower(seeds: Int) -> Garden { grown(:sunflower, seeds) }
 
 fn in_picture(garden: Garden, point: Point) -> (F64, F64) {
   span = garden.latest().edge + 0.6 * F64(garden.seed_radius())

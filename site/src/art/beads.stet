@@ -10,7 +10,8 @@ const throat_brown = srgb(0x8f4a1c)
 const pollen = srgb(0xffc93c)
 
 // `age` is in seconds, and `floret` runs from 0.0 when it has withered to 1.0 when it's fresh.
-pub data Bead { at: Vec2, radius: F32, color: Rgb, age: F32, floret: F32 = 0 }
+// `left` and `right` are the colors of its halves.
+pub data Bead { at: Vec2, radius: F32, left: Rgb, right: Rgb, age: F32, floret: F32 }
 
 pub fn seeds(world: World, lens: Lens, framing: Framing) -> List<Bead> {
   var beads = List<Bead>()
@@ -20,19 +21,23 @@ pub fn seeds(world: World, lens: Lens, framing: Framing) -> List<Bead> {
 
     // A new seed swells into its place, so that it's never seen to overlap another.
     radius = framing.length(F64(disc.radius)) * (1 - 0.8 * exp(-age * 12))
-    var bead = Bead { at, radius, color: dyes.of_husk(at.length()), age }
     if lens.change_at(world.garden, index) is some(change) {
-      bead.color = dyes.of_change(change) * 0.8
-    } else if lens.hand is some(hand) {
-      bead.color = dyes.of_row(hand, world.garden.spirals.junctions[index].rows.of(hand)) * 0.35
-    } else if lens == :contacts {
-      bead.color = dyes.ash
-    } else {
-      depth = (world.garden.latest().edge - disc.height()) / F64(disc.radius)
-      bead.floret = smoothstep(6.5, 3, F32(depth))
+      (left, right) = dyes.of_change(change)
+      beads.push(Bead { at, radius, left: left * 0.8, right: right * 0.8, age, floret: 0 })
+      continue
     }
 
-    beads.push(bead)
+    var color = dyes.of_husk(at.length()), floret: F32 = 0
+    if lens.hand is some(hand) {
+      color = dyes.of_row(hand, world.garden.spirals.junctions[index].rows.of(hand)) * 0.35
+    } else if lens == :contacts {
+      color = dyes.ash
+    } else {
+      depth = (world.garden.latest().edge - disc.height()) / F64(disc.radius)
+      floret = smoothstep(6.5, 3, F32(depth))
+    }
+
+    beads.push(Bead { at, radius, left: color, right: color, age, floret })
   }
 
   beads
@@ -48,7 +53,8 @@ pub fn Bead.color_at(self, at: Vec2, pixel_size: F32) -> Rgba {
   // The husk's stripes run away from the center, and draw together at its ends.
   stripes = cos(across / (1.15 - along * along * 0.7) * 15)
   is_large = smoothstep(5, 20, @radius / pixel_size)
-  husk = @color * (1 + stripes * 0.2 * is_large)
+  color = @left.mix(@right, coverage(@at.x - at.x, pixel_size))
+  husk = color * (1 + stripes * 0.2 * is_large)
 
   // A seed near the edge still has its floret, with five lobes.
   lobes = (0.48 + 0.38 * cos(across.atan2(along + 0.0001) * 2.5).abs()) * @floret
@@ -60,6 +66,6 @@ pub fn Bead.color_at(self, at: Vec2, pixel_size: F32) -> Rgba {
   flash = exp(-@age * 4)
   edge = coverage((offset.length() - 1) * @radius, pixel_size)
   (
-    lit(surface, dome(offset), 0.03 + @color.r * 0.3) * (1 + flash * 2) + pollen * flash.powi(3)
+    lit(surface, dome(offset), 0.03 + color.r * 0.3) * (1 + flash * 2) + pollen * flash.powi(3)
   ).with_alpha(edge)
 }

@@ -16,8 +16,11 @@ const amber = srgb(0xc9781f)
 const warm_shades: List<Rgb> = [srgb(0xc8401c), srgb(0xf07f1a), srgb(0xffc832), srgb(0xfff0c4)]
 const cool_shades: List<Rgb> = [srgb(0x3f55e0), srgb(0x9a72f5), srgb(0x55aaff), srgb(0xdfe9ff)]
 
-pub fn of_change(change: Change) -> Rgb {
-  if change == :split { mint } else { rose }
+// The paint for a seed's left half, and for its right.
+pub table of_change(change: Change) -> (Rgb, Rgb) {
+  :split => (mint, mint)
+  :merge => (rose, rose)
+  :both  => (mint, rose)
 }
 
 pub fn of_hand(hand: Hand) -> Rgb {

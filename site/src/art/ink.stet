@@ -82,7 +82,8 @@ pub fn glows(world: World, lens: Lens, framing: Framing) -> List<Glow> {
   for index, disc in world.garden.head.discs {
     change = lens.change_at(world.garden, index) else continue
     radius = framing.length(F64(disc.radius) * 2.6)
-    found.push(Glow { at: framing.place(disc.at), radius, color: dyes.of_change(change) })
+    (left, right) = dyes.of_change(change)
+    found.push(Glow { at: framing.place(disc.at), radius, color: left.mix(right, 0.5) })
   }
 
   found
