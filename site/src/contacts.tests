@@ -20,6 +20,20 @@ test "a near miss isn't a contact" {
   expect contacts_under([right, left, disc_at(0, -5415)], 2) == []
 }
 
+test "seeds with a radius of 250 touch across a gap of 9, and no more" {
+  expect touches(top, disc_at(0, -5909))
+  expect not touches(top, disc_at(0, -5910))
+}
+
+test "level seeds are joined from the older, and a step straight outward is counterclockwise" {
+  (west, east) = (disc_at(-250, -5000), disc_at(250, -5000))
+  expect contacts_under([west, east], 1) == [Contact { inner: 0, outer: 1, hand: :clockwise }]
+  expect contacts_under([east, west], 1)
+    == [Contact { inner: 0, outer: 1, hand: :counterclockwise }]
+  expect contacts_under([top, disc_at(0, -5900)], 1)
+    == [Contact { inner: 0, outer: 1, hand: :counterclockwise }]
+}
+
 test "no spiral runs through a pebble" {
   expect contacts_under([disc_at(300, -5000, kind: :pebble), left, top], 2)
     == [Contact { inner: 1, outer: 2, hand: :clockwise }]

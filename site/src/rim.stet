@@ -1,5 +1,5 @@
-// Finds how far out the contacts are complete. Any farther, a count would miss those that are yet to
-// be made.
+// Finds how far out the contacts are complete. Any farther, a count would miss those that are yet
+// to be made.
 import ./contacts { allowance }
 import ./disc { Disc, Radius, center }
 import ./room { nearest_room }

@@ -1,0 +1,100 @@
+// Says what the actual contacts of a head are, for the claims to go by. It works from the discs'
+// own places and radii, and calls none of the code that it judges.
+import ./contacts { Contact }
+import ./disc { Disc }
+
+spec fn are_within(a: Disc, b: Disc, gap: Int) -> Bool {
+  (across, down, reach) = (a.at.x - b.at.x, a.at.y - b.at.y, a.radius + b.radius + gap)
+  across * across + down * down <= reach * reach
+}
+
+pub spec fn are_touching(disc: Disc, newer: Disc) -> Bool {
+  are_within(disc, newer, newer.radius.isqrt() / 2 + 2)
+}
+
+// A gap of two units never hides a contact, and one that could be seen never passes for one. No
+// packet's seed has a radius under 150, and a full-grown sunflower's is over 260,000.
+pub proof fn touching_allows_only_for_rounding(disc: Disc, newer: Disc) {
+  claim if are_within(disc, newer, 2) { are_touching(disc, newer) }
+  claim if are_touching(disc, newer) and newer.radius >= 150 {
+    are_within(disc, newer, newer.radius * 6 / 100)
+  }
+
+  claim if are_touching(disc, newer) and newer.radius >= 260_000 {
+    are_within(disc, newer, newer.radius / 1000)
+  }
+}
+
+spec fn height_squared(disc: Disc) -> Int { disc.at.x * disc.at.x + disc.at.y * disc.at.y }
+
+// How far the step from one disc to another goes the way that a clock's hand would move there,
+// times the first one's height. With y running down, a hand that points to (x, y) moves to (-y, x).
+spec fn clockwise_part(from: Disc, to: Disc) -> Int {
+  (to.at.x - from.at.x) * -from.at.y + (to.at.y - from.at.y) * from.at.x
+}
+
+pub spec fn supports(disc: Disc, seed: Disc) -> Bool {
+  disc.kind != :tip and are_touching(disc, seed)
+}
+
+// How far to one side of a seed its point of contact with a disc is.
+pub spec fn lean(seed: Disc, disc: Disc) -> Int {
+  clockwise_part(seed, disc) / (seed.radius + disc.radius + 1)
+}
+
+// Puts the discs that a seed touches in order, from one side of it to the other. Ties go by age.
+pub spec fn comes_first(seed: Disc, earlier: [Disc], a: Int, b: Int) -> Bool {
+  require 0 <= a < earlier.size, 0 <= b < earlier.size
+
+  (first, second) = (lean(seed, earlier[a]), lean(seed, earlier[b]))
+  first < second or (first == second and a <= b)
+}
+
+// A seed rests on the first and the last of the discs that it touches.
+pub spec fn rests_on(seed: Disc, earlier: [Disc], side: Int) -> Bool {
+  if not (0 <= side < earlier.size and supports(earlier[side], seed)) { return false }
+  is_first = every other, disc in earlier {
+    if supports(disc, seed) { comes_first(seed, earlier, side, other) }
+  }
+
+  is_last = every other, disc in earlier {
+    if supports(disc, seed) { comes_first(seed, earlier, other, side) }
+  }
+
+  is_first or is_last
+}
+
+// A contact runs from the lower seed to the higher, or from the older if they're level.
+spec fn runs_outward(contact: Contact, inner: Disc, outer: Disc) -> Bool {
+  (low, high) = (height_squared(inner), height_squared(outer))
+  (low < high or (low == high and contact.inner < contact.outer))
+    and (contact.hand == :clockwise) == (clockwise_part(inner, outer) > 0)
+}
+
+pub spec fn is_actual(contact: Contact, discs: [Disc]) -> Bool {
+  (older, newer) = (min(contact.inner, contact.outer), max(contact.inner, contact.outer))
+  newer < discs.size
+    and discs[older].kind == :seed
+    and discs[newer].kind == :seed
+    and rests_on(discs[newer], discs[..newer], older)
+    and runs_outward(contact, discs[contact.inner], discs[contact.outer])
+}
+
+pub spec fn has_no_repeats(contacts: [Contact]) -> Bool {
+  every later in 0..contacts.size {
+    every earlier in 0..later { contacts[earlier] != contacts[later] }
+  }
+}
+
+// However the sides are ordered, a seed in an ordinary notch loses neither of them.
+pub proof fn a_seed_that_touches_only_two_rests_on_both(
+  seed: Disc,
+  earlier: [Disc],
+  a: Size,
+  b: Size,
+) {
+  require a < earlier.size, b < earlier.size
+  require every index, disc in earlier { supports(disc, seed) == (index == a or index == b) }
+
+  claim rests_on(seed, earlier, a) and rests_on(seed, earlier, b)
+}
