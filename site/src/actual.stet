@@ -98,3 +98,21 @@ pub proof fn a_seed_that_touches_only_two_rests_on_both(
 
   claim rests_on(seed, earlier, a) and rests_on(seed, earlier, b)
 }
+
+// The list has every actual contact of these discs just once, and nothing else.
+pub spec fn are_the_contacts(contacts: [Contact], discs: [Disc]) -> Bool {
+  has_no_repeats(contacts)
+    and (every contact in contacts { is_actual(contact, discs) })
+    and every contact: Contact {
+      if is_actual(contact, discs) { contacts.has(contact) }
+    }
+}
+
+pub proof fn later_discs_alter_no_contact(discs: [Disc], count: Size) {
+  require count <= discs.size
+
+  claim every contact: Contact {
+    is_actual(contact, discs[..count])
+      == (max(contact.inner, contact.outer) < count and is_actual(contact, discs))
+  }
+}

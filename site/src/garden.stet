@@ -4,7 +4,7 @@ import ./head { Head }
 import ./packets { Packet, Percent, eased }
 import ./rim { buried_ring }
 import ./room { nearest_room }
-import ./spirals { Pair, Spirals }
+import ./spirals { Pair, Spirals, describes }
 
 // Hundreds of pebbles could push the seeds out to the edge of the plot.
 const most_pebbles = 40
@@ -21,6 +21,7 @@ pub type Garden {
   pub readonly diary: List<Entry>,
 }
   claim @head.starting_count == @packet.count
+  claim describes(@spirals, @head.discs)
 
 pub fn Garden.new(packet: Packet) -> Garden {
   head = Head(packet.count)
@@ -57,7 +58,7 @@ pub fn Garden.sow(edit self, wanted: Percent) {
   (before, scale) = (@latest(), @next_scale(wanted))
   if not @head.sow(@packet.radius(@head.seeds_placed(), scale)) { return }
 
-  @spirals.follow(@head.discs)
+  @spirals.add_last(@head.discs)
   seed = @head.discs[@head.discs.size - 1]
   edge = max(before.edge, seed.height() + F64(seed.radius))
   smallest = @packet.smallest_after(@head.seeds_placed(), scale, wanted)
@@ -71,12 +72,13 @@ fn Garden.next_scale(self, wanted: Percent) -> F64 {
 
 pub fn Garden.wedge(edit self, goal: Point) {
   if not @can_wedge() or not @head.wedge(@pebble_radius(), goal) { return }
-  @spirals.follow(@head.discs)
+  @spirals.add_last(@head.discs)
   @diary.push(@latest())
 }
 
 pub fn Garden.take_back(edit self) {
+  if @head.discs.size == 1 { return }
+  @spirals.drop_last(@head.discs)
   @head.take_back()
-  @spirals.follow(@head.discs)
   @diary.truncate(@head.discs.size)
 }

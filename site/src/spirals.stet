@@ -1,5 +1,6 @@
 // Joins the contacts into rows, and counts them as a person would: by drawing a ring around the
 // center, and seeing how many rows cross it each way.
+import ./actual { are_the_contacts, later_discs_alter_no_contact }
 import ./contacts { Contact, Hand, contacts_under }
 import ./disc { Disc }
 
@@ -27,23 +28,70 @@ pub type Spirals {
   pub readonly contacts: List<Contact> = [],
 }
 
+pub spec fn leaving_count(contacts: [Contact], index: Int, hand: Hand) -> Int {
+  contacts.count(contact => contact.inner == index and contact.hand == hand)
+}
+
+pub spec fn arriving_count(contacts: [Contact], index: Int, hand: Hand) -> Int {
+  contacts.count(contact => contact.outer == index and contact.hand == hand)
+}
+
+spec fn is_tallied(junctions: [Junction], contacts: [Contact]) -> Bool {
+  every index, junction in junctions {
+    every hand: Hand {
+      junction.leaving.of(hand) == leaving_count(contacts, index, hand)
+        and junction.arriving.of(hand) == arriving_count(contacts, index, hand)
+    }
+  }
+}
+
+spec fn are_oldest_first(contacts: [Contact]) -> Bool {
+  every later in 0..contacts.size {
+    every earlier in 0..later { contacts[earlier].newer() <= contacts[later].newer() }
+  }
+}
+
+spec fn has_heights_of(junctions: [Junction], discs: [Disc]) -> Bool {
+  junctions.size == discs.size
+    and every index, disc in discs { identical(junctions[index].height, disc.height()) }
+}
+
+// The spirals are up to date with these discs.
+pub spec fn describes(spirals: Spirals, discs: [Disc]) -> Bool {
+  are_the_contacts(spirals.contacts, discs)
+    and are_oldest_first(spirals.contacts)
+    and has_heights_of(spirals.junctions, discs)
+    and is_tallied(spirals.junctions, spirals.contacts)
+}
+
 pub fn Spirals.new(discs: [Disc]) -> Spirals {
+  claim describes(result, discs)
+
   var spirals = Spirals {}
-  spirals.follow(discs)
+  for count in 0..discs.size {
+    invariant describes(spirals, discs[..count])
+
+    spirals.add_last(discs[..count + 1])
+  }
+
   spirals
 }
 
-// Catches up with a head that has either gained discs or lost them.
-pub fn Spirals.follow(edit self, discs: [Disc]) {
-  while @junctions.size > discs.size { @drop_last() }
-  while @junctions.size < discs.size { @add_next(discs) }
-}
+// Catches up with a head that has gained a disc.
+pub fn Spirals.add_last(edit self, discs: [Disc]) {
+  proved require discs.size > 0 and describes(self, discs[..discs.size - 1])
+  claim describes(self, discs)
 
-fn Spirals.add_next(edit self, discs: [Disc]) {
   index = @junctions.size
   rows = Pair { clockwise: index, counterclockwise: index }
   @junctions.push(Junction { height: discs[index].height(), rows })
-  for contact in contacts_under(discs, index) {
+  proof later_discs_alter_no_contact(discs, index)
+  found = contacts_under(discs, index)
+  for done, contact in found {
+    invariant @contacts == old @contacts + found[..done]
+    invariant has_heights_of(@junctions, discs)
+    invariant is_tallied(@junctions, @contacts)
+
     Contact { inner, outer, hand } = contact
 
     // The first seed to rest on another carries on its row, and a second begins a new one.
@@ -56,9 +104,23 @@ fn Spirals.add_next(edit self, discs: [Disc]) {
   }
 }
 
-fn Spirals.drop_last(edit self) {
-  index = @junctions.size - 1
-  while @contacts.last() is some(last) and max(last.inner, last.outer) == index {
+// Forgets the last disc of a head that's about to lose it.
+pub fn Spirals.drop_last(edit self, discs: [Disc]) {
+  proved require discs.size > 0 and describes(self, discs)
+  claim describes(self, discs[..discs.size - 1])
+
+  index = discs.size - 1
+  proof later_discs_alter_no_contact(discs, index)
+  while @contacts.last() is some(last) and last.newer() == index {
+    invariant @contacts.size <= old @contacts.size
+      and @contacts == (old @contacts)[..@contacts.size]
+    invariant every at in @contacts.size..old @contacts.size {
+      (old @contacts)[at].newer() == index
+    }
+
+    invariant has_heights_of(@junctions, discs)
+    invariant is_tallied(@junctions, @contacts)
+
     @tally(copy last, -1)
     _ = @contacts.pop()
   }

@@ -38,6 +38,6 @@ test "a count changes only at the splits and merges, and by just their gain" (
 test "taking discs back leaves no trace of them" (radii: List<SeedRadius>) {
   discs = grown_from(radii)
   var spirals = Spirals(discs)
-  spirals.follow(discs[..discs.size / 2])
+  for kept in reverse discs.size / 2..discs.size { spirals.drop_last(discs[..kept + 1]) }
   expect spirals == Spirals(discs[..discs.size / 2])
 }
