@@ -1,6 +1,6 @@
 // Says what the actual contacts of a head are, for the claims to go by. It works from the discs'
-// own places and radii, and calls none of the code that it judges.
-import ./contacts { Contact }
+// own places and radii, and of the code it calls only `Disc.height`, which has its own claim.
+import ./contacts { Contact, Hand }
 import ./disc { Disc }
 
 spec fn are_within(a: Disc, b: Disc, gap: Int) -> Bool {
@@ -115,4 +115,11 @@ pub proof fn later_discs_alter_no_contact(discs: [Disc], count: Size) {
     is_actual(contact, discs[..count])
       == (max(contact.inner, contact.outer) < count and is_actual(contact, discs))
   }
+}
+
+// A seed whose middle is on the ring is inside it.
+pub spec fn crosses(contact: Contact, discs: [Disc], ring: F64, hand: Hand) -> Bool {
+  contact.hand == hand
+    and max(contact.inner, contact.outer) < discs.size
+    and discs[contact.inner].height() <= ring < discs[contact.outer].height()
 }

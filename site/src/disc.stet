@@ -37,7 +37,11 @@ pub fn Disc.gap_to(self, other: Disc) -> F64 {
 }
 
 // How far the disc's middle is from the center of the head.
-pub fn Disc.height(self) -> F64 { distance(@at, center) }
+pub fn Disc.height(self) -> F64 {
+  claim identical(result, F64(@at.x * @at.x + @at.y * @at.y).sqrt())
+
+  distance(@at, center)
+}
 
 // The disc's direction from the center, in radians.
 pub fn Disc.bearing(self) -> F64 { F64(@at.y).atan2(F64(@at.x)) }

@@ -1,10 +1,12 @@
 // Grows a head from a packet, and keeps a diary of the spiral counts at its rim.
+import ./actual { are_the_contacts }
+import ./contacts { Contact }
 import ./disc { Disc, Point, Radius, center, largest_radius }
 import ./head { Head }
 import ./packets { Packet, Percent, eased }
 import ./rim { buried_ring }
 import ./room { nearest_room }
-import ./spirals { Pair, Spirals, describes }
+import ./spirals { Pair, Spirals, are_counted, describes, differ_by_the_last }
 
 // Hundreds of pebbles could push the seeds out to the edge of the plot.
 const most_pebbles = 40
@@ -22,6 +24,43 @@ pub type Garden {
 }
   claim @head.starting_count == @packet.count
   claim describes(@spirals, @head.discs)
+  claim @diary.size == @head.discs.size
+  claim is_faithful(@diary, @spirals.contacts, @head.discs)
+
+// Each entry counts the contacts among the discs that had been laid by then.
+spec fn is_faithful(diary: [Entry], contacts: [Contact], discs: [Disc]) -> Bool {
+  opaque
+
+  diary.size == discs.size and every index, entry in diary {
+    are_counted(entry.counts, contacts, discs[..index + 1], entry.rim)
+  }
+}
+
+proof fn the_last_disc_alters_no_earlier_entry(
+  diary: [Entry],
+  shorter: [Contact],
+  longer: [Contact],
+  discs: [Disc],
+) {
+  require diary.size == discs.size > 0, differ_by_the_last(shorter, longer, discs)
+
+  spec last = discs.size - 1
+  claim is_faithful(diary, longer, discs)
+    == (is_faithful(diary[..last], shorter, discs[..last])
+      and are_counted(diary[last].counts, longer, discs, diary[last].rim))
+
+  prove longer == shorter + longer[shorter.size..]
+  prove every index, entry in diary[..last] {
+    are_counted(entry.counts, longer, discs[..index + 1], entry.rim)
+      == are_counted(entry.counts, shorter, discs[..last][..index + 1], entry.rim)
+  }
+}
+
+proof fn a_pebble_alters_no_count(entry: Entry, contacts: [Contact], discs: [Disc], pebble: Disc) {
+  require are_the_contacts(contacts, discs), are_counted(entry.counts, contacts, discs, entry.rim)
+
+  claim are_counted(entry.counts, contacts, discs + [pebble], entry.rim)
+}
 
 pub fn Garden.new(packet: Packet) -> Garden {
   head = Head(packet.count)
@@ -29,6 +68,13 @@ pub fn Garden.new(packet: Packet) -> Garden {
 }
 
 pub fn Garden.latest(self) -> Entry { @diary[@diary.size - 1] }
+
+// The spirals that cross a ring each way. The contacts are the actual ones, by the garden's claims.
+pub fn Garden.counts_at(self, ring: F64) -> Pair {
+  claim are_counted(result, @spirals.contacts, @head.discs, ring)
+
+  @spirals.counts_at(ring)
+}
 
 // The radius of the next seed, if the scale stays as it is.
 pub fn Garden.seed_radius(self) -> Radius { @packet.radius(@head.seeds_placed(), @latest().scale) }
@@ -64,6 +110,12 @@ pub fn Garden.sow(edit self, wanted: Percent) {
   smallest = @packet.smallest_after(@head.seeds_placed(), scale, wanted)
   rim = max(before.rim, buried_ring(@head.discs, smallest) else before.rim)
   @diary.push(Entry { scale, edge, rim, counts: @spirals.counts_at(rim) })
+  proof the_last_disc_alters_no_earlier_entry(
+    @diary,
+    old @spirals.contacts,
+    @spirals.contacts,
+    @head.discs,
+  )
 }
 
 fn Garden.next_scale(self, wanted: Percent) -> F64 {
@@ -71,9 +123,23 @@ fn Garden.next_scale(self, wanted: Percent) -> F64 {
 }
 
 pub fn Garden.wedge(edit self, goal: Point) {
+  before = @latest()
   if not @can_wedge() or not @head.wedge(@pebble_radius(), goal) { return }
   @spirals.add_last(@head.discs)
-  @diary.push(@latest())
+  @diary.push(before)
+  prove @spirals.contacts == old @spirals.contacts
+  proof a_pebble_alters_no_count(
+    before,
+    old @spirals.contacts,
+    old @head.discs,
+    @head.discs[@head.discs.size - 1],
+  )
+  proof the_last_disc_alters_no_earlier_entry(
+    @diary,
+    old @spirals.contacts,
+    @spirals.contacts,
+    @head.discs,
+  )
 }
 
 pub fn Garden.take_back(edit self) {
@@ -81,4 +147,10 @@ pub fn Garden.take_back(edit self) {
   @spirals.drop_last(@head.discs)
   @head.take_back()
   @diary.truncate(@head.discs.size)
+  proof the_last_disc_alters_no_earlier_entry(
+    old @diary,
+    @spirals.contacts,
+    old @spirals.contacts,
+    old @head.discs,
+  )
 }

@@ -36,6 +36,7 @@ spec fn is_laid(before: [Disc], after: [Disc], kind: Kind, radius: Radius, goal:
 
 pub fn Head.new(count: Size) -> Head {
   claim result.starting_count == count and result.seeds_left == count
+  claim result.discs == [Disc { at: center, radius: 0, kind: :tip }]
 
   tip = Disc { at: center, radius: 0, kind: :tip }
   Head { discs: [tip], starting_count: count, seeds_left: count }

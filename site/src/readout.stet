@@ -7,7 +7,7 @@ import ./state
 import ./viewpoint
 
 pub view Readout() {
-  live counts = state.world.garden.spirals.counts_at(viewpoint.focus.ring_in(state.world.garden))
+  live counts = state.world.garden.counts_at(viewpoint.focus.ring_in(state.world.garden))
   live turn = steady_turn(state.world.garden.head.discs)
 
   <section>

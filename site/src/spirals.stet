@@ -1,6 +1,6 @@
 // Joins the contacts into rows, and counts them as a person would: by drawing a ring around the
 // center, and seeing how many rows cross it each way.
-import ./actual { are_the_contacts, later_discs_alter_no_contact }
+import ./actual { are_the_contacts, crosses, later_discs_alter_no_contact }
 import ./contacts { Contact, Hand, contacts_under }
 import ./disc { Disc }
 
@@ -58,10 +58,21 @@ spec fn has_heights_of(junctions: [Junction], discs: [Disc]) -> Bool {
 
 // The spirals are up to date with these discs.
 pub spec fn describes(spirals: Spirals, discs: [Disc]) -> Bool {
+  opaque
+
   are_the_contacts(spirals.contacts, discs)
     and are_oldest_first(spirals.contacts)
     and has_heights_of(spirals.junctions, discs)
     and is_tallied(spirals.junctions, spirals.contacts)
+}
+
+// The longer list goes on with contacts that the last disc made, which only a seed can.
+pub spec fn differ_by_the_last(shorter: [Contact], longer: [Contact], discs: [Disc]) -> Bool {
+  shorter.size <= longer.size
+    and longer[..shorter.size] == shorter
+    and every contact in longer[shorter.size..] {
+      contact.newer() == discs.size - 1 and discs[contact.newer()].kind == :seed
+    }
 }
 
 pub fn Spirals.new(discs: [Disc]) -> Spirals {
@@ -81,6 +92,7 @@ pub fn Spirals.new(discs: [Disc]) -> Spirals {
 pub fn Spirals.add_last(edit self, discs: [Disc]) {
   proved require discs.size > 0 and describes(self, discs[..discs.size - 1])
   claim describes(self, discs)
+  claim differ_by_the_last(old @contacts, @contacts, discs)
 
   index = @junctions.size
   rows = Pair { clockwise: index, counterclockwise: index }
@@ -108,6 +120,7 @@ pub fn Spirals.add_last(edit self, discs: [Disc]) {
 pub fn Spirals.drop_last(edit self, discs: [Disc]) {
   proved require discs.size > 0 and describes(self, discs)
   claim describes(self, discs[..discs.size - 1])
+  claim differ_by_the_last(@contacts, old @contacts, discs)
 
   index = discs.size - 1
   proof later_discs_alter_no_contact(discs, index)
@@ -141,7 +154,18 @@ pub fn Spirals.crossing(self, ring: F64, hand: Hand) -> List<Contact> {
   })
 }
 
+// The counts are those of the contacts that join two of these discs across the ring.
+pub spec fn are_counted(counts: Pair, contacts: [Contact], discs: [Disc], ring: F64) -> Bool {
+  counts.clockwise == contacts.count(contact => crosses(contact, discs, ring, :clockwise))
+    and counts.counterclockwise
+      == contacts.count(contact => crosses(contact, discs, ring, :counterclockwise))
+}
+
 pub fn Spirals.counts_at(self, ring: F64) -> Pair {
+  claim every discs: List<Disc> {
+    if describes(self, discs) { are_counted(result, @contacts, discs, ring) }
+  }
+
   Pair {
     clockwise: @crossing(ring, :clockwise).size,
     counterclockwise: @crossing(ring, :counterclockwise).size,
