@@ -1,7 +1,7 @@
 // Says what the actual contacts of a head are, for the claims to go by. It works from the discs'
 // own places and radii, and of the code it calls only `Disc.height`, which has its own claim.
 import ./contacts { Contact, Hand }
-import ./disc { Disc }
+import ./disc { Disc, plot_edge }
 
 spec fn are_within(a: Disc, b: Disc, gap: Int) -> Bool {
   (across, down, reach) = (a.at.x - b.at.x, a.at.y - b.at.y, a.radius + b.radius + gap)
@@ -122,4 +122,24 @@ pub spec fn crosses(contact: Contact, discs: [Disc], ring: F64, hand: Hand) -> B
   contact.hand == hand
     and max(contact.inner, contact.outer) < discs.size
     and discs[contact.inner].height() <= ring < discs[contact.outer].height()
+}
+
+pub proof fn the_inner_seed_is_no_higher(contact: Contact, discs: [Disc]) {
+  require is_actual(contact, discs)
+
+  claim discs[contact.inner].height() <= discs[contact.outer].height()
+
+  roots_keep_their_order(height_squared(discs[contact.inner]), height_squared(discs[contact.outer]))
+}
+
+proof fn roots_keep_their_order(low: Int, high: Int) {
+  require 0 <= low <= high <= 2 * plot_edge * plot_edge
+
+  claim F64(low).sqrt() <= F64(high).sqrt()
+
+  // Within the plot, the roots of two whole numbers are farther apart than rounding can move them.
+  if 0 < low < high {
+    prove 1.0 <= F64(low) <= 1.8e15 and 1.0 <= F64(high) <= 1.8e15
+    prove F64(high) - F64(low) >= 1.0
+  }
 }

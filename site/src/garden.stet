@@ -2,11 +2,13 @@
 import ./actual { are_the_contacts }
 import ./contacts { Contact }
 import ./disc { Disc, Point, Radius, center, largest_radius }
-import ./head { Head }
+import ./head { Head, is_laid }
 import ./packets { Packet, Percent, eased }
 import ./rim { buried_ring }
-import ./room { nearest_room }
+import ./room { has_no_room, nearest_room }
 import ./spirals { Pair, Spirals, are_counted, describes, differ_by_the_last }
+
+part proofs/garden
 
 // Hundreds of pebbles could push the seeds out to the edge of the plot.
 const most_pebbles = 40
@@ -36,30 +38,10 @@ spec fn is_faithful(diary: [Entry], contacts: [Contact], discs: [Disc]) -> Bool 
   }
 }
 
-proof fn the_last_disc_alters_no_earlier_entry(
-  diary: [Entry],
-  shorter: [Contact],
-  longer: [Contact],
-  discs: [Disc],
-) {
-  require diary.size == discs.size > 0, differ_by_the_last(shorter, longer, discs)
-
-  spec last = discs.size - 1
-  claim is_faithful(diary, longer, discs)
-    == (is_faithful(diary[..last], shorter, discs[..last])
-      and are_counted(diary[last].counts, longer, discs, diary[last].rim))
-
-  prove longer == shorter + longer[shorter.size..]
-  prove every index, entry in diary[..last] {
-    are_counted(entry.counts, longer, discs[..index + 1], entry.rim)
-      == are_counted(entry.counts, shorter, discs[..last][..index + 1], entry.rim)
-  }
-}
-
-proof fn a_pebble_alters_no_count(entry: Entry, contacts: [Contact], discs: [Disc], pebble: Disc) {
-  require are_the_contacts(contacts, discs), are_counted(entry.counts, contacts, discs, entry.rim)
-
-  claim are_counted(entry.counts, contacts, discs + [pebble], entry.rim)
+spec fn keeps_its_past(earlier: Garden, later: Garden) -> Bool {
+  earlier.packet == later.packet
+    and earlier.diary.size <= later.diary.size
+    and identical(later.diary[..earlier.diary.size], earlier.diary[..])
 }
 
 pub fn Garden.new(packet: Packet) -> Garden {
@@ -101,6 +83,15 @@ pub fn Garden.next_pebble(self, goal: Point) -> Disc? {
 
 // Sows one seed, whose size is a step nearer to the one that's wanted.
 pub fn Garden.sow(edit self, wanted: Percent) {
+  spec radius = old @packet.radius(@head.seeds_placed(), @next_scale(wanted))
+  claim if old @head.seeds_left == 0 or has_no_room(old @head.discs, radius) {
+    identical(self, old self)
+  } else {
+    is_laid(old @head.discs, @head.discs, :seed, radius, center)
+  }
+
+  claim keeps_its_past(old self, self)
+
   (before, scale) = (@latest(), @next_scale(wanted))
   if not @head.sow(@packet.radius(@head.seeds_placed(), scale)) { return }
 
@@ -123,6 +114,15 @@ fn Garden.next_scale(self, wanted: Percent) -> F64 {
 }
 
 pub fn Garden.wedge(edit self, goal: Point) {
+  spec radius = old @pebble_radius()
+  claim if not old @can_wedge() or has_no_room(old @head.discs, radius) {
+    identical(self, old self)
+  } else {
+    is_laid(old @head.discs, @head.discs, :pebble, radius, goal)
+  }
+
+  claim keeps_its_past(old self, self)
+
   before = @latest()
   if not @can_wedge() or not @head.wedge(@pebble_radius(), goal) { return }
   @spirals.add_last(@head.discs)
@@ -143,6 +143,9 @@ pub fn Garden.wedge(edit self, goal: Point) {
 }
 
 pub fn Garden.take_back(edit self) {
+  claim @head.discs == (old @head.discs)[..max(old @head.discs.size - 1, 1)]
+  claim keeps_its_past(self, old self)
+
   if @head.discs.size == 1 { return }
   @spirals.drop_last(@head.discs)
   @head.take_back()

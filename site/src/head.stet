@@ -28,7 +28,13 @@ pub proof fn only_an_overlap_rules_a_place_out(discs: [Disc], seed: Disc) {
 }
 
 // One disc was added, as near to the goal as it could be, and the rest stayed where they were.
-spec fn is_laid(before: [Disc], after: [Disc], kind: Kind, radius: Radius, goal: Point) -> Bool {
+pub spec fn is_laid(
+  before: [Disc],
+  after: [Disc],
+  kind: Kind,
+  radius: Radius,
+  goal: Point,
+) -> Bool {
   newest = after.last() else return false
   after == before + [Disc { at: newest.at, radius, kind }]
     and is_nearest_room(newest.at, before, radius, goal)

@@ -1,5 +1,6 @@
 // The ways to look at a head, and the changes in the counts that each one shows.
 import ./contacts { Hand }
+import ./gains { gain_at }
 import ./garden { Garden }
 
 // A lens that has a `hand` shows only the rows that run that way.
@@ -10,13 +11,28 @@ pub table Lens     | label: Str  | hand: Hand? {
   counterclockwise | "Other way" | :counterclockwise
 }
 
-pub fn Lens.shows(self, hand: Hand) -> Bool { @hand is none or @hand == hand }
+pub fn Lens.shows(self, hand: Hand) -> Bool {
+  claim result
+    == ((self, hand) is not (:clockwise, :counterclockwise) | (:counterclockwise, :clockwise))
+
+  @hand is none or @hand == hand
+}
 
 // At a seed that does both, a row splits one way and rows merge the other way.
 pub type Change = split | merge | both
 
 // Beyond the rim, a row that stops hasn't merged. It's only waiting for its next seed.
 pub fn Lens.change_at(self, garden: Garden, index: Size) -> Change? {
+  require index < garden.head.discs.size
+  spec contacts = garden.spirals.contacts
+  spec is_beyond_rim = garden.head.discs[index].height() > garden.latest().rim
+  claim (result is some(:split | :both))
+    == (not is_beyond_rim
+      and any hand: Hand { @shows(hand) and gain_at(contacts, index, hand) > 0 })
+  claim (result is some(:merge | :both))
+    == (not is_beyond_rim
+      and any hand: Hand { @shows(hand) and gain_at(contacts, index, hand) < 0 })
+
   junction = garden.spirals.junctions[index]
   if junction.height > garden.latest().rim { return none }
   change_of(

@@ -3,6 +3,7 @@
 import ./actual { are_the_contacts, crosses, later_discs_alter_no_contact }
 import ./contacts { Contact, Hand, contacts_under }
 import ./disc { Disc }
+import ./gains { arriving_count, leaving_count }
 
 // A number for each of the two hands.
 pub data Pair { clockwise: Int = 0, counterclockwise: Int = 0 }
@@ -26,14 +27,6 @@ pub fn Junction.gain(self, hand: Hand) -> Int { @leaving.of(hand) - @arriving.of
 pub type Spirals {
   pub readonly junctions: List<Junction> = [],
   pub readonly contacts: List<Contact> = [],
-}
-
-pub spec fn leaving_count(contacts: [Contact], index: Int, hand: Hand) -> Int {
-  contacts.count(contact => contact.inner == index and contact.hand == hand)
-}
-
-pub spec fn arriving_count(contacts: [Contact], index: Int, hand: Hand) -> Int {
-  contacts.count(contact => contact.outer == index and contact.hand == hand)
 }
 
 spec fn is_tallied(junctions: [Junction], contacts: [Contact]) -> Bool {
