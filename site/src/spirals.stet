@@ -167,20 +167,31 @@ pub fn Spirals.counts_at(self, ring: F64) -> Pair {
 
 // The spiral through a seed: inward to where it starts, and outward along all that it splits into.
 pub fn Spirals.through(self, seed: Size, hand: Hand) -> List<Contact> {
+  claim every contact in result { contact.hand == hand and @contacts.has(contact) }
+
+  // A seed that fills an old hole is newer than those above it, so age isn't the order to go by.
+  var outward = @contacts.filter(contact => contact.hand == hand)
+  outward.sort_with((a, b) => @is_lower(a.outer, b.outer))
+
   var found = List<Contact>(), innermost = seed, reached = Set.of([seed])
-  for contact in reverse @contacts {
-    if contact.hand == hand and contact.outer == innermost {
+  for contact in reverse outward {
+    if contact.outer == innermost {
       found.push(contact)
       innermost = contact.inner
     }
   }
 
-  for contact in @contacts {
-    if contact.hand == hand and reached.has(contact.inner) {
+  for contact in outward {
+    if reached.has(contact.inner) {
       found.push(contact)
       reached.add(contact.outer)
     }
   }
 
   found
+}
+
+fn Spirals.is_lower(self, a: Size, b: Size) -> Bool {
+  (first, second) = (@junctions[a].height, @junctions[b].height)
+  first < second or (first == second and a < b)
 }

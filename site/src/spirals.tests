@@ -41,3 +41,45 @@ test "taking discs back leaves no trace of them" (radii: List<SeedRadius>) {
   for kept in reverse discs.size / 2..discs.size { spirals.drop_last(discs[..kept + 1]) }
   expect spirals == Spirals(discs[..discs.size / 2])
 }
+
+// Small seeds in the holes among large ones, where a seed is often older than one that's below it.
+fn filled_in(small: Int) -> List<Disc> {
+  var head = Head(150)
+  for number in 0..150 {
+    expect head.sow(if number < 25 { 9000 + number * 200 } else { small })
+  }
+
+  head.discs
+}
+
+// The seeds that can be reached from this one by going outward, found the slow way.
+fn descendants(contacts: [Contact], seed: Size) -> Set<Size> {
+  var reached = Set.of([seed])
+  loop {
+    next = contacts.first_where(
+      contact => reached.has(contact.inner) and not reached.has(contact.outer)
+    ) else return reached
+    reached.add(next.outer)
+  }
+}
+
+test "a traced spiral runs in to its start, and out to the end of every branch" {
+  set_time_limit(2m)
+  discs = filled_in(each(1500, 2500, 14_000))
+  (spirals, hand) = (Spirals(discs), each(Hand.clockwise, Hand.counterclockwise))
+  contacts = spirals.contacts.filter(contact => contact.hand == hand)
+  for seed in 1..discs.size {
+    (traced, beyond) = (spirals.through(seed, hand), descendants(contacts, seed))
+    outward = contacts.filter(contact => beyond.has(contact.inner))
+    expect outward.all(contact => traced.has(contact))
+    expect traced.all(contact => contacts.has(contact))
+
+    var start = seed, steps = 0
+    while traced.first_where(contact => contact.outer == start) is some(step) {
+      (start, steps) = (step.inner, steps + 1)
+    }
+
+    expect not contacts.any(contact => contact.outer == start)
+    expect traced.size == steps + outward.size
+  }
+}
