@@ -41,11 +41,19 @@ fn Area.farthest_from(self, goal: Point) -> Point {
   }
 }
 
+spec fn points_in(area: Area) -> Int {
+  claim result >= 1
+
+  (area.high.x - area.low.x + 1) * (area.high.y - area.low.y + 1)
+}
+
 // Cuts the area across its longer side.
 fn Area.halves(self) -> (Area, Area) {
   claim every point: Point {
     is_inside(point, self) == (is_inside(point, result.0) or is_inside(point, result.1))
   }
+
+  claim if @low != @high { points_in(result.0) + points_in(result.1) == points_in(self) }
 
   (width, height) = (@high.x - @low.x, @high.y - @low.y)
   (first_high, second_low) = if width > height {
@@ -73,6 +81,11 @@ spec fn is_accurate(patch: Patch, discs: [Disc], radius: Radius, goal: Point) ->
   }
 }
 
+// A single point is either blocked, and so dropped, or free. So the search never tries to cut one.
+spec fn is_free_or_divisible(patch: Patch) -> Bool {
+  patch.area.low != patch.area.high or patch.nearby.size == 0
+}
+
 // Returns none if a single disc blocks the whole area.
 fn survey(area: Area, discs: [Disc], radius: Radius, goal: Point) -> Patch? {
   claim match result {
@@ -81,6 +94,8 @@ fn survey(area: Area, discs: [Disc], radius: Radius, goal: Point) -> Patch? {
       if is_inside(point, area) { not fits(discs, point, radius) }
     }
   }
+
+  claim if result is some(patch) { is_free_or_divisible(patch) }
 
   if discs.any(disc => disc.blocks(area.farthest_from(disc.at), radius)) { return none }
   nearby = discs.filter(disc => disc.blocks(area.nearest_to(disc.at), radius))
@@ -91,7 +106,12 @@ spec fn is_in_any(point: Point, patches: [Patch]) -> Bool {
   any patch in patches { is_inside(point, patch.area) }
 }
 
+// The most patches that can come of this one, counting itself.
+spec fn work_in(patch: Patch) -> Int { 2 * points_in(patch.area) - 1 }
+
 fn add(edit patches: Heap<Patch>, take found: Patch?) {
+  claim patches.items().sum(work_in)
+    == (old patches).items().sum(work_in) + if found is some(patch) { work_in(patch) } else { 0 }
   claim every point: Point {
     if is_in_any(point, old patches.items())
         or (found is some(patch) and is_inside(point, patch.area)) {
@@ -119,21 +139,30 @@ pub fn nearest_room(discs: [Disc], radius: Radius, goal: Point) -> Point? {
     none => has_no_room(discs, radius)
   }
 
+  claim terminates
+
   var patches = Heap<Patch>()
   add(edit patches, survey(whole_plot, discs, radius, goal))
   loop {
+    decreases patches.items().sum(work_in)
     invariant is_heap(patches.items(), is_nearer)
     invariant every patch in patches.items() { is_accurate(patch, discs, radius, goal) }
+    invariant every patch in patches.items() { is_free_or_divisible(patch) }
     invariant every point: Point {
       if fits(discs, point, radius) { is_in_any(point, patches.items()) }
     }
 
+    spec work = patches.items().sum(work_in)
+    prove work >= 0
     patch = try patches.pop(is_nearer)
+    prove patches.items().sum(work_in) == work - work_in(patch)
     at = patch.area.nearest_to(goal)
     if fits(patch.nearby, at, radius) { return at }
 
+    prove patch.area.low != patch.area.high
     (first, second) = patch.area.halves()
     add(edit patches, survey(first, patch.nearby, radius, goal))
     add(edit patches, survey(second, patch.nearby, radius, goal))
+    prove 0 <= patches.items().sum(work_in) < work
   }
 }
