@@ -1,5 +1,6 @@
 import test_tabs { BrowserTab, css, open_tab, wait }
-import ./looking { placed, sow_until }
+import ./disc { center }
+import ./looking { placed, sow_until, sunflower }
 
 with test_tabs
 
@@ -39,6 +40,27 @@ test "the tally follows seeds out of the packet and back in" {
   tab.click("Rewind")
   wait(3s)
   expect tab.is_visible("0 placed + 1,600 left = 1,600")
+}
+
+test "the counts follow a pebble, and go back with the seeds" {
+  set_time_limit(2m)
+  tab = open_slowly()
+  sow_until(tab, 120)
+  tab.click("Wedge in a pebble")
+  sow_until(tab, 200)
+
+  var garden = sunflower(120)
+  garden.wedge(center)
+  for _ in 0..80 { garden.sow(100) }
+  counts = garden.latest().counts
+  expect counts != sunflower(200).latest().counts
+  expect tab.texts(css(".counts dd"))[..2] == ["{counts.clockwise}", "{counts.counterclockwise}"]
+
+  tab.click("Rewind")
+  while placed(tab) > 60 { wait(50ms) }
+  tab.click("Pause")
+  expect tab.texts(css(".counts dd"))[..2] == ["8", "13"]
+  expect tab.texts(css(".history .clockwise text")) == ["3", "8"]
 }
 
 test "the coming seeds ease toward the size that's chosen" {

@@ -1,4 +1,4 @@
-import ./contacts { touches }
+import ./contacts { Hand, touches }
 import ./disc { center }
 import ./findings { plateaus, steady_turn }
 import ./looking { grown }
@@ -167,5 +167,59 @@ test "every packet fits the plot at any size, and each seed lies in a notch" {
   discs = garden.head.discs
   for index in 2..discs.size {
     expect discs[..index].count(disc => touches(disc, discs[index])) >= 2
+  }
+}
+
+data Link { low: F64, high: F64, hand: Hand }
+
+// The contacts as a ruler and a protractor find them. The claims' own account of a contact uses the
+// same whole-number formulas as the code, so this checks that those mean what they should.
+fn measured_links(discs: [Disc]) -> List<Link> {
+  var links = List<Link>()
+  for index, seed in discs {
+    if seed.kind != :seed { continue }
+    hair = F64(seed.radius).sqrt() / 2.0 + 2.0
+    var sides = discs[1..index].filter(disc => disc.gap_to(seed) <= hair.floor())
+    sides.sort_with((a, b) => sine_from_outward(seed, a) < sine_from_outward(seed, b))
+    while sides.size > 2 { _ = sides.remove(1) }
+    for side in sides {
+      if side.kind != :seed { continue }
+      (inner, outer) = if side.height() <= seed.height() { (side, seed) } else { (seed, side) }
+
+      // With y running down, a bearing grows clockwise.
+      hand: Hand = if (outer.bearing() - inner.bearing()).sin() > 0.0 {
+        :clockwise
+      } else {
+        :counterclockwise
+      }
+
+      links.push(Link { low: inner.height(), high: outer.height(), hand })
+    }
+  }
+
+  links
+}
+
+fn sine_from_outward(seed: Disc, side: Disc) -> F64 {
+  (F64(side.at.y - seed.at.y).atan2(F64(side.at.x - seed.at.x)) - seed.bearing()).sin()
+}
+
+test "the counts on every ring of a much disturbed head are those that a ruler finds" {
+  set_time_limit(2m)
+  var garden = grown(each(Packet.wild, Packet.sunflower), 20)
+  grow(edit garden, 60, size: 200)
+  for _ in 0..3 { garden.wedge(center) }
+  grow(edit garden, 220, size: 200)
+  for _ in 0..20 { garden.take_back() }
+  grow(edit garden, 250, size: 40)
+  expect garden.spirals.contacts.any(contact => contact.inner > contact.outer)
+
+  links = measured_links(garden.head.discs)
+  for disc in garden.head.discs {
+    ring = disc.height()
+    for hand in Hand.all {
+      expect garden.counts_at(ring).of(hand)
+        == links.count(link => link.hand == hand and link.low <= ring < link.high)
+    }
   }
 }
