@@ -79,7 +79,7 @@ test "left alone, the rim keeps up with each packet's seeds, and none reaches in
   garden = grown(packet, packet.count)
   expect altered_counts(garden) == 0
   expect latecomers(garden) == []
-  expect greatest_lag(garden) < 2.0
+  expect greatest_lag(garden) < 1.25
 }
 
 test "the rim allows for seeds that are still shrinking" {

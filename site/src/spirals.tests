@@ -83,3 +83,10 @@ test "a traced spiral runs in to its start, and out to the end of every branch" 
     expect traced.size == steps + outward.size
   }
 }
+
+test "a spiral is traced through seeds that are level with each other" {
+  spirals = Spirals([seed_at(0, -62_069), seed_at(250, -62_502), seed_at(750, -62_498)])
+  expect spirals.junctions[1].height == spirals.junctions[2].height
+  expect spirals.through(0, :clockwise).map(contact => contact.outer) == [1, 2]
+  expect spirals.through(2, :clockwise).map(contact => contact.inner) == [1, 0]
+}
