@@ -19,15 +19,24 @@ Places and radii are whole numbers, on a square plot. These are **proved**, for 
 
 - No two seeds or pebbles overlap, and laying one moves no other.
 - Each seed takes the innermost place where it fits: at every point of the plot that's nearer to the center, it would overlap something. A pebble likewise takes the free place that's nearest to where it's aimed.
-- A seed is refused only if the packet is empty, or there's no room for it anywhere.
+- A seed is refused only if the packet is empty, or there's no room for it anywhere. The search for its place always ends.
 - The seeds in the head and those left in the packet always add up to the packet's starting count.
-- Each contact that's found joins two seeds that touch. Touching allows for rounding, by about a thousandth of a full-grown seed's radius, and by a few hundredths of the smallest's.
+- The contacts are just those between a seed and the seeds that it rests on. None is missed, made up, listed twice or left behind by a seed that was taken back. A seed rests on the earlier discs that it touches, or on the outer two if there are more.
+- Each contact runs from the lower seed to the higher, and is clockwise just when that step is.
+- Touching allows a gap for rounding, of two units plus half the square root of the newer seed's radius. That's at most 6% of a radius of 150 or more, and a thousandth of one of 260,000 or more.
+- The counts on any ring are the numbers of those contacts that cross it each way. The counts that are kept for the graph are those of the contacts at the time, on the ring where the rim then was.
+- A count changes only at the splits and merges, and by just the rows that each adds or takes away.
+- Inside the rim, a seed is chosen for green just when more contacts leave it than arrive in a direction that the view shows, and for pink just when fewer do. None beyond the rim is chosen.
 
-These are **only tested**:
+The proofs stop at the values that the page is given to draw, and don't rule out a panic. They hold wherever the rim is, and whatever size a packet gives a seed. These are **only tested**:
 
-- The search for that place ends, and the place is a notch between two earlier discs. It's compared with a slow construction from every pair. Each packet fits the plot at the smallest size and the largest.
-- The contacts with both sides of a notch are found, and are sorted into clockwise and counterclockwise. A count is the number of them that cross a ring, and it changes only at the splits and merges.
+- A seed's place is a notch, where it touches two earlier discs. It's compared with a slow construction from every pair.
+- Each packet fits the plot at the smallest size and the largest. No seed's radius is under 150, and a full-grown sunflower's is over 260,000.
+- The contacts inside the rim are complete, unless the slider is moved down afterward. That's tried on the whole of every packet left alone, on each one's first 150 seeds as they shrink, and on random swelling, wedging and taking back. Left alone, the rim stays within a seed and a quarter of the newest seed.
+- The claims' whole-number formulas for "clockwise" and "the outer two" agree with measured angles.
+- Which spiral is traced through a seed, and which row a seed is shaded as.
 - The counts that the sunflower and the three "alike" packets pass through, and the sunflower's angle.
+- There are only forty pebbles, and seeds and pebbles go where their dashed circles were shown.
 - What's drawn and what the page says. The tests look in the picture for seeds, paint, contacts, rings, pebbles and petals, and read the figures back. They use a software GPU, and the page hasn't been tried on a real one.
 
 ## What the brief left open
@@ -36,10 +45,11 @@ These are **only tested**:
 - **The center is a point that no seed may cover,** so the first two seeds meet there and make the first notches.
 - **An old hole is a notch too.** Seeds that have shrunk far enough fill the holes before they go back to the rim, and their contacts are counted and painted like any others.
 - **No spiral runs through a pebble,** and a seed that touches three discs is taken to rest on the outer two.
+- **Ties are settled one way.** A contact between level seeds runs from the older, and one that points straight outward is counterclockwise.
 - **The rim's count is taken about a seed's width in,** where the contacts are complete: even the smallest seed that's still to come couldn't touch one that's inside the rim. That goes by where the slider stands. Moving it down afterward can send seeds into holes inside the rim, and the counts and the paint there then change with the contacts. The graph keeps what was counted at the time.
 
 ## The code
 
-It's all in site/src. room.stet and head.stet have the rule, contacts.stet and spirals.stet do the counting, and garden.stet and world.stet grow a head over time. art/ draws it, and app.stet is the page.
+It's all in site/src. room.stet and head.stet have the rule, contacts.stet, spirals.stet and rim.stet do the counting, and garden.stet and world.stet grow a head over time. art/ draws it, and app.stet is the page. actual.stet and gains.stet say what the claims mean by a contact, a split and a merge. They repeat some of the code on purpose, so that one slip can't change both.
 
 The page uses Stet's look, icons, dialog, shortcuts, gestures and zoom buttons. It leaves out extra/zoomable's frame, which would stretch the canvas where this has to draw it afresh at up to a thousand times the size. It leaves out tabs, since the four views share one canvas, and toasts and tooltips, since a hint should stay up while a class reads it.

@@ -50,11 +50,6 @@ fn sides_of_notch(earlier: [Disc], seed: Disc) -> List<Size> {
 
   var touching = List<Size>()
   for index, disc in earlier {
-    invariant every side in touching { side < index and supports(earlier[side], seed) }
-    invariant every side in 0..index {
-      if supports(earlier[side], seed) { touching.has(side) }
-    }
-
     invariant every b in 0..touching.size {
       every a in 0..b { touching[a] < touching[b] }
     }

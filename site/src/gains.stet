@@ -41,9 +41,6 @@ pub proof fn a_count_is_the_sum_of_the_gains_inside(
     a_count_is_the_sum_of_the_gains_inside(others, discs, ring, hand)
     the_inner_seed_is_no_higher(last, discs)
     a_contact_adds_to_two_gains(others, last, discs, ring, hand, discs.size)
-    prove contacts == others + [last]
-  } else {
-    prove every count in 0..=discs.size { gains_inside(contacts, discs, ring, hand, count) == 0 }
   }
 }
 

@@ -127,6 +127,8 @@ pub fn Garden.wedge(edit self, goal: Point) {
   if not @can_wedge() or not @head.wedge(@pebble_radius(), goal) { return }
   @spirals.add_last(@head.discs)
   @diary.push(before)
+
+  // A pebble makes no contact, so the last counts still stand.
   prove @spirals.contacts == old @spirals.contacts
   proof a_pebble_alters_no_count(
     before,

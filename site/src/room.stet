@@ -147,22 +147,21 @@ pub fn nearest_room(discs: [Disc], radius: Radius, goal: Point) -> Point? {
     decreases patches.items().sum(work_in)
     invariant is_heap(patches.items(), is_nearer)
     invariant every patch in patches.items() { is_accurate(patch, discs, radius, goal) }
+
+    // This is why each cut leaves less work.
     invariant every patch in patches.items() { is_free_or_divisible(patch) }
     invariant every point: Point {
       if fits(discs, point, radius) { is_in_any(point, patches.items()) }
     }
 
     spec work = patches.items().sum(work_in)
-    prove work >= 0
     patch = try patches.pop(is_nearer)
     prove patches.items().sum(work_in) == work - work_in(patch)
     at = patch.area.nearest_to(goal)
     if fits(patch.nearby, at, radius) { return at }
 
-    prove patch.area.low != patch.area.high
     (first, second) = patch.area.halves()
     add(edit patches, survey(first, patch.nearby, radius, goal))
     add(edit patches, survey(second, patch.nearby, radius, goal))
-    prove 0 <= patches.items().sum(work_in) < work
   }
 }

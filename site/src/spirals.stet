@@ -72,11 +72,7 @@ pub fn Spirals.new(discs: [Disc]) -> Spirals {
   claim describes(result, discs)
 
   var spirals = Spirals {}
-  for count in 0..discs.size {
-    invariant describes(spirals, discs[..count])
-
-    spirals.add_last(discs[..count + 1])
-  }
+  for count in 0..discs.size { spirals.add_last(discs[..count + 1]) }
 
   spirals
 }
