@@ -100,6 +100,18 @@ test "the keys work the controls" {
   expect tab.is_visible("Swell the coming seeds")
 }
 
+test "P pauses a head whose packet has just been chosen, and doesn't swap it for Peas" {
+  tab = open_slowly()
+  tab.type("Kind of seed", "Seven alike")
+  wait(5s)
+  before = placed(tab)
+  expect before > 5 and tab.is_focused("Kind of seed")
+
+  tab.press("p")
+  expect tab.value("Kind of seed") == "seven_alike" and placed(tab) == before
+  expect tab.attribute("Pause", "aria-pressed") == "true"
+}
+
 test "no order of clicks breaks the page" {
   set_time_limit(3m)
   open_slowly().run_random_steps(80)
