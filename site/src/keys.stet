@@ -21,7 +21,9 @@ const commands: List<Command<Action>> = [
 var listener = Listener()
 
 pub fn press(event: KeyEvent) {
-  chosen = @listener.press(event, commands) else return
+  // Nothing on the page takes text. A menu counts as a text field, and if the menu of packets were
+  // left its letters, P would open Peas.
+  chosen = @listener.press(KeyEvent { ..event, in_text_field: false }, commands) else return
   match chosen {
     :pause => state.set_pace(if state.world.pace == :pause { :grow } else { :pause })
     :sow => state.sow_one()
