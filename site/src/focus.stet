@@ -1,5 +1,5 @@
 // What the pointer is asking about.
-import ./disc { Disc, Point, center, distance }
+import ./disc { Disc, Point, center, distance, fits }
 import ./garden { Garden }
 
 // Among the seeds, the pointer picks one to trace and a ring to count on. Beyond them, it offers a
@@ -7,6 +7,10 @@ import ./garden { Garden }
 pub type Focus = nothing | probe(seed: Size, ring: F64) | offer(pebble: Disc)
 
 pub fn focus_at(garden: Garden, point: Point) -> Focus {
+  // The search for a pebble's place grows very slow as its goal nears the middle of a disc, since
+  // all the places around that disc are then about equally near.
+  claim if result is :offer(_) { fits(garden.head.discs, point, 0) }
+
   height = distance(point, center)
   if height < garden.latest().rim {
     return :probe(nearest_seed(garden.head.discs, point), height)
