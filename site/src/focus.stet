@@ -16,6 +16,7 @@ pub fn focus_at(garden: Garden, point: Point) -> Focus {
     return :probe(nearest_seed(garden.head.discs, point), height)
   }
 
+  if not fits(garden.head.discs, point, 0) { return :nothing }
   :offer(garden.next_pebble(point) else return :nothing)
 }
 
