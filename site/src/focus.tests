@@ -11,3 +11,8 @@ test "the page keeps up with a pointer that rests where it has just put a pebble
   answers = List.filled_by(600, _ => focus_at(garden, click))
   expect answers.all(focus => focus == :nothing)
 }
+
+test "pointing at the newest seed traces it, and leaves the count at the rim" {
+  garden = sunflower(100)
+  expect focus_at(garden, garden.head.discs[100].at) == :probe(100, garden.latest().rim)
+}
