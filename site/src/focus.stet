@@ -11,17 +11,19 @@ pub fn focus_at(garden: Garden, point: Point) -> Focus {
   // all the places around that disc are then about equally near.
   claim if result is :offer(_) { fits(garden.head.discs, point, 0) }
 
-  height = distance(point, center)
-  if height < garden.latest().rim {
-    return :probe(nearest_seed(garden.head.discs, point), height)
+  discs = garden.head.discs
+  (height, rim) = (distance(point, center), garden.latest().rim)
+  if nearest_seed(discs, point) is some(seed) and (height < rim or discs[seed].blocks(point, 0)) {
+    // A ring beyond the rim would miss the contacts that are yet to be made.
+    return :probe(seed, min(height, rim))
   }
 
-  if not fits(garden.head.discs, point, 0) { return :nothing }
+  if not fits(discs, point, 0) { return :nothing }
   :offer(garden.next_pebble(point) else return :nothing)
 }
 
-fn nearest_seed(discs: [Disc], point: Point) -> Size {
-  var nearest: Size = 0, least_gap = F64.infinity()
+fn nearest_seed(discs: [Disc], point: Point) -> Size? {
+  var nearest: Size? = none, least_gap = F64.infinity()
   for index, disc in discs {
     gap = distance(disc.at, point) - F64(disc.radius)
     if disc.kind == :seed and gap < least_gap { (nearest, least_gap) = (index, gap) }
