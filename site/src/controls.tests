@@ -63,6 +63,16 @@ test "the counts follow a pebble, and go back with the seeds" {
   expect tab.texts(css(".history .clockwise text")) == ["3", "8"]
 }
 
+test "a right click wedges in no pebble" {
+  set_time_limit(2m)
+  tab = open_slowly()
+  for _ in 0..39 { tab.press("w") }
+  tab.right_click(css("canvas"))
+  expect tab.is_enabled("Wedge in a pebble")
+  tab.click(css("canvas"))
+  expect tab.is_disabled("Wedge in a pebble")
+}
+
 test "the coming seeds ease toward the size that's chosen" {
   tab = open_slowly()
   sow_until(tab, 24)
