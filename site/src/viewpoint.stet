@@ -4,6 +4,8 @@ import ./focus { Focus, focus_at }
 import ./framing { Framing }
 import ./state
 
+const main_button = 0
+
 var size = (1.0, 1.0)
 var zoom = Placement {}
 var presses = Pointers()
@@ -18,7 +20,10 @@ pub live focus = match @pointer {
 
 pub fn resize(width: F64, height: F64) { @size = (width, height) }
 
-pub fn press(event: PointerEvent) { @presses.press(event) }
+pub fn press(event: PointerEvent) {
+  if event.button == main_button { @presses.press(event) }
+}
+
 pub fn cancel(event: PointerEvent) { @presses.cancel(event) }
 
 pub fn move(event: PointerEvent) {
