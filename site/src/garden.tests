@@ -1,6 +1,7 @@
 import ./contacts { Hand, touches }
 import ./disc { center }
 import ./findings { plateaus, steady_turn }
+import ./lens { Lens }
 import ./looking { grown }
 
 fn grow(edit garden: Garden, seeds: Int, size: Percent = 100) {
@@ -35,6 +36,17 @@ test "shrinking the seeds splits rows, and swelling them merges rows" {
   grow(edit swollen, 200, size: 200)
   expect story(shrunk).ends_with("21/34 55/34 55/89")
   expect story(swollen).ends_with("21/34 55/34 21/34")
+}
+
+test "the counts and the paint keep up with seeds that shrink from the largest size" {
+  set_time_limit(2m)
+  var garden = grown(:sunflower, 300)
+  grow(edit garden, 300, size: 200)
+  expect garden.latest().counts == Pair { clockwise: 21, counterclockwise: 34 }
+
+  grow(edit garden, 200, size: 40)
+  expect Hand.all.all(hand => garden.latest().counts.of(hand) > 34)
+  expect List.filled_by(200, k => Lens.flower.change_at(garden, 601 + k)).has(:split)
 }
 
 test "later seeds don't alter a count that was taken at the rim" {
