@@ -3,7 +3,7 @@ import ./actual { are_the_contacts }
 import ./contacts { Contact }
 import ./disc { Disc, Point, Radius, center, largest_radius }
 import ./head { Head, is_laid }
-import ./packets { Packet, Percent, eased }
+import ./packets { Packet, Percent, eased, smallest_size }
 import ./rim { buried_ring }
 import ./room { has_no_room, nearest_room }
 import ./spirals { Pair, Spirals, are_counted, describes, differ_by_the_last }
@@ -13,9 +13,16 @@ part proofs/garden
 // Hundreds of pebbles could push the seeds out to the edge of the plot.
 const most_pebbles = 40
 
-// How things stood just after a disc was laid. `scale` multiplies the packet's sizes. The seeds
-// reach as far as `edge`, and `counts` were taken at `rim`, inside which they're all buried.
-pub data Entry { scale: F64 = 1.0, edge: F64 = 0.0, rim: F64 = 0.0, counts: Pair = Pair {} }
+// How things stood just after a disc was laid. `scale` multiplies the packet's sizes, and is on its
+// way to `wanted`. The seeds reach as far as `edge`, and `counts` were taken at `rim`, inside which
+// they're all buried.
+pub data Entry {
+  wanted: Percent = smallest_size,
+  scale: F64 = 1.0,
+  edge: F64 = 0.0,
+  rim: F64 = 0.0,
+  counts: Pair = Pair {},
+}
 
 // The diary has an entry for each disc of the head.
 pub type Garden {
@@ -92,6 +99,14 @@ pub fn Garden.sow(edit self, wanted: Percent) {
 
   claim keeps_its_past(old self, self)
 
+  // Moving the slider down never leaves the counts and the paint more than two widths behind.
+  claim if @diary.size > old @diary.size {
+    @latest().wanted == wanted
+      and if any entry in old @diary { entry.wanted > wanted } {
+        @latest().rim >= @head.discs[old @diary.size].height() - F64(4 * radius)
+      }
+  }
+
   (before, scale) = (@latest(), @next_scale(wanted))
   if not @head.sow(@packet.radius(@head.seeds_placed(), scale)) { return }
 
@@ -100,7 +115,7 @@ pub fn Garden.sow(edit self, wanted: Percent) {
   edge = max(before.edge, seed.height() + F64(seed.radius))
   smallest = @packet.smallest_after(@head.seeds_placed(), scale, wanted)
   rim = max(before.rim, buried_ring(@head.discs, smallest) else before.rim)
-  @diary.push(Entry { scale, edge, rim, counts: @spirals.counts_at(rim) })
+  @diary.push(Entry { wanted, scale, edge, rim, counts: @spirals.counts_at(rim) })
   proof the_last_disc_alters_no_earlier_entry(
     @diary,
     old @spirals.contacts,

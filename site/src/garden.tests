@@ -128,6 +128,20 @@ test "no seed reaches inside the rim, unless the slider is moved down" (
   expect latecomers(garden) == []
 }
 
+type Spell = Int where 40 <= it <= 120
+
+test "the rim stays within two widths of each seed, however far the slider is moved down" (
+  packet: Packet,
+  sizes: (Percent, Percent),
+  spells: (Spell, Spell),
+) {
+  set_time_limit(5m)
+  var garden = Garden(packet)
+  grow(edit garden, spells.0, size: max(sizes.0, sizes.1))
+  grow(edit garden, spells.1, size: min(sizes.0, sizes.1))
+  expect greatest_lag(garden) < 2.001
+}
+
 test "seeds that shrink into old holes are counted, though they're inside the rim" {
   set_time_limit(2m)
   var garden = Garden(:peas)
