@@ -27,12 +27,13 @@ Places and radii are whole numbers, on a square plot. These are **proved**, for 
 - The counts on any ring are the numbers of those contacts that cross it each way. The counts that are kept for the graph are those of the contacts at the time, on the ring where the rim then was.
 - A count changes only at the splits and merges, and by just the rows that each adds or takes away.
 - Inside the rim, a seed is chosen for green just when more contacts leave it than arrive in a direction that the view shows, and for pink just when fewer do. None beyond the rim is chosen.
+- While the slider is lower than it was for an earlier seed, each seed brings the rim to within two of its widths.
 
-The proofs stop at the values that the page is given to draw, and don't rule out a panic. They hold wherever the rim is, and whatever size a packet gives a seed. These are **only tested**:
+The proofs stop at the values that the page is given to draw, and don't rule out a panic. But for the last, they hold wherever the rim is, and whatever size a packet gives a seed. These are **only tested**:
 
 - A seed's place is a notch, where it touches two earlier discs. It's compared with a slow construction from every pair.
 - Each packet fits the plot at the smallest size and the largest. No seed's radius is under 150, and a full-grown sunflower's is over 260,000.
-- The contacts inside the rim are complete, unless the slider is moved down afterward. That's tried on the whole of every packet left alone, on each one's first 150 seeds as they shrink, and on random swelling, wedging and taking back. Left alone, the rim stays within a seed and a quarter of the newest seed.
+- The contacts inside the rim are complete, unless the slider is moved down after the first seed. That's tried on the whole of every packet left alone, on each one's first 150 seeds as they shrink, and on random swelling, wedging and taking back. Left alone, the rim stays within a seed and a quarter of the newest seed.
 - The claims' whole-number formulas for "clockwise" and "the outer two" agree with measured angles.
 - Which spiral is traced through a seed, and which row a seed is shaded as.
 - The counts that the sunflower and the three "alike" packets pass through, and the sunflower's angle.
@@ -46,7 +47,7 @@ The proofs stop at the values that the page is given to draw, and don't rule out
 - **An old hole is a notch too.** Seeds that have shrunk far enough fill the holes before they go back to the rim, and their contacts are counted and painted like any others.
 - **No spiral runs through a pebble,** and a seed that touches three discs is taken to rest on the outer two.
 - **Ties are settled one way.** A contact between level seeds runs from the older, and one that points straight outward is counterclockwise.
-- **The rim's count is taken about a seed's width in,** where the contacts are complete: even the smallest seed that's still to come couldn't touch one that's inside the rim. That goes by where the slider stands. Moving it down afterward can send seeds into holes inside the rim, and the counts and the paint there then change with the contacts. The graph keeps what was counted at the time.
+- **The rim's count is taken about a seed's width in,** where the contacts are complete: even the smallest seed that's still to come couldn't touch one that's inside the rim. That goes by where the slider stands. Moving it down can send seeds into holes all through the head. The rim doesn't wait for those, but follows the growing edge, and the counts and the paint inside it then change with the contacts. The graph keeps what was counted at the time.
 
 ## The code
 

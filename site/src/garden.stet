@@ -4,7 +4,7 @@ import ./contacts { Contact }
 import ./disc { Disc, Point, Radius, center, largest_radius }
 import ./head { Head, is_laid }
 import ./packets { Packet, Percent, eased, smallest_size }
-import ./rim { buried_ring }
+import ./rim { buried_ring, drawn_along }
 import ./room { has_no_room, nearest_room }
 import ./spirals { Pair, Spirals, are_counted, describes, differ_by_the_last }
 
@@ -114,7 +114,12 @@ pub fn Garden.sow(edit self, wanted: Percent) {
   seed = @head.discs[@head.discs.size - 1]
   edge = max(before.edge, seed.height() + F64(seed.radius))
   smallest = @packet.smallest_after(@head.seeds_placed(), scale, wanted)
-  rim = max(before.rim, buried_ring(@head.discs, smallest) else before.rim)
+  var rim = max(before.rim, buried_ring(@head.discs, smallest) else before.rim)
+
+  // Once the slider has been moved down, the smallest seed may fit holes all through the head. A
+  // rim that waited for it would stand still for hundreds of seeds, just as their rows were
+  // splitting.
+  if @diary.any(entry => entry.wanted > wanted) { rim = drawn_along(rim, seed) }
   @diary.push(Entry { wanted, scale, edge, rim, counts: @spirals.counts_at(rim) })
   proof the_last_disc_alters_no_earlier_entry(
     @diary,

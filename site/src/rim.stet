@@ -29,3 +29,11 @@ fn ring_under(discs: [Disc], deepest: Disc) -> F64 {
 
   lowest - 1.0
 }
+
+// Moves the rim out, if it's more than two of this seed's widths behind it.
+pub fn drawn_along(rim: F64, seed: Disc) -> F64 {
+  claim result >= seed.height() - F64(4 * seed.radius)
+
+  least = seed.height() - F64(4 * seed.radius)
+  if rim >= least { rim } else { least }
+}
