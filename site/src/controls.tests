@@ -63,6 +63,20 @@ test "the counts follow a pebble, and go back with the seeds" {
   expect tab.texts(css(".history .clockwise text")) == ["3", "8"]
 }
 
+test "a wall of pebbles stops the spirals, and the page doesn't blame a lack of seeds" {
+  set_time_limit(2m)
+  tab = open_slowly()
+  sow_until(tab, 150)
+  for _ in 0..40 { tab.click("Wedge in a pebble") }
+  sow_until(tab, 170)
+  expect tab.texts(css(".counts dd"))[..2] == ["0", "0"]
+  expect tab.texts(css("#verdict")) == ["No spirals cross here"]
+
+  sow_until(tab, 190)
+  expect tab.texts(css(".counts dd"))[..2] == ["3", "0"]
+  expect tab.texts(css("#verdict")) == ["Not a famous pair"]
+}
+
 test "a right click wedges in no pebble" {
   set_time_limit(2m)
   tab = open_slowly()
