@@ -77,6 +77,18 @@ test "a wall of pebbles stops the spirals, and the page doesn't blame a lack of 
   expect tab.texts(css("#verdict")) == ["Not a famous pair"]
 }
 
+test "once a head has had a count, it never again has too few seeds" {
+  set_time_limit(4m)
+  tab = open_slowly()
+  tab.type("Kind of seed", Packet.all[each(0..Packet.all.size)].label)
+  sow_until(tab, 12)
+  for _ in 0..each(3, 8, 20) { tab.press("w") }
+  for _ in 0..20 {
+    tab.press("n")
+    expect not tab.is_visible("Too few seeds to count")
+  }
+}
+
 test "a right click wedges in no pebble" {
   set_time_limit(2m)
   tab = open_slowly()
