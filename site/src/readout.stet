@@ -1,6 +1,7 @@
 // Says what the contacts show.
 import ./contacts { Hand }
 import ./findings { sequence_of, steady_turn }
+import ./garden { Entry }
 import ./graph { Axes }
 import ./spirals { Pair }
 import ./state
@@ -15,7 +16,7 @@ pub view Readout() {
       <h2>
         if viewpoint.focus is :probe(_, _) { "On your ring" } else { "At the rim" }
       </h2>
-      <span id="verdict">{verdict(@counts)}</span>
+      <span id="verdict">{verdict(@counts, state.world.garden.diary)}</span>
     </header>
     <dl class="counts">
       <div class="clockwise"><dt>"spirals clockwise"</dt><dd>{@counts.clockwise}</dd></div>
@@ -33,9 +34,10 @@ pub view Readout() {
   </section>
 }
 
-fn verdict(counts: Pair) -> Text {
-  if min(counts.clockwise, counts.counterclockwise) == 0 { return "Too few seeds to count" }
-  sequence_of(counts)?.label else "Not a famous pair"
+fn verdict(counts: Pair, diary: [Entry]) -> Text {
+  if counts != Pair {} { return sequence_of(counts)?.label else "Not a famous pair" }
+  is_young = diary.all(entry => entry.counts == Pair {})
+  if is_young { "Too few seeds to count" } else { "No spirals cross here" }
 }
 
 view History() {
