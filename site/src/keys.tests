@@ -1,4 +1,5 @@
-import test_tabs { BrowserTab, css, open_tab }
+import test_tabs { BrowserTab, css, open_tab, wait }
+import ./looking { open_with_gpu, sow_until }
 
 with test_tabs
 
@@ -19,4 +20,21 @@ test "each key does the same in any control as it does on a button" {
       expect all_that_shows(roving) == all_that_shows(on_button)
     }
   }
+}
+
+fn settled(seeds: Int) -> BrowserTab {
+  tab = open_with_gpu()
+  sow_until(tab, seeds)
+  wait(3s)
+  tab
+}
+
+test "the keys can count on a ring inside the rim" {
+  set_time_limit(8m)
+  tab = settled(140)
+  for _ in 0..10 { tab.press("shift+right") }
+  expect tab.is_visible("On your ring") and tab.texts(css(".counts dd"))[..2] == ["8", "13"]
+
+  tab.press("escape")
+  expect tab.is_visible("At the rim") and tab.texts(css(".counts dd"))[..2] == ["21", "13"]
 }
