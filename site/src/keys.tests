@@ -38,3 +38,42 @@ test "the keys can count on a ring inside the rim" {
   tab.press("escape")
   expect tab.is_visible("At the rim") and tab.texts(css(".counts dd"))[..2] == ["21", "13"]
 }
+
+// The numbers mark where the rows cross the ring, so they show both the ring and the pattern.
+fn numbered_places(tab: BrowserTab) -> List<(Int, Int)> {
+  tab.bounding_boxes(css(".numbers text"))
+    .map(box => (box.x.round().to_int_clamped(), box.y.round().to_int_clamped()))
+}
+
+test "wherever they point, the keys count and wedge as the mouse does" {
+  set_time_limit(8m)
+  (keys, mouse) = (settled(40), settled(40))
+  for tab in [keys, mouse] { tab.click("Clockwise") }
+
+  // The walk goes among the seeds, across the rim and around the ground beside them.
+  canvas = mouse.bounding_box(css("canvas"))
+  var x = canvas.width / 2.0, y = canvas.height / 2.0
+  for (arrow, across, down) in [
+    ("right", 1.0, 0.0), ("down", 0.0, 1.0), ("down", 0.0, 1.0), ("left", -1.0, 0.0),
+    ("up", 0.0, -1.0),
+  ] {
+    for _ in 0..16 { keys.press("shift+{arrow}") }
+    (x, y) = (x + across * 96.0, y + down * 96.0)
+    mouse.point_at(css("canvas"), x, y)
+    expect all_that_shows(keys) == all_that_shows(mouse)
+    expect numbered_places(keys) == numbered_places(mouse)
+
+    keys.press("shift+w")
+    mouse.pointer_down()
+    mouse.pointer_up()
+  }
+
+  for tab in [keys, mouse] {
+    tab.press("escape")
+    sow_until(tab, 80)
+    wait(3s)
+  }
+
+  expect keys.is_visible("Not a famous pair")
+  expect numbered_places(keys) == numbered_places(mouse)
+}
