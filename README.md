@@ -11,7 +11,7 @@ A flower head that grows by one rule: each seed settles as near to the center as
 - **Pause, step or rewind.** Rewinding puts seeds back in the packet.
 - **Try another packet.** They differ only in the sizes and number of their seeds, and give doubled Fibonacci numbers, Lucas numbers, 50 and 81, a jumble or a honeycomb.
 
-"How it works", on the page, lists the keys.
+"How it works", on the page, lists the keys. With Shift, the arrows point as a mouse does, and the zoom buttons then zoom in on that place.
 
 ## The rules
 

@@ -24,6 +24,9 @@ main { display: grid; grid-template: 100dvh / minmax(0, 1fr) 380px; }
 .numbers text { font-size: 11px; font-weight: 700; text-anchor: middle; dominant-baseline: central; }
 .numbers text { fill: white; stroke: #160c06; stroke-width: 6px; stroke-linejoin: round; paint-order: stroke; }
 
+.pointer { position: absolute; width: 10px; height: 10px; translate: -50% -50%; pointer-events: none; }
+.pointer { border-radius: 50%; background: white; box-shadow: 0 0 0 3px #160c06; }
+
 .lenses { position: absolute; top: 12px; left: 12px; background: var(--glass); }
 .segmented [aria-pressed="true"] { background: #ffe9b0; color: #24130a; }
 

@@ -59,6 +59,7 @@ view PaceButton(pace: Pace) {
 fn start_over(packet: Packet) {
   state.open_packet(packet)
   viewpoint.show_all()
+  viewpoint.stop_pointing()
 }
 
 pub view PacketControls() {

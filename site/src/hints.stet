@@ -12,7 +12,7 @@ pub fn hint(world: World, focus: Focus) -> Text {
     return "The packet is empty. Rewind for another ending, or try another packet."
   }
 
-  if focus is :offer(_) { return "Click to put a pebble here." }
+  if focus is :offer(_) { return "Click, or press Shift+W, to put a pebble here." }
   if world.pace == :pause {
     return "The small dashed circle is the innermost place with room for one more seed."
   }

@@ -5,8 +5,19 @@ import ./disc { center }
 import ./lens { Lens }
 import ./packets { largest_size, smallest_size }
 import ./state
+import ./viewpoint
 
-type Action = pause | sow | wedge | shrink | swell | rewind | next_lens
+type Action =
+  | pause
+  | sow
+  | wedge
+  | shrink
+  | swell
+  | rewind
+  | next_lens
+  | point(across: F64, down: F64)
+  | wedge_at_pointer
+  | stop_pointing
 
 const commands: List<Command<Action>> = [
   Command { id: :pause, label: "Pause or grow", keys: "p" },
@@ -16,6 +27,12 @@ const commands: List<Command<Action>> = [
   Command { id: :wedge, label: "Wedge a pebble in the lowest notch", keys: "w" },
   Command { id: :rewind, label: "Take seeds back", keys: "r" },
   Command { id: :next_lens, label: "Change the view", keys: "v" },
+  Command { id: :point(-1.0, 0.0), label: "Point left", keys: "shift+left" },
+  Command { id: :point(1.0, 0.0), label: "Point right", keys: "shift+right" },
+  Command { id: :point(0.0, -1.0), label: "Point up", keys: "shift+up" },
+  Command { id: :point(0.0, 1.0), label: "Point down", keys: "shift+down" },
+  Command { id: :wedge_at_pointer, label: "Wedge a pebble where you point", keys: "shift+w" },
+  Command { id: :stop_pointing, label: "Stop pointing", keys: "escape" },
 ]
 
 var listener = Listener()
@@ -32,6 +49,9 @@ pub fn press(event: KeyEvent) {
     :swell => state.set_seed_size(min(state.world.seed_size + 10, largest_size))
     :rewind => state.set_pace(:rewind)
     :next_lens => state.set_lens(Lens.all[(Int(state.chosen_lens) + 1) % Lens.all.size])
+    :point(across, down) => viewpoint.nudge(across, down)
+    :wedge_at_pointer => _ = viewpoint.wedge_at_pointer()
+    :stop_pointing => viewpoint.stop_pointing()
   }
 }
 
@@ -41,7 +61,8 @@ pub view Help() {
   <button class="link" on.click={@is_open = true}>"How it works"</button>
   if @is_open {
     <dialog.Dialog class="help" aria-label="About this page" on.close={@is_open = false}>
-      <h2>"One rule, and no angle"</h2>
+      // With the focus on its button, a sheet that's taller than the window would open at its end.
+      <h2 tabindex="-1" autofocus>"One rule, and no angle"</h2>
       <p>
         "Each seed goes as near to the center as it can without overlapping anything. That leaves "
         "it resting on two others, and those contacts join up into spirals. To count them, the page "

@@ -77,3 +77,29 @@ test "wherever they point, the keys count and wedge as the mouse does" {
   expect keys.is_visible("Not a famous pair")
   expect numbered_places(keys) == numbered_places(mouse)
 }
+
+test "the keys choose what's magnified, and push the picture along at the edge of the stage" {
+  set_time_limit(8m)
+  tab = settled(40)
+  tab.click("Clockwise")
+  tab.click("Zoom in")
+  (x, y) = numbered_places(tab)[0]
+  tab.click("Show all")
+
+  // Each step is 6 pixels, and the top of the stage is 280 from its middle.
+  for _ in 0..10 { tab.press("shift+up") }
+  tab.click("Zoom in")
+  tab.press("escape")
+  expect numbered_places(tab)[0] == (x, y + 60)
+
+  for key in ["shift", "up"] { tab.key_down(key) }
+  for _ in 0..49 { tab.key_repeat("up") }
+  for key in ["up", "shift"] { tab.key_up(key) }
+  tab.press("escape")
+  expect numbered_places(tab)[0] == (x, y + 80)
+
+  tab.press("shift+left")
+  expect tab.count(css(".pointer")) == 1
+  tab.click("Start over")
+  expect tab.count(css(".pointer")) == 0
+}

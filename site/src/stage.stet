@@ -53,6 +53,9 @@ pub view Stage() {
       on.pointerleave={viewpoint.leave(event)}
     ></canvas>
     if state.chosen_lens.hand is some(hand) { <Numbers hand={hand}/> }
+    if viewpoint.pointer is some(at) and at.is_keyed {
+      <div class="pointer" style.left="{at.x}px" style.top="{at.y}px"></div>
+    }
     <LensPicker/>
     <ul class="legend">
       <li class="splits">"A row splits"</li>

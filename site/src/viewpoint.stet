@@ -6,15 +6,21 @@ import ./state
 
 const main_button = 0
 
+// A key moves the pointer by this many pixels, which is less than the width of an outer seed.
+const key_step = 6.0
+
+// A place on the stage. If the keys put it there, the page has to draw a mark for it.
+pub data Pointer { x: F64, y: F64, is_keyed: Bool = false }
+
 var size = (1.0, 1.0)
 var zoom = Placement {}
 var presses = Pointers()
-var pointer: (F64, F64)? = none
+pub var pointer: Pointer? = none
 
 pub live framing = Framing { width: @size.0, height: @size.1, span: state.world.span, zoom: @zoom }
 
 pub live focus = match @pointer {
-  some((x, y)) => focus_at(state.world.garden, @framing.point_under(x, y))
+  some(at) => focus_at(state.world.garden, @framing.point_under(at.x, at.y))
   none => Focus.nothing
 }
 
@@ -30,7 +36,7 @@ pub fn move(event: PointerEvent) {
   if @presses.move(event) is some(motion) {
     (@zoom, @pointer) = (@framing.zoom_after(motion), none)
   } else {
-    @pointer = (event.x, event.y)
+    @pointer = Pointer { x: event.x, y: event.y }
   }
 }
 
@@ -39,9 +45,23 @@ pub fn turn_wheel(event: PointerEvent) {
   @zoom = @framing.zoom_after(gestures.wheel(event, always_zooms: true))
 }
 
-// Zooms about the middle of the stage.
+fn middle() -> Pointer { Pointer { x: @size.0 / 2.0, y: @size.1 / 2.0 } }
+
+// Moves the pointer a step. At the edge of the stage, it pushes the picture along instead.
+pub fn nudge(across: F64, down: F64) {
+  from = @pointer else middle()
+  (wanted_x, wanted_y) = (from.x + across * key_step, from.y + down * key_step)
+  (x, y) = (wanted_x.clamp(0.0, @size.0), wanted_y.clamp(0.0, @size.1))
+  @zoom = @framing.zoom_after(Motion { x, y, dx: x - wanted_x, dy: y - wanted_y })
+  @pointer = Pointer { x, y, is_keyed: true }
+}
+
+pub fn stop_pointing() { @pointer = none }
+
+// Zooms about the place that the keys are pointing at, or else the middle of the stage.
 pub fn zoom_by(scale: F64) {
-  @zoom = @framing.zoom_after(Motion { x: @size.0 / 2.0, y: @size.1 / 2.0, scale })
+  about = if @pointer is some(at) and at.is_keyed { at } else { middle() }
+  @zoom = @framing.zoom_after(Motion { x: about.x, y: about.y, scale })
 }
 
 pub fn show_all() { @zoom = Placement {} }
@@ -54,9 +74,13 @@ pub fn leave(event: PointerEvent) {
 pub fn lift(event: PointerEvent) {
   is_tap = @presses.lift(event)
   if not is_tap { return }
-  @pointer = (event.x, event.y)
-  if @focus is :offer(pebble) {
-    state.wedge(pebble.at)
-    @pointer = none
-  }
+  @pointer = Pointer { x: event.x, y: event.y }
+  if wedge_at_pointer() { @pointer = none }
+}
+
+// Returns false if no pebble is on offer there.
+pub fn wedge_at_pointer() -> Bool {
+  :offer(pebble) = @focus else return false
+  state.wedge(pebble.at)
+  true
 }
