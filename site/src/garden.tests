@@ -196,6 +196,13 @@ test "every packet fits the plot at any size, and each seed lies in a notch" {
   }
 }
 
+test "a pea isn't left balanced on top of another" {
+  var garden = grown(:peas, 30)
+  grow(edit garden, 17, size: 99)
+  discs = garden.head.discs
+  expect discs[..47].count(disc => touches(disc, discs[47])) == 2
+}
+
 data Link { low: F64, high: F64, hand: Hand }
 
 // The contacts as a ruler and a protractor find them. The claims' own account of a contact uses the
