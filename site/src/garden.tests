@@ -2,7 +2,7 @@ import ./contacts { Hand, touches }
 import ./disc { center }
 import ./findings { plateaus, steady_turn }
 import ./lens { Lens }
-import ./looking { grown }
+import ./looking { grown, out_of_notches }
 
 fn grow(edit garden: Garden, seeds: Int, size: Percent = 100) {
   for _ in 0..seeds { garden.sow(size) }
@@ -201,6 +201,17 @@ test "a pea isn't left balanced on top of another" {
   grow(edit garden, 17, size: 99)
   discs = garden.head.discs
   expect discs[..47].count(disc => touches(disc, discs[47])) == 2
+}
+
+// Equal seeds line up exactly, so these are the ones that rounding can balance.
+test "each pea lies in a notch, wherever the slider is moved" {
+  set_time_limit(5m)
+  start = grown(:peas, each(0, 1, 30))
+  for size in 40..=200 {
+    var garden = copy start
+    grow(edit garden, 60, size: size)
+    expect out_of_notches(garden) == []
+  }
 }
 
 data Link { low: F64, high: F64, hand: Hand }

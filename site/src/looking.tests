@@ -1,5 +1,6 @@
 // Helpers for the tests that play with the page and look at its picture.
 import test_tabs { BrowserTab, TestColor, css, open_blank_tab, wait }
+import ./contacts { touches }
 import ./disc { Disc, Point }
 import ./garden { Garden }
 import ./packets { Packet }
@@ -56,6 +57,18 @@ pub fn grown(packet: Packet, seeds: Int) -> Garden {
 }
 
 pub fn sunflower(seeds: Int) -> Garden { grown(:sunflower, seeds) }
+
+// The seeds that are in no notch. One that reaches the very center needs nothing else to rest on.
+pub fn out_of_notches(garden: Garden) -> List<Int> {
+  discs = garden.head.discs
+  var found = List<Int>()
+  for index, seed in discs {
+    if seed.kind != :seed or touches(discs[0], seed) { continue }
+    if discs[..index].count(earlier => touches(earlier, seed)) < 2 { found.push(index) }
+  }
+
+  found
+}
 
 fn in_picture(garden: Garden, point: Point) -> (F64, F64) {
   span = garden.latest().edge + 0.6 * F64(garden.seed_radius())
