@@ -18,7 +18,8 @@ A flower head that grows by one rule: each seed settles as near to the center as
 Places and radii are whole numbers, on a square plot. These are **proved**, for any sizes and any order of sowing, wedging and taking back:
 
 - No two seeds or pebbles overlap, and laying one moves no other.
-- Each seed takes the innermost place where it fits: at every point of the plot that's nearer to the center, it would overlap something. A pebble likewise takes the free place that's nearest to where it's aimed.
+- Each seed takes the innermost place where it fits: at every point of the plot that's nearer to the center, it would overlap something. The one exception is for rounding. If it would be balanced on a single disc there, it may take a notch that's at most three units higher.
+- A pebble takes the free place that's nearest to where it's aimed.
 - A seed is refused only if the packet is empty, or there's no room for it anywhere. The search for its place always ends.
 - The seeds in the head and those left in the packet always add up to the packet's starting count.
 - The contacts are just those between a seed and the seeds that it rests on. None is missed, made up, listed twice or left behind by a seed that was taken back. A seed rests on the earlier discs that it touches, or on the outer two if there are more.
@@ -31,7 +32,7 @@ Places and radii are whole numbers, on a square plot. These are **proved**, for 
 
 The proofs stop at the values that the page is given to draw, and don't rule out a panic. But for the last, they hold wherever the rim is, and whatever size a packet gives a seed. These are **only tested**:
 
-- A seed's place is a notch, where it touches two earlier discs. It's compared with a slow construction from every pair.
+- A seed's place is a notch, where it touches two earlier discs, unless it reaches the very center. It's compared with a slow construction from every pair, and tried with Peas at every size and in random play.
 - Each packet fits the plot at the smallest size and the largest. No seed's radius is under 150, and a full-grown sunflower's is over 260,000.
 - The contacts inside the rim are complete, unless the slider is moved down after the first seed. That's tried on the whole of every packet left alone, on each one's first 150 seeds as they shrink, and on random swelling, wedging and taking back. Left alone, the rim stays within a seed and a quarter of the newest seed.
 - The claims' whole-number formulas for "clockwise" and "the outer two" agree with measured angles.
@@ -51,6 +52,6 @@ The proofs stop at the values that the page is given to draw, and don't rule out
 
 ## The code
 
-It's all in site/src. room.stet and head.stet have the rule, contacts.stet, spirals.stet and rim.stet do the counting, and garden.stet and world.stet grow a head over time. art/ draws it, and app.stet is the page. actual.stet and gains.stet say what the claims mean by a contact, a split and a merge. They repeat some of the code on purpose, so that one slip can't change both.
+It's all in site/src. room.stet, notch.stet and head.stet have the rule, contacts.stet, spirals.stet and rim.stet do the counting, and garden.stet and world.stet grow a head over time. art/ draws it, and app.stet is the page. actual.stet and gains.stet say what the claims mean by a contact, a split and a merge. They repeat some of the code on purpose, so that one slip can't change both.
 
 The page uses Stet's look, icons, dialog, shortcuts, gestures and zoom buttons. It leaves out extra/zoomable's frame, which would stretch the canvas where this has to draw it afresh at up to a thousand times the size. It leaves out tabs, since the four views share one canvas, and toasts and tooltips, since a hint should stay up while a class reads it.

@@ -1,8 +1,9 @@
 // Grows a head from a packet, and keeps a diary of the spiral counts at its rim.
 import ./actual { are_the_contacts }
 import ./contacts { Contact }
-import ./disc { Disc, Point, Radius, center, largest_radius }
-import ./head { Head, is_laid }
+import ./disc { Disc, Point, Radius, largest_radius }
+import ./head { Head, is_sown, is_wedged }
+import ./notch { settle }
 import ./packets { Packet, Percent, eased, smallest_size }
 import ./rim { buried_ring, drawn_along }
 import ./room { has_no_room, nearest_room }
@@ -78,7 +79,7 @@ pub fn Garden.can_wedge(self) -> Bool {
 pub fn Garden.next_seed(self, wanted: Percent) -> Disc? {
   if @head.seeds_left == 0 { return none }
   radius = @packet.radius(@head.seeds_placed(), @next_scale(wanted))
-  Disc { at: try nearest_room(@head.discs, radius, center), radius }
+  Disc { at: try settle(@head.discs, radius), radius }
 }
 
 // Where `wedge` would put a pebble.
@@ -94,7 +95,7 @@ pub fn Garden.sow(edit self, wanted: Percent) {
   claim if old @head.seeds_left == 0 or has_no_room(old @head.discs, radius) {
     identical(self, old self)
   } else {
-    is_laid(old @head.discs, @head.discs, :seed, radius, center)
+    is_sown(old @head.discs, @head.discs, radius)
   }
 
   claim keeps_its_past(old self, self)
@@ -138,7 +139,7 @@ pub fn Garden.wedge(edit self, goal: Point) {
   claim if not old @can_wedge() or has_no_room(old @head.discs, radius) {
     identical(self, old self)
   } else {
-    is_laid(old @head.discs, @head.discs, :pebble, radius, goal)
+    is_wedged(old @head.discs, @head.discs, radius, goal)
   }
 
   claim keeps_its_past(old self, self)

@@ -1,5 +1,6 @@
 // The flower head, and the packet that its seeds come from. No other module can change either.
-import ./disc { Disc, Kind, Point, Radius, center, distance_squared, fits }
+import ./disc { Disc, Point, Radius, center, distance_squared, fits }
+import ./notch { is_settled, settle }
 import ./room { has_no_room, is_nearest_room, nearest_room }
 
 // `discs` are in the order that they were laid. The first is the tip, which has no size. It keeps
@@ -27,16 +28,17 @@ pub proof fn only_an_overlap_rules_a_place_out(discs: [Disc], seed: Disc) {
   claim distance_squared(center, seed.at) == seed.at.x * seed.at.x + seed.at.y * seed.at.y
 }
 
-// One disc was added, as near to the goal as it could be, and the rest stayed where they were.
-pub spec fn is_laid(
-  before: [Disc],
-  after: [Disc],
-  kind: Kind,
-  radius: Radius,
-  goal: Point,
-) -> Bool {
+// One seed was added, in the innermost notch, and the rest stayed where they were.
+pub spec fn is_sown(before: [Disc], after: [Disc], radius: Radius) -> Bool {
   newest = after.last() else return false
-  after == before + [Disc { at: newest.at, radius, kind }]
+  after == before + [Disc { at: newest.at, radius, kind: :seed }]
+    and is_settled(newest.at, before, radius)
+}
+
+// One pebble was added, as near to the goal as it could be, and the rest stayed where they were.
+pub spec fn is_wedged(before: [Disc], after: [Disc], radius: Radius, goal: Point) -> Bool {
+  newest = after.last() else return false
+  after == before + [Disc { at: newest.at, radius, kind: :pebble }]
     and is_nearest_room(newest.at, before, radius, goal)
 }
 
@@ -57,12 +59,12 @@ pub fn Head.seeds_placed(self) -> Int {
 // Moves a seed from the packet to the innermost place where it fits.
 pub fn Head.sow(edit self, radius: Radius) -> Bool {
   claim result == (old @seeds_left > 0 and not has_no_room(old @discs, radius))
-  claim if result { is_laid(old @discs, @discs, :seed, radius, center) }
+  claim if result { is_sown(old @discs, @discs, radius) }
   claim if not result { identical(self, old self) }
   claim @starting_count == old @starting_count
 
   if @seeds_left == 0 { return false }
-  at = nearest_room(@discs, radius, center) else return false
+  at = settle(@discs, radius) else return false
   @discs.push(Disc { at, radius, kind: :seed })
   @seeds_left -= 1
   true
@@ -71,7 +73,7 @@ pub fn Head.sow(edit self, radius: Radius) -> Bool {
 // Puts a pebble as near to the goal as it fits.
 pub fn Head.wedge(edit self, radius: Radius, goal: Point) -> Bool {
   claim result == not has_no_room(old @discs, radius)
-  claim if result { is_laid(old @discs, @discs, :pebble, radius, goal) }
+  claim if result { is_wedged(old @discs, @discs, radius, goal) }
   claim if not result { identical(self, old self) }
   claim @starting_count == old @starting_count
 
