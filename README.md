@@ -6,7 +6,7 @@ A flower head that grows by one rule: each seed settles as near to the center as
 
 - **Shrink or swell** the coming seeds. A seed is painted green where a row splits or begins, and pink where one merges or ends. One that splits a row one way and merges rows the other is half green and half pink. A view of the rows that run one way paints only their changes.
 - **Wedge in a pebble** by clicking beside the seeds, and see whether the pattern heals. There are forty.
-- **Point at a seed** to trace its spirals, and to count those that cross a ring there.
+- **Point at a seed** to trace its spirals, and to count those that cross a ring there. The ring stops at the rim.
 - **Change the view** to see the contacts, or the rows that run one way, numbered so that a class can check the count. Zoom in as far as the first seed.
 - **Pause, step or rewind.** Rewinding puts seeds back in the packet.
 - **Try another packet.** They differ only in the sizes and number of their seeds, and give doubled Fibonacci numbers, Lucas numbers, 50 and 81, a jumble or a honeycomb.
@@ -19,7 +19,7 @@ Places and radii are whole numbers, on a square plot. These are **proved**, for 
 
 - No two seeds or pebbles overlap, and laying one moves no other.
 - Each seed takes the innermost place where it fits: at every point of the plot that's nearer to the center, it would overlap something. The one exception is for rounding. If it would be balanced on a single disc there, it may take a notch that's at most three units higher.
-- A pebble takes the free place that's nearest to where it's aimed.
+- A pebble takes the free place that's nearest to where it's aimed. None is offered while the pointer is on a seed or a pebble.
 - A seed is refused only if the packet is empty, or there's no room for it anywhere. The search for its place always ends.
 - The seeds in the head and those left in the packet always add up to the packet's starting count.
 - The contacts are just those between a seed and the seeds that it rests on. None is missed, made up, listed twice or left behind by a seed that was taken back. A seed rests on the earlier discs that it touches, or on the outer two if there are more.
@@ -36,7 +36,8 @@ The proofs stop at the values that the page is given to draw, and don't rule out
 - Each packet fits the plot at the smallest size and the largest. No seed's radius is under 150, and a full-grown sunflower's is over 260,000.
 - The contacts inside the rim are complete, unless the slider is moved down after the first seed. That's tried on the whole of every packet left alone, on each one's first 150 seeds as they shrink, and on random swelling, wedging and taking back. Left alone, the rim stays within a seed and a quarter of the newest seed.
 - The claims' whole-number formulas for "clockwise" and "the outer two" agree with measured angles.
-- Which spiral is traced through a seed, and which row a seed is shaded as.
+- That any seed can be pointed at, which spiral is traced through it, and which row it's shaded as.
+- The keys work in every control, and count and wedge as the mouse does.
 - The counts that the sunflower and the three "alike" packets pass through, and the sunflower's angle.
 - There are only forty pebbles, and seeds and pebbles go where their dashed circles were shown.
 - What's drawn and what the page says. The tests look in the picture for seeds, paint, contacts, rings, pebbles and petals, and read the figures back. They use a software GPU, and the page hasn't been tried on a real one.
@@ -49,6 +50,13 @@ The proofs stop at the values that the page is given to draw, and don't rule out
 - **No spiral runs through a pebble,** and a seed that touches three discs is taken to rest on the outer two.
 - **Ties are settled one way.** A contact between level seeds runs from the older, and one that points straight outward is counterclockwise.
 - **The rim's count is taken about a seed's width in,** where the contacts are complete: even the smallest seed that's still to come couldn't touch one that's inside the rim. That goes by where the slider stands. Moving it down can send seeds into holes all through the head. The rim doesn't wait for those, but follows the growing edge, and the counts and the paint inside it then change with the contacts. The graph keeps what was counted at the time.
+
+## Questions for the owner
+
+- **Should a third contact be drawn and counted?** In Peas, 700 of the 800 seeds touch three earlier ones, and the middle contact is left out, even from the view of the contacts. No other packet has more than two such seeds if it's left alone. Counting them would add the honeycomb's third set of rows to the other two.
+- **Should seeds be able to shrink into old holes?** Going from 200% to 40% sends about a hundred of a sunflower's there. Many make a dead end that's counted and painted, so much of the head turns green. The alternatives are a narrower slider, or to leave such seeds out of the counts.
+- **Should a head be kept?** Starting over, choosing a packet and reloading all discard it without asking, and rewinding forgets the pebbles that it lifts. The page could ask first, or save the moves.
+- **Should a tapped ring go away by itself?** On a phone it stays, in place of the rim's count, until the next drag, pebble or fresh start.
 
 ## The code
 
