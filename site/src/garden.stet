@@ -6,7 +6,7 @@ import ./head { Head, is_sown, is_wedged }
 import ./notch { settle }
 import ./packets { Packet, Percent, eased, smallest_size }
 import ./rim { buried_ring, drawn_along }
-import ./room { has_no_room, nearest_room }
+import ./room { has_no_room, is_nearest_room, nearest_room }
 import ./spirals { Pair, Spirals, are_counted, describes, differ_by_the_last }
 
 part proofs/garden
@@ -84,6 +84,11 @@ pub fn Garden.next_seed(self, wanted: Percent) -> Disc? {
 
 // Where `wedge` would put a pebble.
 pub fn Garden.next_pebble(self, goal: Point) -> Disc? {
+  claim if result is some(pebble) {
+    pebble.radius == @pebble_radius()
+      and is_nearest_room(pebble.at, @head.discs, pebble.radius, goal)
+  }
+
   if not @can_wedge() { return none }
   radius = @pebble_radius()
   Disc { at: try nearest_room(@head.discs, radius, goal), radius, kind: :pebble }
