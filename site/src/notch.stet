@@ -36,13 +36,12 @@ pub fn settle(discs: [Disc], radius: Radius) -> Point? {
   if is_notch(lowest, discs, radius) { return lowest }
 
   highest = distance_squared(center, lowest).isqrt() + 3
-  [-1, 1]
-      .filter_map(side => nearest_room(discs, radius, below_and_aside(lowest, radius, side)))
-      .filter(
-        at => is_notch(at, discs, radius) and distance_squared(center, at) <= highest * highest
-      )
-      .min_by(at => distance_squared(center, at))
-    else lowest
+  notches = [-1, 1]
+    .filter_map(side => nearest_room(discs, radius, below_and_aside(lowest, radius, side)))
+    .filter(at => is_notch(at, discs, radius) and distance_squared(center, at) <= highest * highest)
+
+  // The first seed has no notch to roll into.
+  notches.min_by(at => distance_squared(center, at)) else lowest
 }
 
 fn is_notch(at: Point, discs: [Disc], radius: Radius) -> Bool {
