@@ -15,6 +15,16 @@ A flower head that grows by one rule: each seed settles as near to the center as
 
 ## The rules
 
+The owner has settled these:
+
+- **A third contact is drawn, but not counted.** The Contacts view joins two seeds just when they touch, and only once. A pair that's no step of a spiral gets a thinner, pale line, which is never counted, traced, numbered or painted. None runs to a pebble, and each goes when one of its seeds is taken back. No other view has these lines.
+- **The legend** says "A row splits or begins", "Rows merge or end" and "Both", and in the Contacts view "Touching, not counted". On a phone it hides no seed of an unzoomed head.
+- **A hole is a notch.** Seeds that have shrunk far enough fill the old holes before they go back to the rim, and are counted and painted like any others. The slider runs from 40% to 200%.
+- **A balanced seed takes the lower of the notches on its two sides.**
+- **An experiment isn't discarded unasked.** A head is one while it holds a pebble, or a seed that was sown with the slider away from 100%. "Start over" and choosing a packet then ask "Discard this head?". "Keep it" has the focus, and Escape does the same. While the question is up, nothing is sown, wedged or taken back. Keeping leaves the head, slider, pace and zoom as they were, and the menu names the head's own packet. Any other head can be grown again exactly, so it goes unasked, and rewinding never asks.
+- **Reloading loses the head,** even an experiment. That's a limit of the page, which saves nothing.
+- **A ring that a finger or the keys put there stays.** While it shows, the picture has a button, "Back to the rim", which removes the ring and its traced spirals, and changes neither the head nor the zoom. A drag, Escape and a fresh start remove it too, and so does a tap that wedges in a pebble. A ring under a mouse has no button.
+
 Places and radii are whole numbers, on a square plot. These are **proved**, for any sizes and any order of sowing, wedging and taking back:
 
 - No two seeds or pebbles overlap, and laying one moves no other.
@@ -46,17 +56,9 @@ The proofs stop at the values that the page is given to draw, and don't rule out
 
 - **Sizes are chosen, though the angle isn't.** Equal seeds make a honeycomb, as Peas shows. So a sunflower's seeds grow along a smooth curve, which was picked from a wide range that give Fibonacci numbers. The slider scales that curve, and eases to a new size over a few laps of the rim at most.
 - **The center is a point that no seed may cover,** so the first two seeds meet there and make the first notches.
-- **An old hole is a notch too.** Seeds that have shrunk far enough fill the holes before they go back to the rim, and their contacts are counted and painted like any others.
 - **No spiral runs through a pebble,** and a seed that touches three discs is taken to rest on the outer two.
 - **Ties are settled one way.** A contact between level seeds runs from the older, and one that points straight outward is counterclockwise.
 - **The rim's count is taken about a seed's width in,** where the contacts are complete: even the smallest seed that's still to come couldn't touch one that's inside the rim. That goes by where the slider stands. Moving it down can send seeds into holes all through the head. The rim doesn't wait for those, but follows the growing edge, and the counts and the paint inside it then change with the contacts. The graph keeps what was counted at the time.
-
-## Questions for the owner
-
-- **Should a third contact be drawn and counted?** In Peas, 700 of the 800 seeds touch three earlier ones, and the middle contact is left out, even from the view of the contacts. No other packet has more than two such seeds if it's left alone. Counting them would add the honeycomb's third set of rows to the other two.
-- **Should seeds be able to shrink into old holes?** Going from 200% to 40% sends about a hundred of a sunflower's there. Many make a dead end that's counted and painted, so much of the head turns green. The alternatives are a narrower slider, or to leave such seeds out of the counts.
-- **Should a head be kept?** Starting over, choosing a packet and reloading all discard it without asking, and rewinding forgets the pebbles that it lifts. The page could ask first, or save the moves.
-- **Should a tapped ring go away by itself?** On a phone it stays, in place of the rim's count, until the next drag, pebble or fresh start.
 
 ## The code
 
