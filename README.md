@@ -28,7 +28,7 @@ The owner has settled these:
 Places and radii are whole numbers, on a square plot. These are **proved**, for any sizes and any order of sowing, wedging and taking back:
 
 - No two seeds or pebbles overlap, and laying one moves no other.
-- Each seed takes the innermost place where it fits: at every point of the plot that's nearer to the center, it would overlap something. The one exception is for rounding. If it would be balanced on a single disc there, it may take a notch that's at most three units higher.
+- Each seed takes the innermost place where it fits: at every point of the plot that's nearer to the center, it would overlap something. The one exception is for rounding. If it would be balanced on a single disc there, it may take a notch that's at most three units higher. It's rolled to each side, and takes the lower of the notches that it finds.
 - A pebble takes the free place that's nearest to where it's aimed. None is offered while the pointer is on a seed or a pebble.
 - A seed is refused only if the packet is empty, or there's no room for it anywhere. The search for its place always ends.
 - The seeds in the head and those left in the packet always add up to the packet's starting count.
@@ -42,7 +42,7 @@ Places and radii are whole numbers, on a square plot. These are **proved**, for 
 
 The proofs stop at the values that the page is given to draw, and don't rule out a panic. But for the last, they hold wherever the rim is, and whatever size a packet gives a seed. These are **only tested**:
 
-- A seed's place is a notch, where it touches two earlier discs, unless it reaches the very center. It's compared with a slow construction from every pair, and tried with Peas at every size and in random play.
+- A seed's place is a notch, where it touches two earlier discs, unless it reaches the very center. It's compared with a slow construction from every pair, and tried with Peas at every size and in random play. So it's only tested that a balanced seed does roll off, and that rolling finds the notches beside it.
 - Each packet fits the plot at the smallest size and the largest. No seed's radius is under 150, and a full-grown sunflower's is over 260,000.
 - The contacts inside the rim are complete, unless the slider is moved down after the first seed. That's tried on the whole of every packet left alone, on each one's first 150 seeds as they shrink, and on random swelling, wedging and taking back. Left alone, the rim stays within a seed and a quarter of the newest seed.
 - The claims' whole-number formulas for "clockwise" and "the outer two" agree with measured angles.

@@ -206,6 +206,14 @@ test "a pea isn't left balanced on top of another" {
   expect discs[..47].count(disc => touches(disc, discs[47])) == 2
 }
 
+test "a balanced pea rolls into the lower of the notches on its two sides" {
+  var garden = grown(:peas, 30)
+  grow(edit garden, 17, size: 99)
+
+  // The notch on its other side is at 13,981.2.
+  expect garden.head.discs[47].height().to_fixed(1) == "13980.6"
+}
+
 // Equal seeds line up exactly, so these are the ones that rounding can balance.
 test "each pea lies in a notch, wherever the slider is moved" {
   set_time_limit(5m)

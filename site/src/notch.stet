@@ -7,8 +7,8 @@ import ./contacts { touches }
 import ./disc { Disc, Point, Radius, center, distance_squared, fits }
 import ./room { has_no_room, is_nearest_room, nearest_room }
 
-// The seed is as low as it can be. Or else it would touch only one disc there, and is in a notch
-// that's at most three units higher.
+// The seed is as low as it can be. Or else it would touch only one disc there, and is in the lower
+// of the notches on its two sides, which is at most three units higher.
 pub spec fn is_settled(at: Point, discs: [Disc], radius: Radius) -> Bool {
   is_nearest_room(at, discs, radius, center) or any perch: Point {
     highest = distance_squared(center, perch).isqrt() + 3
@@ -17,6 +17,19 @@ pub spec fn is_settled(at: Point, discs: [Disc], radius: Radius) -> Bool {
       and fits(discs, at, radius)
       and touches_two(at, discs, radius)
       and distance_squared(center, at) <= highest * highest
+      and is_the_lower_side(at, perch, discs, radius)
+  }
+}
+
+// The seed has rolled to one side of its perch, and rolling to the other finds no lower notch.
+spec fn is_the_lower_side(at: Point, perch: Point, discs: [Disc], radius: Radius) -> Bool {
+  any side in [-1, 1] {
+    is_nearest_room(at, discs, radius, below_and_aside(perch, radius, side)) and any other: Point {
+      is_nearest_room(other, discs, radius, below_and_aside(perch, radius, -side))
+        and if touches_two(other, discs, radius) {
+          distance_squared(center, at) <= distance_squared(center, other)
+        }
+    }
   }
 }
 
