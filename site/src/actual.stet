@@ -2,6 +2,7 @@
 // own places and radii, and of the code it calls only `Disc.height`, which has its own claim.
 import ./contacts { Contact, Hand }
 import ./disc { Disc, plot_edge }
+import ./grazes { Graze }
 
 spec fn are_within(a: Disc, b: Disc, gap: Int) -> Bool {
   (across, down, reach) = (a.at.x - b.at.x, a.at.y - b.at.y, a.radius + b.radius + gap)
@@ -115,6 +116,16 @@ pub proof fn later_discs_alter_no_contact(discs: [Disc], count: Size) {
     is_actual(contact, discs[..count])
       == (max(contact.inner, contact.outer) < count and is_actual(contact, discs))
   }
+}
+
+// Two seeds touch, though the newer doesn't rest on the older.
+pub spec fn is_graze(graze: Graze, discs: [Disc]) -> Bool {
+  Graze { older, newer } = graze
+  older < newer < discs.size
+    and discs[older].kind == :seed
+    and discs[newer].kind == :seed
+    and are_touching(discs[older], discs[newer])
+    and not rests_on(discs[newer], discs[..newer], older)
 }
 
 // A seed whose middle is on the ring is inside it.

@@ -40,7 +40,7 @@ pub fn contacts_under(discs: [Disc], index: Size) -> List<Contact> {
 }
 
 // If a seed happens to touch three discs or more, the sides are the outermost two.
-fn sides_of_notch(earlier: [Disc], seed: Disc) -> List<Size> {
+pub fn sides_of_notch(earlier: [Disc], seed: Disc) -> List<Size> {
   claim every side in result { rests_on(seed, earlier, side) }
   claim every side in 0..earlier.size {
     if rests_on(seed, earlier, side) { result.has(side) }

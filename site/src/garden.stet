@@ -2,6 +2,7 @@
 import ./actual { are_the_contacts }
 import ./contacts { Contact }
 import ./disc { Disc, Point, Radius, largest_radius }
+import ./grazes { Graze, are_the_grazes }
 import ./head { Head, is_sown, is_wedged }
 import ./notch { settle }
 import ./packets { Packet, Percent, eased, smallest_size }
@@ -30,10 +31,12 @@ pub type Garden {
   pub readonly packet: Packet,
   pub readonly head: Head,
   pub readonly spirals: Spirals,
+  pub readonly grazes: List<Graze> = [],
   pub readonly diary: List<Entry>,
 }
   claim @head.starting_count == @packet.count
   claim describes(@spirals, @head.discs)
+  claim are_the_grazes(@grazes, @head.discs)
   claim @diary.size == @head.discs.size
   claim is_faithful(@diary, @spirals.contacts, @head.discs)
 
@@ -117,6 +120,7 @@ pub fn Garden.sow(edit self, wanted: Percent) {
   if not @head.sow(@packet.radius(@head.seeds_placed(), scale)) { return }
 
   @spirals.add_last(@head.discs)
+  grazes.add_last(edit @grazes, @head.discs)
   seed = @head.discs[@head.discs.size - 1]
   edge = max(before.edge, seed.height() + F64(seed.radius))
   smallest = @packet.smallest_after(@head.seeds_placed(), scale, wanted)
@@ -152,6 +156,7 @@ pub fn Garden.wedge(edit self, goal: Point) {
   before = @latest()
   if not @can_wedge() or not @head.wedge(@pebble_radius(), goal) { return }
   @spirals.add_last(@head.discs)
+  grazes.add_last(edit @grazes, @head.discs)
   @diary.push(before)
 
   // A pebble makes no contact, so the last counts still stand.
@@ -176,6 +181,7 @@ pub fn Garden.take_back(edit self) {
 
   if @head.discs.size == 1 { return }
   @spirals.drop_last(@head.discs)
+  grazes.drop_last(edit @grazes, @head.discs)
   @head.take_back()
   @diary.truncate(@head.discs.size)
   proof the_last_disc_alters_no_earlier_entry(
