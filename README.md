@@ -32,7 +32,8 @@ Places and radii are whole numbers, on a square plot. These are **proved**, for 
 - A pebble takes the free place that's nearest to where it's aimed. None is offered while the pointer is on a seed or a pebble.
 - A seed is refused only if the packet is empty, or there's no room for it anywhere. The search for its place always ends.
 - The seeds in the head and those left in the packet always add up to the packet's starting count.
-- The contacts are just those between a seed and the seeds that it rests on. None is missed, made up, listed twice or left behind by a seed that was taken back. A seed rests on the earlier discs that it touches, or on the outer two if there are more.
+- The contacts that make up the spirals are just those between a seed and the seeds that it rests on. None is missed, made up, listed twice or left behind by a seed that was taken back. A seed rests on the earlier discs that it touches, or on the outer two if there are more.
+- Every other pair of seeds that touch is listed apart, for the pale lines. So two seeds are listed once if they touch, and otherwise not at all, and no pebble is listed.
 - Each contact runs from the lower seed to the higher, and is clockwise just when that step is.
 - Touching allows a gap for rounding, of two units plus half the square root of the newer seed's radius. That's at most 6% of a radius of 150 or more, and a thousandth of one of 260,000 or more.
 - The counts on any ring are the numbers of those contacts that cross it each way. The counts that are kept for the graph are those of the contacts at the time, on the ring where the rim then was.
@@ -50,7 +51,7 @@ The proofs stop at the values that the page is given to draw, and don't rule out
 - The keys work in every control, and count and wedge as the mouse does.
 - The counts that the sunflower and the three "alike" packets pass through, and the sunflower's angle.
 - There are only forty pebbles, and seeds and pebbles go where their dashed circles were shown.
-- What's drawn and what the page says. The tests look in the picture for seeds, paint, contacts, rings, pebbles and petals, and read the figures back. They use a software GPU, and the page hasn't been tried on a real one.
+- What's drawn and what the page says. The tests look in the picture for seeds, paint, contacts, pale lines, rings, pebbles and petals, and read the figures back. They use a software GPU, and the page hasn't been tried on a real one.
 
 ## What the brief left open
 
@@ -62,6 +63,6 @@ The proofs stop at the values that the page is given to draw, and don't rule out
 
 ## The code
 
-It's all in site/src. room.stet, notch.stet and head.stet have the rule, contacts.stet, spirals.stet and rim.stet do the counting, and garden.stet and world.stet grow a head over time. art/ draws it, and app.stet is the page. actual.stet and gains.stet say what the claims mean by a contact, a split and a merge. They repeat some of the code on purpose, so that one slip can't change both.
+It's all in site/src. room.stet, notch.stet and head.stet have the rule, contacts.stet, spirals.stet and rim.stet do the counting, grazes.stet finds the contacts that aren't counted, and garden.stet and world.stet grow a head over time. art/ draws it, and app.stet is the page. actual.stet and gains.stet say what the claims mean by a contact, a split and a merge. They repeat some of the code on purpose, so that one slip can't change both.
 
 The page uses Stet's look, icons, dialog, shortcuts, gestures and zoom buttons. It leaves out extra/zoomable's frame, which would stretch the canvas where this has to draw it afresh at up to a thousand times the size. It leaves out tabs, since the four views share one canvas, and toasts and tooltips, since a hint should stay up while a class reads it.

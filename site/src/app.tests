@@ -1,5 +1,5 @@
 import test_tabs { css, wait }
-import ./disc { Disc, Point, center }
+import ./disc { Disc, Point, center, distance }
 import ./contacts { Hand }
 import ./looking {
   color_in_picture, color_in_plot, develop, grown, has_hoop, is_gray, point_in_plot, is_blue,
@@ -83,6 +83,10 @@ test "a seed that splits a row one way and merges rows the other is half green a
   expect right_half.any(is_mint) and not right_half.any(is_rose)
 }
 
+fn midway(a: Disc, b: Disc) -> Point {
+  Point { x: (a.at.x + b.at.x) / 2, y: (a.at.y + b.at.y) / 2 }
+}
+
 test "contacts and rows are gold if they run clockwise, and blue if they run the other way" {
   set_time_limit(8m)
   (tab, garden) = (open_with_gpu(), sunflower(40))
@@ -90,14 +94,33 @@ test "contacts and rows are gold if they run clockwise, and blue if they run the
   tab.click("Contacts")
   develop(tab)
   for contact in garden.spirals.contacts[60..] {
-    (from, to) = (garden.head.discs[contact.inner].at, garden.head.discs[contact.outer].at)
-    color = color_in_plot(tab, garden, Point { x: (from.x + to.x) / 2, y: (from.y + to.y) / 2 })
+    middle = midway(garden.head.discs[contact.inner], garden.head.discs[contact.outer])
+    color = color_in_plot(tab, garden, middle)
     expect if contact.hand == :clockwise { is_warm(color) } else { is_blue(color) }
   }
 
   tab.click("Other way")
   develop(tab)
   expect garden.head.discs[34..].all(seed => is_blue(color_in_plot(tab, garden, seed.at)))
+}
+
+test "the Contacts view joins a third contact by a pale line" {
+  set_time_limit(8m)
+  (tab, garden) = (open_with_gpu(), grown(:peas, 40))
+  tab.type("Kind of seed", "Peas")
+  sow_until(tab, 40)
+  tab.click("Contacts")
+  develop(tab)
+
+  // The rim's dashed ring hides whatever it passes over.
+  middles = garden.grazes
+    .map(graze => midway(garden.head.discs[graze.older], garden.head.discs[graze.newer]))
+    .filter(at => (distance(at, center) - garden.latest().rim).abs() > 700.0)
+  expect middles.size >= 5
+  for at in middles {
+    color = color_in_plot(tab, garden, at)
+    expect is_gray(color) and not is_blue(color)
+  }
 }
 
 test "a pause shows where the next seed will go" {

@@ -8,6 +8,7 @@ const rose = srgb(0xff4f9e)
 const gold = srgb(0xffcf5c)
 const cornflower = srgb(0x8fb8ff)
 
+pub const chalk = srgb(0xd8d8d8)
 pub const ash = srgb(0x5a4a40)
 const heart_green = srgb(0xa9a53c)
 const chestnut = srgb(0x8f4a1c)

@@ -3,6 +3,7 @@ import shading { Quad, Rgb, Rgba, Vec2, saturate, smoothstep }
 import ./dyes
 import ./light { coverage }
 import ../contacts { Contact, Hand }
+import ../disc { Disc }
 import ../focus { Focus }
 import ../framing { Framing }
 import ../lens { Lens }
@@ -11,25 +12,39 @@ import ../world { World, slow_seeds }
 pub data Stroke { from: Vec2, to: Vec2, radius: F32, color: Rgb }
 
 pub fn strokes(world: World, lens: Lens, focus: Focus, framing: Framing) -> List<Stroke> {
-  lines = match focus {
-    :probe(seed, _) => net(world, lens, 0.4) + spotlight(world, lens, seed)
-    else => net(world, lens, 1) + if lens == :flower { tour(world) } else { [] }
+  boldness: F32 = if focus is :probe(_, _) { 0.4 } else { 1 }
+  lines = net(world, lens, boldness) + match focus {
+    :probe(seed, _) => spotlight(world, lens, seed)
+    else => if lens == :flower { tour(world) } else { [] }
   }
 
+  discs = world.garden.head.discs
+  pale_strokes(world, lens, boldness, framing) + lines.map(line => {
+    (inner, outer) = (discs[line.contact.inner], discs[line.contact.outer])
+    stroke_between(inner, outer, line.weight, line.color, framing)
+  })
+}
+
+// These join the seeds that touch, where that's no step of a spiral.
+fn pale_strokes(world: World, lens: Lens, boldness: F32, framing: Framing) -> List<Stroke> {
+  if lens != :contacts { return [] }
+  discs = world.garden.head.discs
+  world.garden.grazes.map(graze => {
+    stroke_between(discs[graze.older], discs[graze.newer], 0.07 * boldness, dyes.chalk, framing)
+  })
+}
+
+fn stroke_between(from: Disc, to: Disc, weight: F32, color: Rgb, framing: Framing) -> Stroke {
   // Lines stop thickening once the seeds are this large, so that a close look isn't all ink.
   large_seed = F32(13.0 / framing.pixels_per_unit())
-  lines.map(line => {
-    inner = world.garden.head.discs[line.contact.inner]
-    outer = world.garden.head.discs[line.contact.outer]
-    radius = min(framing.length(F64(min(inner.radius, outer.radius))), large_seed) * line.weight
-    Stroke { from: framing.place(inner.at), to: framing.place(outer.at), radius, color: line.color }
-  })
+  radius = min(framing.length(F64(min(from.radius, to.radius))), large_seed) * weight
+  Stroke { from: framing.place(from.at), to: framing.place(to.at), radius, color }
 }
 
 // A contact to draw. `weight` is its width, as a share of the seeds' own.
 data Line { contact: Contact, weight: F32, color: Rgb }
 
-// All the contacts that the lens shows.
+// All the spirals' contacts that the lens shows.
 fn net(world: World, lens: Lens, boldness: F32) -> List<Line> {
   if lens == :flower { return [] }
   spirals = world.garden.spirals
