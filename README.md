@@ -18,7 +18,7 @@ A flower head that grows by one rule: each seed settles as near to the center as
 The owner has settled these:
 
 - **A third contact is drawn, but not counted.** The Contacts view joins two seeds just when they touch, and only once. A pair that's no step of a spiral gets a thinner, pale line, which is never counted, traced, numbered or painted. None runs to a pebble, and each goes when one of its seeds is taken back. No other view has these lines.
-- **The legend** says "A row splits or begins", "Rows merge or end" and "Both", and in the Contacts view "Touching, not counted". On a phone it hides no seed of an unzoomed head.
+- **The legend** says "A row splits or begins", "Rows merge or end" and "Both", and in the Contacts view "Touching, not counted". On a phone it's beside the picture, and so hides no seed.
 - **A hole is a notch.** Seeds that have shrunk far enough fill the old holes before they go back to the rim, and are counted and painted like any others. The slider runs from 40% to 200%.
 - **A balanced seed takes the lower of the notches on its two sides.**
 - **An experiment isn't discarded unasked.** A head is one while it holds a pebble, or a seed that was sown with the slider away from 100%. "Start over" and choosing a packet then ask "Discard this head?". "Keep it" has the focus, and Escape does the same. While the question is up, nothing is sown, wedged or taken back. Keeping leaves the head, slider, pace and zoom as they were, and the menu names the head's own packet. Any other head can be grown again exactly, so it goes unasked, and rewinding never asks.

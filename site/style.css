@@ -9,14 +9,15 @@
   --counterclockwise: #8fb8ff;
   --split: #3fe8c0;
   --merge: #ff4f9e;
+  --graze: #d8d8d8;
   --glass: rgb(14 16 14 / 0.92);
 }
 
 html, body { margin: 0; height: 100%; }
 
-main { display: grid; grid-template: 100dvh / minmax(0, 1fr) 380px; }
+main { display: grid; height: 100dvh; grid-template: "stage panel" minmax(0, 1fr) / minmax(0, 1fr) 380px; }
 
-.stage { position: relative; overflow: hidden; background: #0b1c24; }
+.stage { grid-area: stage; position: relative; overflow: hidden; background: #0b1c24; }
 .stage canvas { position: absolute; inset: 0; width: 100%; height: 100%; touch-action: none; }
 .stage .alert { position: absolute; inset: 40% 1rem auto; }
 
@@ -30,11 +31,14 @@ main { display: grid; grid-template: 100dvh / minmax(0, 1fr) 380px; }
 .lenses { position: absolute; top: 12px; left: 12px; background: var(--glass); }
 .segmented [aria-pressed="true"] { background: #ffe9b0; color: #24130a; }
 
-.legend { position: absolute; top: 12px; right: 12px; margin: 0; list-style: none; }
+.legend { grid-area: stage; place-self: start end; position: relative; margin: 12px; list-style: none; }
 .legend { padding: 6px 12px; border-radius: 8px; background: var(--glass); pointer-events: none; }
-.legend li::before { content: "● "; }
-.splits::before { color: var(--split); }
-.merges::before { color: var(--merge); }
+.legend li { display: flex; align-items: center; gap: 0.45em; margin: 0; }
+.legend li::before { content: ""; width: 0.8em; height: 0.8em; border-radius: 50%; }
+.splits::before { background: var(--split); }
+.merges::before { background: var(--merge); }
+.both::before { background: linear-gradient(to right, var(--split) 50%, var(--merge) 50%); }
+.legend .grazes::before { height: 1px; border-radius: 0; background: var(--graze); }
 
 .hint { position: absolute; inset: auto 64px 12px; width: fit-content; margin: 0 auto; padding: 6px 16px; }
 .hint { border-radius: 16px; background: var(--glass); text-align: center; pointer-events: none; }
@@ -43,7 +47,7 @@ main { display: grid; grid-template: 100dvh / minmax(0, 1fr) 380px; }
 .help p { color: inherit; }
 .help h2 { font: 22px var(--font-heading); color: #ffe9b0; }
 
-aside { display: flex; flex-direction: column; gap: 14px; padding: 18px 20px; overflow-y: auto; }
+aside { grid-area: panel; display: flex; flex-direction: column; gap: 14px; padding: 18px 20px; overflow-y: auto; }
 aside h1 { font-size: 25px; font-weight: 500; color: #ffe9b0; }
 section h2 { font: 600 11px var(--font-sans); letter-spacing: 0.09em; text-transform: uppercase; }
 section h2, aside small, aside dt { color: var(--muted-foreground); }
@@ -69,10 +73,16 @@ aside header, .counts { font-variant-numeric: lining-nums tabular-nums; }
 aside .segmented { display: flex; width: 100%; }
 aside .segmented button { flex: 1; padding-inline: 4px; }
 
+/* A small picture has no corner to spare, so the legend goes at the top of the panel. */
+@media (max-width: 960px) {
+  main { grid-template: "stage legend" auto "stage panel" minmax(0, 1fr) / minmax(0, 1fr) 380px; }
+  .legend { grid-area: legend; place-self: stretch; display: flex; flex-wrap: wrap; gap: 0 14px; margin: 0; }
+  .legend { padding: 4px 20px; border-bottom: 1px solid var(--border); border-radius: 0; font-size: 11px; }
+}
+
 /* On a narrow screen the flower stays at the top, and the panel scrolls below it. */
 @media (max-width: 760px) and (orientation: portrait) {
-  main { grid-template: min(110vw, 58dvh) minmax(0, 1fr) / minmax(0, 1fr); height: 100dvh; }
+  main { grid-template: "stage" min(110vw, 58dvh) "legend" auto "panel" minmax(0, 1fr) / minmax(0, 1fr); }
   .lenses { top: 6px; left: 50%; translate: -50% 0; }
-  .legend { inset: auto auto 6px 6px; padding: 3px 8px; font-size: 11px; }
   .hint { display: none; }
 }

@@ -1,11 +1,12 @@
 import ./controls { PacketControls, SowingControls }
 import ./keys { Help }
 import ./readout { Readout }
-import ./stage { Stage }
+import ./stage { Legend, Stage }
 
 view Page() {
   <main class="dark" on.keydown={keys.press(event)}>
     <Stage/>
+    <Legend/>
     <aside>
       <hgroup>
         <h1>"Room for One More Seed"</h1>

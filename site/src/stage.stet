@@ -57,10 +57,6 @@ pub view Stage() {
       <div class="pointer" style.left="{at.x}px" style.top="{at.y}px"></div>
     }
     <LensPicker/>
-    <ul class="legend">
-      <li class="splits">"A row splits"</li>
-      <li class="merges">"Rows merge"</li>
-    </ul>
     <p class="hint">{hint(state.world, viewpoint.focus)}</p>
     <buttons.Buttons
       can_zoom_in={viewpoint.framing.zoom.scale < most_zoom}
@@ -71,6 +67,16 @@ pub view Stage() {
       <p class="alert warning">"This page needs WebGPU to draw the flower."</p>
     }
   </div>
+}
+
+// It's outside the stage, so that a small screen can put it beside the picture and not over it.
+pub view Legend() {
+  <ul class="legend">
+    <li class="splits">"A row splits or begins"</li>
+    <li class="merges">"Rows merge or end"</li>
+    <li class="both">"Both"</li>
+    if state.chosen_lens == :contacts { <li class="grazes">"Touching, not counted"</li> }
+  </ul>
 }
 
 view Numbers(hand: Hand) {
