@@ -40,8 +40,10 @@ Places and radii are whole numbers, on a square plot. These are **proved**, for 
 - A count changes only at the splits and merges, and by just the rows that each adds or takes away.
 - Inside the rim, a seed is chosen for green just when more contacts leave it than arrive in a direction that the view shows, and for pink just when fewer do. None beyond the rim is chosen.
 - While the slider is lower than it was for an earlier seed, each seed brings the rim to within two of its widths.
+- No control opens a fresh packet unless the head was found to be no experiment, or the question was answered with "Discard". A head is found to be one just when it holds a pebble, or a seed that was sown away from 100%.
+- While a head is held for the question, time, sowing and wedging change nothing.
 
-The proofs stop at the values that the page is given to draw, and don't rule out a panic. But for the last, they hold wherever the rim is, and whatever size a packet gives a seed. These are **only tested**:
+The proofs stop at the values that the page is given to draw, and don't rule out a panic. But for the one about the slider and the rim, they hold wherever the rim is, and whatever size a packet gives a seed. These are **only tested**:
 
 - A seed's place is a notch, where it touches two earlier discs, unless it reaches the very center. It's compared with a slow construction from every pair, and tried with Peas at every size and in random play. So it's only tested that a balanced seed does roll off, and that rolling finds the notches beside it.
 - Each packet fits the plot at the smallest size and the largest. No seed's radius is under 150, and a full-grown sunflower's is over 260,000.
@@ -50,6 +52,7 @@ The proofs stop at the values that the page is given to draw, and don't rule out
 - That any seed can be pointed at, which spiral is traced through it, and which row it's shaded as.
 - The keys work in every control, and count and wedge as the mouse does.
 - The counts that the sunflower and the three "alike" packets pass through, and the sunflower's angle.
+- The head is held for just as long as the question is up, no key works meanwhile, and keeping it changes nothing. A head that goes unasked is the one that its packet grows again.
 - There are only forty pebbles, and seeds and pebbles go where their dashed circles were shown.
 - What's drawn and what the page says. The tests look in the picture for seeds, paint, contacts, pale lines, rings, pebbles and petals, and read the figures back. They use a software GPU, and the page hasn't been tried on a real one.
 

@@ -1,7 +1,15 @@
+import widgets/dialog
 import ./controls { PacketControls, SowingControls }
+import ./garden { Garden }
 import ./keys { Help }
 import ./readout { Readout }
 import ./stage { Legend, Stage }
+import ./state
+
+// No control discards an experiment without a "Discard".
+claim before state.open_packet(_) {
+  Garden.is_experiment returned false or dialog.confirm returned true
+}
 
 view Page() {
   <main class="dark" on.keydown={keys.press(event)}>
@@ -17,5 +25,6 @@ view Page() {
       <PacketControls/>
       <Help/>
     </aside>
+    <dialog.ConfirmDialog/>
   </main>
 }

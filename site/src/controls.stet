@@ -1,5 +1,6 @@
 // The controls for sowing the head, and for looking at it.
 import icons { Icon }
+import widgets/dialog
 import ./disc { center }
 import ./lens { Lens }
 import ./packets { Packet, largest_size, smallest_size }
@@ -56,7 +57,21 @@ view PaceButton(pace: Pace) {
   </button>
 }
 
-fn start_over(packet: Packet) {
+action start_over(packet: Packet) {
+  skip if running
+
+  if state.world.garden.is_experiment() {
+    state.set_held(true)
+    discards = await dialog.confirm(
+      "Discard this head?",
+      accept: "Discard",
+      decline: "Keep it",
+      is_destructive: true,
+    )
+    state.set_held(false)
+    if not discards { return }
+  }
+
   state.open_packet(packet)
   viewpoint.show_all()
   viewpoint.stop_pointing()

@@ -109,6 +109,7 @@ test "the coming seeds ease toward the size that's chosen" {
   tab.click("One more seed")
   expect tab.is_visible("105%")
   tab.click("Start over")
+  tab.click("Discard")
   expect tab.is_visible("100%") and placed(tab) <= 1
 }
 
@@ -146,6 +147,104 @@ test "P pauses a head whose packet has just been chosen, and doesn't swap it for
   tab.press("p")
   expect tab.value("Kind of seed") == "seven_alike" and placed(tab) == before
   expect tab.attribute("Pause", "aria-pressed") == "true"
+}
+
+const question = "Discard this head?"
+
+fn counts(tab: BrowserTab) -> List<Text> { tab.texts(css(".counts dd"))[..2] }
+
+fn open_experiment() -> BrowserTab {
+  tab = open_slowly()
+  sow_until(tab, 300)
+  tab.click("Wedge in a pebble")
+  sow_until(tab, 420)
+  tab
+}
+
+test "starting over asks about an experiment, and no key changes it meanwhile" {
+  set_time_limit(4m)
+  tab = open_experiment()
+  expect counts(tab) == ["20", "33"]
+  before = tab.screen()
+
+  tab.click("Start over")
+  expect tab.is_visible(question) and tab.is_focused("Keep it")
+  for key in ["n", "w", "r", "s", "p"] { tab.press(key) }
+  wait(2s)
+  tab.click("Keep it")
+  wait(2s)
+  expect tab.is_visible("420 placed + 1,180 left = 1,600") and counts(tab) == ["20", "33"]
+  expect tab.screen() == before
+
+  // Only its pebble makes this head an experiment.
+  tab.click("Start over")
+  expect tab.is_visible(question)
+}
+
+test "the menu asks about an experiment, which stands still until it's kept or discarded" {
+  set_time_limit(4m)
+  tab = open_experiment()
+  tab.press_in("Kind of seed", "down")
+  expect tab.is_visible(question)
+  tab.press("escape")
+  expect not tab.is_visible(question) and tab.value("Kind of seed") == "sunflower"
+
+  tab.click("Grow")
+  tab.type("Kind of seed", "Peas")
+  held = placed(tab)
+  wait(10s)
+  expect tab.is_visible(question) and placed(tab) == held
+
+  // It grows by twenty seeds a second.
+  tab.click("Keep it")
+  wait(1s)
+  expect 19 <= placed(tab) - held <= 21 and tab.value("Kind of seed") == "sunflower"
+
+  tab.type("Seed size", "150")
+  tab.type("Kind of seed", "Peas")
+  tab.click("Discard")
+  wait(100ms)
+  expect tab.is_visible("1 placed + 799 left = 800") and tab.is_visible("100%")
+  expect tab.value("Kind of seed") == "peas"
+}
+
+test "the slider makes an experiment only while the head holds a seed that it sized" {
+  set_time_limit(4m)
+  tab = open_slowly()
+  sow_until(tab, 140)
+  tab.type("Seed size", "150")
+  tab.click("Start over")
+  expect not tab.is_visible(question) and placed(tab) <= 1
+
+  sow_until(tab, 140)
+  tab.type("Seed size", "150")
+  tab.click("One more seed")
+  tab.type("Seed size", "100")
+  tab.click("Start over")
+  expect tab.is_visible(question)
+
+  tab.click("Keep it")
+  tab.click("Rewind")
+  while placed(tab) > 140 { wait(50ms) }
+  tab.click("Pause")
+  expect placed(tab) > 130
+  tab.click("Start over")
+  expect not tab.is_visible(question) and placed(tab) <= 1
+}
+
+test "a finger that's lifted from the picture while the question is up wedges in no pebble" {
+  set_time_limit(2m)
+  tab = open_slowly()
+  for _ in 0..39 { tab.press("w") }
+  tab.finger_down(css("canvas"), 200.0, 200.0)
+  tab.press_in("Start over", "enter")
+  tab.finger_up()
+  tab.click("Keep it")
+  expect tab.is_enabled("Wedge in a pebble")
+
+  tab.finger_down(css("canvas"), 200.0, 200.0)
+  tab.finger_up()
+  expect tab.is_disabled("Wedge in a pebble")
 }
 
 test "no order of clicks breaks the page" {

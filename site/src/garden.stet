@@ -78,6 +78,19 @@ pub fn Garden.can_wedge(self) -> Bool {
   @head.seeds_left > 0 and @head.discs.count(disc => disc.kind == :pebble) < most_pebbles
 }
 
+// Any other head can be grown again exactly, just by opening its packet.
+pub fn Garden.is_experiment(self) -> Bool {
+  claim result == any index, disc in @head.discs {
+    disc.kind == :pebble or (disc.kind == :seed and @diary[index].wanted != 100)
+  }
+
+  for index, disc in @head.discs {
+    if disc.kind == :pebble or (disc.kind == :seed and @diary[index].wanted != 100) { return true }
+  }
+
+  false
+}
+
 // Where `sow` would put a seed.
 pub fn Garden.next_seed(self, wanted: Percent) -> Disc? {
   if @head.seeds_left == 0 { return none }

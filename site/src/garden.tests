@@ -131,6 +131,27 @@ test "no seed reaches inside the rim, unless the slider is moved down" (
   expect latecomers(garden) == []
 }
 
+type Step = sow(Handful) | sow_sized(Percent) | wedge | take_back(Handful)
+type Steps = List<Step> where it.size <= 6
+
+test "a head that would be discarded unasked can be grown again exactly" (
+  packet: Packet,
+  steps: Steps,
+) {
+  set_time_limit(5m)
+  var garden = Garden(packet)
+  for step in steps {
+    match step {
+      :sow(seeds) => grow(edit garden, seeds)
+      :sow_sized(size) => garden.sow(size)
+      :wedge => garden.wedge(center)
+      :take_back(discs) => for _ in 0..discs { garden.take_back() }
+    }
+
+    expect garden.is_experiment() == (garden != grown(packet, garden.head.seeds_placed()))
+  }
+}
+
 type Spell = Int where 40 <= it <= 120
 
 test "the rim stays within two widths of each seed, however far the slider is moved down" (

@@ -22,6 +22,42 @@ test "each key does the same in any control as it does on a button" {
   }
 }
 
+test "no key does anything while the question is up, wherever Tab has moved the focus" {
+  set_time_limit(4m)
+  tab = open_with_gpu()
+  sow_until(tab, 12)
+  tab.press("w")
+  before = all_that_shows(tab)
+
+  // Two tabs take the focus past the question's last button, where nothing has it.
+  tab.click("Start over")
+  for _ in 0..each(0, 2) { tab.press("tab") }
+  for command in commands {
+    expect tab.is_visible("Discard this head?")
+    tab.press(command.keys)
+    wait(1s)
+  }
+
+  // The last of those keys is Escape.
+  expect all_that_shows(tab) == before
+}
+
+test "keeping a head keeps its zoom and its ring" {
+  set_time_limit(8m)
+  tab = settled(40)
+  for key in ["w", "l", "v", "v"] { tab.press(key) }
+  tab.click("Zoom in")
+  for _ in 0..20 { tab.press("shift+right") }
+  wait(3s)
+  before = (all_that_shows(tab), numbered_places(tab))
+  expect tab.is_visible("On your ring")
+
+  tab.click("Start over")
+  tab.press("escape")
+  wait(1s)
+  expect (all_that_shows(tab), numbered_places(tab)) == before
+}
+
 fn settled(seeds: Int) -> BrowserTab {
   tab = open_with_gpu()
   sow_until(tab, seeds)

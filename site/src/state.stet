@@ -20,6 +20,7 @@ task keep_time {
 
 pub fn open_packet(packet: Packet) { @world = World(packet) }
 pub fn set_lens(choice: Lens) { @chosen_lens = choice }
+pub fn set_held(is_held: Bool) { @world.is_held = is_held }
 pub fn set_pace(pace: Pace) { @world.pace = pace }
 pub fn set_seed_size(size: Percent) { @world.set_seed_size(size) }
 pub fn wedge(goal: Point) { @world.wedge(goal) }

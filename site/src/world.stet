@@ -15,9 +15,11 @@ pub const slow_seeds = 36
 
 // `laid_at` has the time at which each disc was laid. `span` is the length in the plot that's drawn
 // as the radius of the flower's face, and follows the edge of the seeds smoothly. `next_seed` is
-// only worked out when there's time to look at it.
+// only worked out when there's time to look at it. While `is_held`, time stands still and nothing
+// is laid or lifted.
 pub type World {
   pub pace: Pace = :grow,
+  pub is_held: Bool = false,
   pub readonly seed_size: Percent = 100,
   pub readonly garden: Garden,
   pub readonly span: F64,
@@ -46,6 +48,9 @@ pub fn World.newest_at(self, time: F64) -> Size {
 }
 
 pub fn World.step(edit self, seconds: F64) {
+  claim if old @is_held { identical(self, old self) }
+
+  if @is_held { return }
   @time += seconds
   @seeds_due += @seeds_a_second() * @pace.speed * seconds
   while @seeds_due >= 1.0 {
@@ -61,11 +66,17 @@ pub fn World.step(edit self, seconds: F64) {
 fn World.seeds_a_second(self) -> F64 { min(1.5 + F64(@garden.head.seeds_placed()) / 12.0, 20.0) }
 
 pub fn World.sow(edit self) {
+  claim if old @is_held { identical(self, old self) }
+
+  if @is_held { return }
   @garden.sow(@seed_size)
   @note_change()
 }
 
 pub fn World.wedge(edit self, goal: Point) {
+  claim if old @is_held { identical(self, old self) }
+
+  if @is_held { return }
   @garden.wedge(goal)
   @note_change()
 }
