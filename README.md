@@ -53,6 +53,7 @@ The proofs stop at the values that the page is given to draw, and don't rule out
 - The keys work in every control, and count and wedge as the mouse does.
 - The counts that the sunflower and the three "alike" packets pass through, and the sunflower's angle.
 - The head is held for just as long as the question is up, no key works meanwhile, and keeping it changes nothing. A head that goes unasked is the one that its packet grows again.
+- When "Back to the rim" shows, what it does, and that the legend is clear of the picture on six sizes of phone.
 - There are only forty pebbles, and seeds and pebbles go where their dashed circles were shown.
 - What's drawn and what the page says. The tests look in the picture for seeds, paint, contacts, pale lines, rings, pebbles and petals, and read the figures back. They use a software GPU, and the page hasn't been tried on a real one.
 

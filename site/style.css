@@ -30,6 +30,7 @@ main { display: grid; height: 100dvh; grid-template: "stage panel" minmax(0, 1fr
 
 .lenses { position: absolute; top: 12px; left: 12px; background: var(--glass); }
 .segmented [aria-pressed="true"] { background: #ffe9b0; color: #24130a; }
+.back { position: absolute; z-index: 1; top: 56px; left: 12px; background: var(--glass); }
 
 .legend { grid-area: stage; place-self: start end; position: relative; margin: 12px; list-style: none; }
 .legend { padding: 6px 12px; border-radius: 8px; background: var(--glass); pointer-events: none; }
@@ -84,5 +85,6 @@ aside .segmented button { flex: 1; padding-inline: 4px; }
 @media (max-width: 760px) and (orientation: portrait) {
   main { grid-template: "stage" min(110vw, 58dvh) "legend" auto "panel" minmax(0, 1fr) / minmax(0, 1fr); }
   .lenses { top: 6px; left: 50%; translate: -50% 0; }
+  .back { inset: auto auto 8px 8px; }
   .hint { display: none; }
 }

@@ -41,19 +41,9 @@ task paint {
 
 pub view Stage() {
   <div class="stage">
-    <canvas
-      role="img"
-      aria-label="A flower head, which grows by one seed at a time"
-      on.mount={@screen = element}
-      on.pointerdown={viewpoint.press(event)}
-      on.pointerup={viewpoint.lift(event)}
-      on.pointercancel={viewpoint.cancel(event)}
-      on.wheel={viewpoint.turn_wheel(event)}
-      on.pointermove={viewpoint.move(event)}
-      on.pointerleave={viewpoint.leave(event)}
-    ></canvas>
+    <Picture/>
     if state.chosen_lens.hand is some(hand) { <Numbers hand={hand}/> }
-    if viewpoint.pointer is some(at) and at.is_keyed {
+    if viewpoint.pointer is some(at) and at.source == :keys {
       <div class="pointer" style.left="{at.x}px" style.top="{at.y}px"></div>
     }
     <LensPicker/>
@@ -65,6 +55,27 @@ pub view Stage() {
     />
     if @has_gpu == false {
       <p class="alert warning">"This page needs WebGPU to draw the flower."</p>
+    }
+  </div>
+}
+
+// The button can appear right under the pointer. So a mouse that's over it hasn't left the picture,
+// and a tap on the canvas is kept from ending in a click, which would land on it.
+view Picture() {
+  <div on.pointerleave={viewpoint.leave(event)}>
+    <canvas
+      role="img"
+      aria-label="A flower head, which grows by one seed at a time"
+      on.mount={@screen = element}
+      on.pointerdown={viewpoint.press(event)}
+      on.pointerup={viewpoint.lift(event)}
+      on.pointercancel={viewpoint.cancel(event)}
+      on.wheel={viewpoint.turn_wheel(event)}
+      on.pointermove={viewpoint.move(event)}
+      on.touchend={event.prevent_default()}
+    ></canvas>
+    if viewpoint.has_lasting_ring {
+      <button class="back" on.click={viewpoint.stop_pointing()}>"Back to the rim"</button>
     }
   </div>
 }

@@ -1,5 +1,6 @@
-import test_tabs { css, open_tab }
+import test_tabs { BrowserTab, css, open_tab, wait }
 import ./lens { Lens }
+import ./looking { open_with_gpu, sow_until }
 
 with test_tabs
 
@@ -24,4 +25,95 @@ test "on a phone, whichever way it's held, the legend is in sight and hides none
     expect legend.x + legend.width <= F64(width) and legend.y + legend.height <= F64(height)
     expect not tab.overflows_horizontally(css(".legend"))
   }
+}
+
+const back = "Back to the rim"
+
+fn counts(tab: BrowserTab) -> List<Text> { tab.texts(css(".counts dd"))[..2] }
+
+fn phone_with(seeds: Int) -> BrowserTab {
+  tab = open_with_gpu()
+  tab.resize(390, 800)
+  sow_until(tab, seeds)
+  wait(3s)
+  tab
+}
+
+fn tap_picture(tab: BrowserTab, x: F64, y: F64) {
+  tab.finger_down(css("canvas"), x, y)
+  tab.finger_up()
+}
+
+test "a tapped ring stays as the head grows, until its button is tapped" {
+  set_time_limit(8m)
+  tab = phone_with(140)
+  canvas = tab.bounding_box(css("canvas"))
+  tap_picture(tab, 195.0 + 45.0, canvas.height / 2.0)
+  expect tab.is_visible("On your ring") and counts(tab) == ["8", "13"]
+  expect tab.bounding_box(back).overlaps(canvas)
+
+  sow_until(tab, 521)
+  wait(3s)
+  expect tab.is_visible("On your ring") and counts(tab) == ["21", "34"]
+  tab.tap(back)
+  expect tab.is_visible("At the rim") and counts(tab) == ["55", "34"]
+  expect not tab.is_visible(back) and tab.is_visible("521 placed + 1,079 left = 1,600")
+
+  // A pebble would have made the head an experiment.
+  tab.click("Start over")
+  expect not tab.is_visible("Discard this head?")
+}
+
+test "the button is only for a ring that the keys or a finger left, and keeps the zoom" {
+  set_time_limit(8m)
+  tab = phone_with(40)
+  tab.click("Clockwise")
+  tab.click("Zoom in")
+  at_the_rim = tab.bounding_boxes(css(".numbers text"))
+
+  tab.point_at(css("canvas"), 240.0, 200.0)
+  expect tab.is_visible("On your ring") and not tab.is_visible(back)
+  tab.pointer_down()
+  tab.pointer_up()
+  expect tab.is_visible("On your ring") and not tab.is_visible(back)
+
+  tab.press("shift+right")
+  tab.press_in(back, "enter")
+  expect tab.is_visible("At the rim") and not tab.is_visible(back)
+  expect tab.bounding_boxes(css(".numbers text")) == at_the_rim
+
+  // Beyond the seeds, the keys offer a pebble and there's no ring.
+  tab.click("Show all")
+  for _ in 0..30 { tab.press("shift+right") }
+  expect tab.count(css(".pointer")) == 1 and not tab.is_visible(back)
+}
+
+// The head is magnified until there are seeds where the button will appear.
+fn with_seeds_under_the_button() -> (BrowserTab, F64, F64) {
+  tab = phone_with(40)
+  for _ in 0..2 { tab.click("Zoom in") }
+  tab.press("shift+right")
+  box = tab.bounding_box(back)
+  tab.press("escape")
+  (tab, box.x + box.width / 2.0, box.y + box.height / 2.0)
+}
+
+test "the tap that brings up the button doesn't also press it" {
+  set_time_limit(8m)
+  (tab, x, y) = with_seeds_under_the_button()
+  tap_picture(tab, x, y)
+  wait(1s)
+  expect tab.is_visible("On your ring") and tab.is_visible(back)
+}
+
+test "the keys keep their ring when the button appears under a resting mouse" {
+  set_time_limit(8m)
+  (tab, x, y) = with_seeds_under_the_button()
+  tab.point_at(css("canvas"), x, y)
+  tab.press("shift+right")
+  wait(1s)
+  tab.hover(back)
+  expect tab.is_visible("On your ring")
+  tab.click(back)
+  expect tab.is_visible("At the rim")
 }

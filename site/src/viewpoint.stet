@@ -9,8 +9,14 @@ const main_button = 0
 // A key moves the pointer by this many pixels, which is less than the width of an outer seed.
 const key_step = 6.0
 
+pub type Source = mouse | finger | keys
+
 // A place on the stage. If the keys put it there, the page has to draw a mark for it.
-pub data Pointer { x: F64, y: F64, is_keyed: Bool = false }
+pub data Pointer { x: F64, y: F64, source: Source }
+
+fn pointer_of(event: PointerEvent) -> Pointer {
+  Pointer { x: event.x, y: event.y, source: if event.touch { :finger } else { :mouse } }
+}
 
 var size = (1.0, 1.0)
 var zoom = Placement {}
@@ -24,6 +30,9 @@ pub live focus = match @pointer {
   none => Focus.nothing
 }
 
+// A mouse takes its ring away with it, but a finger or the keys leave theirs behind.
+pub live has_lasting_ring = @focus is :probe(_, _) and @pointer?.source != :mouse
+
 pub fn resize(width: F64, height: F64) { @size = (width, height) }
 
 pub fn press(event: PointerEvent) {
@@ -36,7 +45,7 @@ pub fn move(event: PointerEvent) {
   if @presses.move(event) is some(motion) {
     (@zoom, @pointer) = (@framing.zoom_after(motion), none)
   } else {
-    @pointer = Pointer { x: event.x, y: event.y }
+    @pointer = pointer_of(event)
   }
 }
 
@@ -45,7 +54,7 @@ pub fn turn_wheel(event: PointerEvent) {
   @zoom = @framing.zoom_after(gestures.wheel(event, always_zooms: true))
 }
 
-fn middle() -> Pointer { Pointer { x: @size.0 / 2.0, y: @size.1 / 2.0 } }
+fn middle() -> Pointer { Pointer { x: @size.0 / 2.0, y: @size.1 / 2.0, source: :keys } }
 
 // Moves the pointer a step. At the edge of the stage, it pushes the picture along instead.
 pub fn nudge(across: F64, down: F64) {
@@ -53,14 +62,14 @@ pub fn nudge(across: F64, down: F64) {
   (wanted_x, wanted_y) = (from.x + across * key_step, from.y + down * key_step)
   (x, y) = (wanted_x.clamp(0.0, @size.0), wanted_y.clamp(0.0, @size.1))
   @zoom = @framing.zoom_after(Motion { x, y, dx: x - wanted_x, dy: y - wanted_y })
-  @pointer = Pointer { x, y, is_keyed: true }
+  @pointer = Pointer { x, y, source: :keys }
 }
 
 pub fn stop_pointing() { @pointer = none }
 
 // Zooms about the place that the keys are pointing at, or else the middle of the stage.
 pub fn zoom_by(scale: F64) {
-  about = if @pointer is some(at) and at.is_keyed { at } else { middle() }
+  about = if @pointer is some(at) and at.source == :keys { at } else { middle() }
   @zoom = @framing.zoom_after(Motion { x: about.x, y: about.y, scale })
 }
 
@@ -74,7 +83,7 @@ pub fn leave(event: PointerEvent) {
 pub fn lift(event: PointerEvent) {
   is_tap = @presses.lift(event)
   if not is_tap { return }
-  @pointer = Pointer { x: event.x, y: event.y }
+  @pointer = pointer_of(event)
   if wedge_at_pointer() { @pointer = none }
 }
 
