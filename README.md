@@ -40,7 +40,7 @@ Places and radii are whole numbers, on a square plot. These are **proved**, for 
 - A count changes only at the splits and merges, and by just the rows that each adds or takes away.
 - Inside the rim, a seed is chosen for green just when more contacts leave it than arrive in a direction that the view shows, and for pink just when fewer do. None beyond the rim is chosen.
 - While the slider is lower than it was for an earlier seed, each seed brings the rim to within two of its widths.
-- No control opens a fresh packet unless the head was found to be no experiment, or the question was answered with "Discard". A head is found to be one just when it holds a pebble, or a seed that was sown away from 100%.
+- No control opens a fresh packet unless the head was found to be no experiment, or the question was answered yes. A head is found to be one just when it holds a pebble, or a seed that was sown away from 100%.
 - While a head is held for the question, time, sowing and wedging change nothing.
 
 The proofs stop at the values that the page is given to draw, and don't rule out a panic. But for the one about the slider and the rim, they hold wherever the rim is, and whatever size a packet gives a seed. These are **only tested**:
@@ -52,7 +52,7 @@ The proofs stop at the values that the page is given to draw, and don't rule out
 - That any seed can be pointed at, which spiral is traced through it, and which row it's shaded as.
 - The keys work in every control, and count and wedge as the mouse does.
 - The counts that the sunflower and the three "alike" packets pass through, and the sunflower's angle.
-- The head is held for just as long as the question is up, no key works meanwhile, and keeping it changes nothing. A head that goes unasked is the one that its packet grows again.
+- "Discard" is the only yes. The head is held for just as long as the question is up, no key works meanwhile, and keeping it changes nothing. A head that goes unasked is the one that its packet grows again.
 - When "Back to the rim" shows, what it does, and that the legend is clear of the picture on six sizes of phone.
 - There are only forty pebbles, and seeds and pebbles go where their dashed circles were shown.
 - What's drawn and what the page says. The tests look in the picture for seeds, paint, contacts, pale lines, rings, pebbles and petals, and read the figures back. They use a software GPU, and the page hasn't been tried on a real one.

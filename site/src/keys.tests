@@ -96,7 +96,11 @@ test "wherever they point, the keys count and wedge as the mouse does" {
     for _ in 0..16 { keys.press("shift+{arrow}") }
     (x, y) = (x + across * 96.0, y + down * 96.0)
     mouse.point_at(css("canvas"), x, y)
-    expect all_that_shows(keys) == all_that_shows(mouse)
+
+    // The one difference is that the keys' ring has a button.
+    (screen, pressed) = all_that_shows(keys)
+    expect keys.is_visible("Back to the rim") == mouse.is_visible("On your ring")
+    expect (screen.replace(" [Back to the rim]", ""), pressed) == all_that_shows(mouse)
     expect numbered_places(keys) == numbered_places(mouse)
 
     keys.press("shift+w")
