@@ -21,8 +21,13 @@ The owner has settled these:
 - **The legend** says "A row splits or begins", "Rows merge or end" and "Both", and in the Contacts view "Touching, not counted". On a phone it's beside the picture, and so hides no seed.
 - **A hole is a notch.** Seeds that have shrunk far enough fill the old holes before they go back to the rim, and are counted and painted like any others. The slider runs from 40% to 200%.
 - **A balanced seed takes the lower of the notches on its two sides.**
-- **An experiment isn't discarded unasked.** A head is one while it holds a pebble, or a seed that was sown with the slider away from 100%. "Start over" and choosing a packet then ask "Discard this head?". "Keep it" has the focus, and Escape does the same. While the question is up, nothing is sown, wedged or taken back. Keeping leaves the head, slider, pace and zoom as they were, and the menu names the head's own packet. Any other head can be grown again exactly, so it goes unasked, and rewinding never asks.
-- **Reloading loses the head,** even an experiment. That's a limit of the page, which saves nothing.
+- **"Go to seed"** takes a whole number from 0 to the packet's count, and pauses just after that seed, before any pebble that followed it. Anything else changes nothing, and shows the range. "One seed back" goes to one seed fewer.
+- **An ending remembers its moves:** each seed with the slider's setting, and each pebble. Going back leaves them ahead. Going forward replays them, and then sows new seeds. "One more seed" replays any pebbles before its seed, and the dashed circle marks the seed or pebble that comes next. Going back, replaying or showing another ending sets the slider to the newest seed's setting, or 100% if there's no seed.
+- **A packet opens with ending A.** "New ending" begins another from the head as it stands, and keeps the old one whole. Moving the slider or wedging a pebble while moves lie ahead does that first. Each ending takes the first free letter, and has its own forty pebbles, counting those it began with. With five endings, whatever would begin another is refused, and the page says to remove one.
+- **The list** gives each ending's letter, its last change, and its counts at the rim after as many seeds as are now placed, or else where it stops. A change is a pebble, or a seed whose setting differs from that of the seed before it (100% for the first). Choosing an ending shows it, paused, at the same number of seeds, or at its last seed if it has fewer. The view and zoom stay.
+- **The graph** has a scale of seeds, in which pebbles take no room. It draws the whole of the shown ending, marks its changes, and has a line at the seed now reached. The ending that was shown just before, unless it's been removed, is dashed and named. No label touches a solid line. The big figures, paint and tally describe only the pictured head.
+- **An experiment isn't discarded unasked.** An ending is one if it has a change, even one that lies ahead. Any ending but the shown one can be removed, and removing an experiment asks, as in "Discard ending B?". "Start over" and choosing a packet clear all the endings, and ask "Discard this head?" if any is an experiment. "Keep it" has the focus, and Escape does the same. While a question is up, nothing is sown, wedged or taken back. Keeping leaves the endings, slider, pace and zoom as they were, and the menu names the head's own packet. Any other ending can be grown again exactly, so it goes unasked.
+- **Reloading loses every ending,** even an experiment. That's a limit of the page, which saves nothing.
 - **A ring that a finger or the keys put there stays.** While it shows, the picture has a button, "Back to the rim", which removes the ring and its traced spirals, and changes neither the head nor the zoom. A drag, Escape and a fresh start remove it too, and so does a tap that wedges in a pebble. A ring under a mouse has no button.
 
 Places and radii are whole numbers, on a square plot. These are **proved**, for any sizes and any order of sowing, wedging and taking back:
