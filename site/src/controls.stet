@@ -31,7 +31,10 @@ pub view SowingControls() {
       />
       <small>"Swell"</small>
     </div>
-    <div class="buttons">
+    <div class="buttons steps">
+      <button disabled={state.world.garden.head.seeds_placed() == 0} on.click={state.go_back_one()}>
+        "One seed back"
+      </button>
       <button disabled={state.world.garden.head.seeds_left == 0} on.click={state.sow_one()}>
         "One more seed"
       </button>
@@ -42,7 +45,37 @@ pub view SowingControls() {
     <div class="segmented" role="group" aria-label="Pace">
       for pace in Pace.all { <PaceButton pace={pace}/> }
     </div>
+    <GoToSeed/>
   </section>
+}
+
+view GoToSeed() {
+  var typed = ""
+  var is_refused = false
+  live range = "0 to {state.world.garden.packet.count.with_commas()}"
+
+  fn go() {
+    found = state.world.garden.packet.read_seeds(@typed)
+    @is_refused = found is none
+    state.go_to(found else return)
+    @typed = ""
+  }
+
+  <form class="go" on.submit={go()}>
+    <label for="seed">"Go to seed"</label>
+    <input
+      id="seed"
+      inputmode="numeric"
+      autocomplete="off"
+      placeholder={@range}
+      aria-invalid={@is_refused}
+      value={edit @typed}
+    />
+    <button>"Go"</button>
+    if @is_refused {
+      <small class="danger" role="alert">"Enter a whole number from {@range}."</small>
+    }
+  </form>
 }
 
 view PaceButton(pace: Pace) {

@@ -1,6 +1,6 @@
 import test_tabs { BrowserTab, css, open_tab, wait }
 import ./disc { center }
-import ./looking { placed, sow_until, sunflower }
+import ./looking { go_to, placed, sow_until, sunflower }
 
 with test_tabs
 
@@ -250,4 +250,46 @@ test "a finger that's lifted from the picture while the question is up wedges in
 test "no order of clicks breaks the page" {
   set_time_limit(3m)
   open_slowly().run_random_steps(80)
+}
+
+test "going to a seed pauses there, and any other entry only shows the range" {
+  set_time_limit(4m)
+  (tab, range) = (open_slowly(), "Enter a whole number from 0 to 1,600.")
+  go_to(tab, 1600)
+  expect counts(tab) == ["55", "89"] and tab.attribute("Pause", "aria-pressed") == "true"
+
+  go_to(tab, 140)
+  wait(1s)
+  expect counts(tab) == ["21", "13"] and tab.is_visible("140 placed + 1,460 left = 1,600")
+  tab.press("b")
+  expect placed(tab) == 139
+
+  for entry in ["1601", "-1", "2.5", ""] {
+    expect not tab.is_visible(range)
+    tab.type("Go to seed", entry)
+    tab.click("Go")
+    expect placed(tab) == 139 and tab.is_visible(range)
+    go_to(tab, 139)
+  }
+
+  tab.click("Start over")
+  expect not tab.is_visible(question) and placed(tab) <= 1
+}
+
+test "the range is the packet's own, and a refused entry doesn't pause the head" {
+  tab = open_slowly()
+  tab.type("Kind of seed", "Peas")
+  tab.type("Go to seed", "801")
+  tab.press("enter")
+  expect tab.is_visible("Enter a whole number from 0 to 800.")
+  expect tab.attribute("Grow", "aria-pressed") == "true"
+}
+
+test "there's no going back from the empty head" {
+  tab = open_slowly()
+  go_to(tab, 1)
+  tab.click("One seed back")
+  tab.press("b")
+  wait(1s)
+  expect placed(tab) == 0 and tab.is_disabled("One seed back")
 }

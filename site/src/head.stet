@@ -56,6 +56,20 @@ pub fn Head.seeds_placed(self) -> Int {
   @starting_count - @seeds_left
 }
 
+// How many discs there were just after this many seeds had been sown, before any pebble that
+// followed.
+pub fn Head.size_after(self, seeds: Size) -> Size {
+  require seeds <= @seeds_placed()
+
+  var size: Size = 1, found = 0
+  while found < seeds {
+    if @discs[size].kind == :seed { found += 1 }
+    size += 1
+  }
+
+  size
+}
+
 // Moves a seed from the packet to the innermost place where it fits.
 pub fn Head.sow(edit self, radius: Radius) -> Bool {
   claim result == (old @seeds_left > 0 and not has_no_room(old @discs, radius))

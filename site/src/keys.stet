@@ -10,6 +10,7 @@ import ./viewpoint
 type Action =
   | pause
   | sow
+  | back
   | wedge
   | shrink
   | swell
@@ -22,6 +23,7 @@ type Action =
 const commands: List<Command<Action>> = [
   Command { id: :pause, label: "Pause or grow", keys: "p" },
   Command { id: :sow, label: "Place the next seed", keys: "n" },
+  Command { id: :back, label: "Go one seed back", keys: "b" },
   Command { id: :shrink, label: "Shrink the coming seeds", keys: "s" },
   Command { id: :swell, label: "Swell the coming seeds", keys: "l" },
   Command { id: :wedge, label: "Wedge a pebble in the lowest notch", keys: "w" },
@@ -38,12 +40,13 @@ const commands: List<Command<Action>> = [
 var listener = Listener()
 
 pub fn press(event: KeyEvent) {
-  // Nothing on the page takes text. A menu counts as a text field, and if the menu of packets were
-  // left its letters, P would open Peas.
+  // Nothing on the page takes letters, so the keys work in the box for a seed's number too. A menu
+  // counts as a text field, and if the menu of packets were left its letters, P would open Peas.
   chosen = @listener.press(KeyEvent { ..event, in_text_field: false }, commands) else return
   match chosen {
     :pause => state.set_pace(if state.world.pace == :pause { :grow } else { :pause })
     :sow => state.sow_one()
+    :back => state.go_back_one()
     :wedge => state.wedge(center)
     :shrink => state.set_seed_size(max(state.world.seed_size - 10, smallest_size))
     :swell => state.set_seed_size(min(state.world.seed_size + 10, largest_size))

@@ -30,6 +30,12 @@ pub fn sow_until(tab: BrowserTab, count: Int) {
   expect placed(tab) == count
 }
 
+pub fn go_to(tab: BrowserTab, seeds: Int) {
+  tab.type("Go to seed", "{seeds}")
+  tab.press("enter")
+  expect placed(tab) == seeds
+}
+
 // Lets everything come to rest, and draws it.
 pub fn develop(tab: BrowserTab) {
   tab.set_gpu_drawing(false)

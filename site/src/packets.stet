@@ -12,6 +12,16 @@ pub table Packet | label: Str    | count: Size | alike: Int | about: Str {
   peas           | "Peas"        | 800         | 800        | "Every seed is the same size."
 }
 
+// Reads a number of seeds that the packet has. It may have a comma, as the page's own numbers do.
+pub fn Packet.read_seeds(self, typed: Str) -> Size? {
+  claim if result is some(seeds) { seeds <= @count }
+
+  text = typed.trim()
+  seeds = try text.replace(",", "").to_int()
+  if text.has(',') and text != seeds.with_commas() { return none }
+  if 0 <= seeds <= @count { seeds } else { none }
+}
+
 pub const smallest_size = 40
 pub const largest_size = 200
 

@@ -24,6 +24,12 @@ pub fn set_held(is_held: Bool) { @world.is_held = is_held }
 pub fn set_pace(pace: Pace) { @world.pace = pace }
 pub fn set_seed_size(size: Percent) { @world.set_seed_size(size) }
 pub fn wedge(goal: Point) { @world.wedge(goal) }
+pub fn go_to(seeds: Size) { @world.go_to(seeds) }
+
+pub fn go_back_one() {
+  placed = @world.garden.head.seeds_placed()
+  if placed > 0 { @world.go_to(placed - 1) }
+}
 
 pub fn sow_one() {
   @world.pace = :pause

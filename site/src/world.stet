@@ -73,6 +73,22 @@ pub fn World.sow(edit self) {
   @note_change()
 }
 
+// Pauses just after this seed, before any pebble that followed it.
+pub fn World.go_to(edit self, seeds: Size) {
+  claim if old @is_held { identical(self, old self) }
+
+  if @is_held { return }
+  for _ in @garden.head.seeds_placed()..seeds { @sow() }
+  size = @garden.head.size_after(min(seeds, @garden.head.seeds_placed()))
+  while @garden.head.discs.size > size { @take_back() }
+  @stand_still()
+}
+
+// After a jump, the face can't take its time to fit the seeds.
+fn World.stand_still(edit self) {
+  (@pace, @seeds_due, @span) = (:pause, 0.0, span_for(@garden))
+}
+
 pub fn World.wedge(edit self, goal: Point) {
   claim if old @is_held { identical(self, old self) }
 
