@@ -28,7 +28,7 @@ fn Area.nearest_to(self, goal: Point) -> Point {
   Point { x: goal.x.clamp(@low.x, @high.x), y: goal.y.clamp(@low.y, @high.y) }
 }
 
-fn Area.farthest_from(self, goal: Point) -> Point {
+spec fn Area.farthest_from(self, goal: Point) -> Point {
   claim every point: Point {
     if is_inside(point, self) {
       distance_squared(goal, point) <= distance_squared(goal, result)
@@ -39,6 +39,23 @@ fn Area.farthest_from(self, goal: Point) -> Point {
     x: if goal.x - @low.x > @high.x - goal.x { @low.x } else { @high.x },
     y: if goal.y - @low.y > @high.y - goal.y { @low.y } else { @high.y },
   }
+}
+
+// Going to a far seed calls these two a hundred million times, so they build no points.
+fn Area.is_partly_blocked_by(self, disc: Disc, radius: Radius) -> Bool {
+  claim result == disc.blocks(@nearest_to(disc.at), radius)
+
+  across = max(max(@low.x - disc.at.x, disc.at.x - @high.x), 0)
+  down = max(max(@low.y - disc.at.y, disc.at.y - @high.y), 0)
+  across * across + down * down < (disc.radius + radius) * (disc.radius + radius)
+}
+
+fn Area.is_wholly_blocked_by(self, disc: Disc, radius: Radius) -> Bool {
+  claim result == disc.blocks(@farthest_from(disc.at), radius)
+
+  across = max(disc.at.x - @low.x, @high.x - disc.at.x)
+  down = max(disc.at.y - @low.y, @high.y - disc.at.y)
+  across * across + down * down < (disc.radius + radius) * (disc.radius + radius)
 }
 
 spec fn points_in(area: Area) -> Int {
@@ -97,8 +114,16 @@ fn survey(area: Area, discs: [Disc], radius: Radius, goal: Point) -> Patch? {
 
   claim if result is some(patch) { is_free_or_divisible(patch) }
 
-  if discs.any(disc => disc.blocks(area.farthest_from(disc.at), radius)) { return none }
-  nearby = discs.filter(disc => disc.blocks(area.nearest_to(disc.at), radius))
+  var nearby = List<Disc>()
+  for index, disc in discs {
+    invariant nearby == discs[..index].filter(seen => seen.blocks(area.nearest_to(seen.at), radius))
+    invariant not discs[..index].any(seen => seen.blocks(area.farthest_from(seen.at), radius))
+
+    if not area.is_partly_blocked_by(disc, radius) { continue }
+    if area.is_wholly_blocked_by(disc, radius) { return none }
+    nearby.push(disc)
+  }
+
   Patch { area, rank: distance_squared(goal, area.nearest_to(goal)), nearby }
 }
 

@@ -54,7 +54,9 @@ pub fn turn_wheel(event: PointerEvent) {
   @zoom = @framing.zoom_after(gestures.wheel(event, always_zooms: true))
 }
 
-fn middle() -> Pointer { Pointer { x: @size.0 / 2.0, y: @size.1 / 2.0, source: :keys } }
+fn middle() -> Pointer {
+  Pointer { x: @size.0 / 2.0, y: @size.1 / 2.0, source: :keys }
+}
 
 // Moves the pointer a step. At the edge of the stage, it pushes the picture along instead.
 pub fn nudge(across: F64, down: F64) {
