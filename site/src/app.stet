@@ -1,6 +1,7 @@
 import widgets/dialog
+import widgets/toasts
 import ./controls { PacketControls, SowingControls }
-import ./garden { Garden }
+import ./endings { Endings }
 import ./keys { Help }
 import ./readout { Readout }
 import ./stage { Legend, Stage }
@@ -8,7 +9,7 @@ import ./state
 
 // No control discards an experiment without a "Discard".
 claim before state.open_packet(_) {
-  Garden.is_experiment returned false or dialog.confirm returned true
+  Endings.has_experiment returned false or dialog.confirm returned true
 }
 
 view Page() {
@@ -26,5 +27,6 @@ view Page() {
       <Help/>
     </aside>
     <dialog.ConfirmDialog/>
+    <toasts.ToastList/>
   </main>
 }

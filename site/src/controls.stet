@@ -93,7 +93,7 @@ view PaceButton(pace: Pace) {
 action start_over(packet: Packet) {
   skip if running
 
-  if state.world.garden.is_experiment() {
+  if state.world.endings.has_experiment() {
     state.set_held(true)
     discards = await dialog.confirm(
       "Discard this head?",

@@ -208,7 +208,7 @@ test "the menu asks about an experiment, which stands still until it's kept or d
   expect tab.value("Kind of seed") == "peas"
 }
 
-test "the slider makes an experiment only while the head holds a seed that it sized" {
+test "the slider makes an experiment once it has sized a seed, even one that's rewound" {
   set_time_limit(4m)
   tab = open_slowly()
   sow_until(tab, 140)
@@ -229,7 +229,7 @@ test "the slider makes an experiment only while the head holds a seed that it si
   tab.click("Pause")
   expect placed(tab) > 130
   tab.click("Start over")
-  expect not tab.is_visible(question) and placed(tab) <= 1
+  expect tab.is_visible(question)
 }
 
 test "a finger that's lifted from the picture while the question is up wedges in no pebble" {

@@ -55,12 +55,33 @@ spec fn keeps_its_past(earlier: Garden, later: Garden) -> Bool {
     and identical(later.diary[..earlier.diary.size], earlier.diary[..])
 }
 
+// The later garden has every seed, pebble and count of the earlier one, and may go on from there.
+pub spec fn is_start_of(earlier: Garden, later: Garden) -> Bool {
+  keeps_its_past(earlier, later)
+    and later.head.discs[..earlier.head.discs.size] == earlier.head.discs
+}
+
 pub fn Garden.new(packet: Packet) -> Garden {
   head = Head(packet.count)
   Garden { packet, spirals: Spirals(head.discs), head, diary: [Entry {}] }
 }
 
 pub fn Garden.latest(self) -> Entry { @diary[@diary.size - 1] }
+
+// Where the slider stood for the newest seed.
+pub fn Garden.newest_setting(self) -> Percent {
+  if @head.seeds_placed() == 0 { 100 } else { @latest().wanted }
+}
+
+// The garden as it was when it had this many discs. Nothing is searched for, so this is quick.
+pub fn Garden.as_far_as(self, size: Size) -> Garden {
+  require 1 <= size <= @head.discs.size
+  claim is_start_of(result, self) and result.head.discs.size == size
+
+  var earlier = copy self
+  while earlier.head.discs.size > size { earlier.take_back() }
+  earlier
+}
 
 // The spirals that cross a ring each way. The contacts are the actual ones, by the garden's claims.
 pub fn Garden.counts_at(self, ring: F64) -> Pair {

@@ -9,11 +9,19 @@ pub fn hint(world: World, focus: Focus) -> Text {
   }
 
   if head.seeds_left == 0 {
-    return "The packet is empty. Rewind for another ending, or try another packet."
+    return "The packet is empty. Go back and change something, or try another packet."
   }
 
-  if focus is :offer(_) { return "Click, or press Shift+W, to put a pebble here." }
+  if focus is :offer(_) {
+    if world.is_locked() { return "Remove an ending before you put a pebble here." }
+    return "Click, or press Shift+W, to put a pebble here."
+  }
+
   if world.pace == :pause {
+    if world.move_ahead()?.kind == :pebble {
+      return "The dashed circle is the pebble that comes next."
+    }
+
     return "The small dashed circle is the innermost place with room for one more seed."
   }
 

@@ -15,6 +15,7 @@ type Action =
   | shrink
   | swell
   | rewind
+  | new_ending
   | next_lens
   | point(across: F64, down: F64)
   | wedge_at_pointer
@@ -28,6 +29,7 @@ const commands: List<Command<Action>> = [
   Command { id: :swell, label: "Swell the coming seeds", keys: "l" },
   Command { id: :wedge, label: "Wedge a pebble in the lowest notch", keys: "w" },
   Command { id: :rewind, label: "Take seeds back", keys: "r" },
+  Command { id: :new_ending, label: "Begin a new ending", keys: "e" },
   Command { id: :next_lens, label: "Change the view", keys: "v" },
   Command { id: :point(-1.0, 0.0), label: "Point left", keys: "shift+left" },
   Command { id: :point(1.0, 0.0), label: "Point right", keys: "shift+right" },
@@ -51,6 +53,7 @@ pub fn press(event: KeyEvent) {
     :shrink => state.set_seed_size(max(state.world.seed_size - 10, smallest_size))
     :swell => state.set_seed_size(min(state.world.seed_size + 10, largest_size))
     :rewind => state.set_pace(:rewind)
+    :new_ending => state.begin_ending()
     :next_lens => state.set_lens(Lens.all[(Int(state.chosen_lens) + 1) % Lens.all.size])
     :point(across, down) => viewpoint.nudge(across, down)
     :wedge_at_pointer => _ = viewpoint.wedge_at_pointer()

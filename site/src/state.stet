@@ -1,4 +1,5 @@
 // What the page knows, and all the ways to change it.
+import widgets/toasts
 import ./disc { Point }
 import ./lens { Lens }
 import ./packets { Packet, Percent }
@@ -22,8 +23,6 @@ pub fn open_packet(packet: Packet) { @world = World(packet) }
 pub fn set_lens(choice: Lens) { @chosen_lens = choice }
 pub fn set_held(is_held: Bool) { @world.is_held = is_held }
 pub fn set_pace(pace: Pace) { @world.pace = pace }
-pub fn set_seed_size(size: Percent) { @world.set_seed_size(size) }
-pub fn wedge(goal: Point) { @world.wedge(goal) }
 pub fn go_to(seeds: Size) { @world.go_to(seeds) }
 
 pub fn go_back_one() {
@@ -34,4 +33,28 @@ pub fn go_back_one() {
 pub fn sow_one() {
   @world.pace = :pause
   @world.sow()
+}
+
+pub fn set_seed_size(size: Percent) {
+  if @world.is_locked() { refuse() } else { @world.set_seed_size(size) }
+}
+
+pub fn wedge(goal: Point) {
+  if @world.is_locked() { refuse() } else { @world.wedge(goal) }
+}
+
+pub fn begin_ending() {
+  if @world.endings.is_full() { refuse() } else { @world.begin_ending() }
+}
+
+pub const no_letters_left = "Five endings is the most. Remove an ending to begin another."
+
+const notice_time = 5s
+
+// A drag of the slider is refused many times, and gets one notice.
+action refuse() {
+  skip if running
+
+  toasts.show(no_letters_left, kind: :warning, duration: notice_time)
+  await sleep(notice_time)
 }

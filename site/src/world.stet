@@ -1,6 +1,7 @@
 // A garden in time: it's sown at a steady pace, while the view draws back to keep it in sight.
 import ./disc { Disc, Point }
-import ./garden { Garden }
+import ./endings { Endings, are_kept }
+import ./garden { Garden, is_start_of }
 import ./packets { Packet, Percent }
 
 pub table Pace | label: Str | speed: F64 {
@@ -13,8 +14,9 @@ pub table Pace | label: Str | speed: F64 {
 // This many seeds come slowly enough to follow one by one.
 pub const slow_seeds = 36
 
+// `garden` is the pictured head, which is the shown ending as far as the class has gone in it.
 // `laid_at` has the time at which each disc was laid. `span` is the length in the plot that's drawn
-// as the radius of the flower's face, and follows the edge of the seeds smoothly. `next_seed` is
+// as the radius of the flower's face, and follows the edge of the seeds smoothly. `next_disc` is
 // only worked out when there's time to look at it. While `is_held`, time stands still and nothing
 // is laid or lifted.
 pub type World {
@@ -22,16 +24,19 @@ pub type World {
   pub is_held: Bool = false,
   pub readonly seed_size: Percent = 100,
   pub readonly garden: Garden,
+  pub readonly endings: Endings,
   pub readonly span: F64,
   pub readonly time: F64 = 0.0,
-  pub readonly next_seed: Disc? = none,
+  pub readonly next_disc: Disc? = none,
   laid_at: List<F64> = [0.0],
   seeds_due: F64 = 1.0,
 }
+  claim is_start_of(@garden, @endings.whole())
+  claim every method { are_kept(old @endings, @endings) }
 
 pub fn World.new(packet: Packet) -> World {
   garden = Garden(packet)
-  World { span: span_for(garden), garden }
+  World { span: span_for(garden), garden, endings: Endings(packet) }
 }
 
 // The face is wide enough for the seeds that are about to come.
@@ -59,18 +64,29 @@ pub fn World.step(edit self, seconds: F64) {
   }
 
   is_slow = @pace == :pause or (@pace == :grow and @garden.head.seeds_placed() < slow_seeds)
-  @next_seed = if is_slow { @next_seed else @garden.next_seed(@seed_size) } else { none }
+  @next_disc = if is_slow {
+    @next_disc else @move_ahead() else @garden.next_seed(@seed_size)
+  } else {
+    none
+  }
+
   @span *= (span_for(@garden) / @span).pow(1.0 - (-5.0 * seconds).exp())
 }
 
 fn World.seeds_a_second(self) -> F64 { min(1.5 + F64(@garden.head.seeds_placed()) / 12.0, 20.0) }
 
+// The seed or pebble that going forward would replay first.
+pub fn World.move_ahead(self) -> Disc? { @endings.whole().head.discs.get(@garden.head.discs.size) }
+
+// The slider and the pebbles would have to begin an ending, and there are five already.
+pub fn World.is_locked(self) -> Bool { @move_ahead() is not none and @endings.is_full() }
+
+// Goes on to the next seed, by way of any pebbles that come before it.
 pub fn World.sow(edit self) {
   claim if old @is_held { identical(self, old self) }
 
   if @is_held { return }
-  @garden.sow(@seed_size)
-  @note_change()
+  @reach(@garden.head.seeds_placed() + 1)
 }
 
 // Pauses just after this seed, before any pebble that followed it.
@@ -78,10 +94,20 @@ pub fn World.go_to(edit self, seeds: Size) {
   claim if old @is_held { identical(self, old self) }
 
   if @is_held { return }
-  for _ in @garden.head.seeds_placed()..seeds { @sow() }
-  size = @garden.head.size_after(min(seeds, @garden.head.seeds_placed()))
-  while @garden.head.discs.size > size { @take_back() }
+  @reach(seeds)
   @stand_still()
+}
+
+fn World.reach(edit self, seeds: Size) {
+  // Any seeds that are new come after the replayed ones, which leave the slider at their setting.
+  setting = if @move_ahead() is none { @seed_size } else { @endings.whole().newest_setting() }
+  for _ in @endings.whole().head.seeds_placed()..seeds { @endings.sow(setting) }
+
+  head = @endings.whole().head
+  size = if seeds <= head.seeds_placed() { head.size_after(seeds) } else { head.discs.size }
+  if size == @garden.head.discs.size { return }
+  @garden = @endings.whole().as_far_as(size)
+  @set_slider_to_newest()
 }
 
 // After a jump, the face can't take its time to fit the seeds.
@@ -92,25 +118,51 @@ fn World.stand_still(edit self) {
 pub fn World.wedge(edit self, goal: Point) {
   claim if old @is_held { identical(self, old self) }
 
-  if @is_held { return }
-  @garden.wedge(goal)
+  if @is_held or @is_locked() or not @garden.can_wedge() { return }
+  if @move_ahead() is not none { @begin_ending() }
+  @endings.wedge(goal)
+  @garden = @endings.whole()
   @note_change()
 }
 
 pub fn World.set_seed_size(edit self, size: Percent) {
+  claim if old @is_held { identical(self, old self) }
+
+  if @is_held or @is_locked() or size == @seed_size { return }
+  if @move_ahead() is not none { @begin_ending() }
   @seed_size = size
   @note_change()
 }
 
+pub fn World.begin_ending(edit self) {
+  claim if old @is_held { identical(self, old self) }
+
+  if @is_held or @endings.is_full() { return }
+  @endings.begin(@garden)
+  @set_slider_to_newest()
+
+  // Otherwise moves would lie ahead again at once, and one drag of the slider would use every
+  // letter.
+  if @pace == :rewind { @pace = :pause }
+}
+
 fn World.take_back(edit self) {
-  @garden.take_back()
-  @note_change()
+  if @garden.head.discs.size > 1 {
+    @garden.take_back()
+    @set_slider_to_newest()
+  }
+
   if @garden.head.discs.size == 1 { (@pace, @seeds_due) = (:pause, 1.0) }
+}
+
+fn World.set_slider_to_newest(edit self) {
+  @seed_size = @garden.newest_setting()
+  @note_change()
 }
 
 fn World.note_change(edit self) {
   count = @garden.head.discs.size
   @laid_at.truncate(count)
   @laid_at.grow_by(count - @laid_at.size, @time)
-  @next_seed = none
+  @next_disc = none
 }

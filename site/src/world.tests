@@ -15,10 +15,10 @@ test "seeds come slowly at first, and then faster" {
   var world = World(:sunflower)
   run_for(edit world, 2)
   expect world.garden.head.seeds_placed() == 4
-  expect world.next_seed is not none
+  expect world.next_disc is not none
   run_for(edit world, 28)
   expect 190 < world.garden.head.seeds_placed() < 220
-  expect world.next_seed is none
+  expect world.next_disc is none
 }
 
 test "the face keeps pace with the seeds" {

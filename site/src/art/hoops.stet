@@ -11,8 +11,11 @@ pub data Hoop { at: Vec2, radius: F32, thickness: F32 }
 
 pub fn all(world: World, lens: Lens, focus: Focus, framing: Framing) -> List<Hoop> {
   var hoops = List<Hoop>()
-  if world.next_seed is some(seed) { hoops.push(around(seed.at, F64(seed.radius), framing)) }
-  if focus is :offer(pebble) { hoops.push(around(pebble.at, F64(pebble.radius), framing)) }
+  if world.next_disc is some(next) { hoops.push(around(next.at, F64(next.radius), framing)) }
+  if focus is :offer(pebble) and not world.is_locked() {
+    hoops.push(around(pebble.at, F64(pebble.radius), framing))
+  }
+
   if focus is :probe(_, _) or lens != :flower {
     hoops.push(around(center, focus.ring_in(world.garden), framing))
   }

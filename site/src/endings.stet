@@ -1,0 +1,62 @@
+// The endings of one packet. Each is kept as the head that it has grown to, which has all its
+// moves: the pebbles among its discs, and each seed's setting in its diary.
+import ./disc { Point }
+import ./garden { Garden, is_start_of }
+import ./packets { Packet, Percent }
+
+// There can be no more endings than there are letters.
+pub table Letter | label: Str {
+  a              | "A"
+  b              | "B"
+  c              | "C"
+  d              | "D"
+  e              | "E"
+}
+
+// `previous` is the ending that was shown just before this one, unless it has been removed.
+pub type Endings {
+  pub readonly gardens: Map<Letter, Garden>,
+  pub readonly shown: Letter = :a,
+  pub readonly previous: Letter? = none,
+}
+  claim @gardens.has(@shown)
+  claim if @previous is some(letter) { letter != @shown and @gardens.has(letter) }
+
+// No ending has gone or lost a move, and only the shown one may have gained any.
+pub spec fn are_kept(before: Endings, after: Endings) -> Bool {
+  every letter, garden in before.gardens {
+    after.gardens.get(letter) is some(kept)
+      and if letter == after.shown { is_start_of(garden, kept) } else { identical(garden, kept) }
+  }
+}
+
+pub fn Endings.new(packet: Packet) -> Endings {
+  var gardens = Map<Letter, Garden>()
+  gardens[:a] = Garden(packet)
+  Endings { gardens }
+}
+
+// The shown ending, with any moves that lie ahead.
+pub fn Endings.whole(self) -> read Garden { @gardens[@shown] }
+
+pub fn Endings.is_full(self) -> Bool { @free_letter() is none }
+
+fn Endings.free_letter(self) -> Letter? {
+  Letter.all.first_where(letter => not @gardens.has(letter))
+}
+
+pub fn Endings.has_experiment(self) -> Bool {
+  claim result == any _, garden in @gardens { garden.is_experiment() }
+
+  @gardens.any((_, garden) => garden.is_experiment())
+}
+
+pub fn Endings.sow(edit self, size: Percent) { @gardens[@shown].sow(size) }
+pub fn Endings.wedge(edit self, goal: Point) { @gardens[@shown].wedge(goal) }
+
+// Adds an ending and shows it, unless there are five.
+pub fn Endings.begin(edit self, take garden: Garden) {
+  letter = @free_letter() else return
+  @gardens[letter] = garden
+  (@shown, @previous) = (letter, @shown)
+}
