@@ -71,12 +71,15 @@ aside header, .counts { font-variant-numeric: lining-nums tabular-nums; }
 
 .slider { display: grid; grid-template-columns: auto 1fr auto; gap: 10px; align-items: center; }
 .buttons { display: grid; grid-auto-flow: column; grid-auto-columns: 1fr; gap: 8px; }
-.steps { grid-auto-columns: auto; gap: 6px; }
-.steps button { padding-inline: 4px; font-size: 13px; }
+.steps { display: flex; flex-wrap: wrap; gap: 6px; }
+.steps button { flex: auto; padding-inline: 4px; font-size: 13px; }
 .go { display: grid; grid-template-columns: auto minmax(0, 1fr) auto; gap: 4px 8px; align-items: center; }
 .go small { grid-column: 1 / -1; }
 aside .segmented { display: flex; width: 100%; }
 aside .segmented button { flex: 1; padding-inline: 4px; }
+
+.endings header { align-items: center; }
+.toasts { --toasts-inset: 56px auto auto 12px; }
 
 /* A small picture has no corner to spare, so the legend goes at the top of the panel. */
 @media (max-width: 960px) {

@@ -1,5 +1,6 @@
 import widgets/dialog
 import widgets/toasts
+import ./comparing { EndingList }
 import ./controls { PacketControls, SowingControls }
 import ./endings { Endings }
 import ./keys { Help }
@@ -23,6 +24,7 @@ view Page() {
       </hgroup>
       <Readout/>
       <SowingControls/>
+      <EndingList/>
       <PacketControls/>
       <Help/>
     </aside>

@@ -31,7 +31,7 @@ pub view SowingControls() {
       />
       <small>"Swell"</small>
     </div>
-    <div class="buttons steps">
+    <div class="steps">
       <button disabled={state.world.garden.head.seeds_placed() == 0} on.click={state.go_back_one()}>
         "One seed back"
       </button>

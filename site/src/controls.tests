@@ -1,6 +1,6 @@
 import test_tabs { BrowserTab, css, open_tab, wait }
 import ./disc { center }
-import ./looking { go_to, placed, sow_until, sunflower }
+import ./looking { counts, go_to, open_slowly, placed, sow_until, sunflower }
 
 with test_tabs
 
@@ -8,12 +8,6 @@ test "a browser with no GPU is told so" {
   tab = open_tab("/")
   wait(100ms)
   expect tab.is_visible("This page needs WebGPU to draw the flower.")
-}
-
-fn open_slowly() -> BrowserTab {
-  tab = open_tab("/")
-  tab.set_frame_rate(20)
-  tab
 }
 
 test "the page counts the spirals and measures the turn" {
@@ -150,8 +144,6 @@ test "P pauses a head whose packet has just been chosen, and doesn't swap it for
 }
 
 const question = "Discard this head?"
-
-fn counts(tab: BrowserTab) -> List<Text> { tab.texts(css(".counts dd"))[..2] }
 
 fn open_experiment() -> BrowserTab {
   tab = open_slowly()

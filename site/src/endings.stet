@@ -60,3 +60,9 @@ pub fn Endings.begin(edit self, take garden: Garden) {
   @gardens[letter] = garden
   (@shown, @previous) = (letter, @shown)
 }
+
+pub fn Endings.show(edit self, letter: Letter) {
+  require @gardens.has(letter), letter != @shown
+
+  (@shown, @previous) = (letter, @shown)
+}

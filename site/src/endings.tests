@@ -61,7 +61,7 @@ fn Model.may_change(edit self) -> Bool { not @has_moves_ahead() or @begin() }
 
 type Seeds = Int where 0 <= it <= 14
 type Setting = small | usual | large
-type Step = go_to(Seeds) | sow | grow | rewind | slide(Setting) | wedge(Bool) | begin
+type Step = go_to(Seeds) | sow | grow | rewind | slide(Setting) | wedge(Bool) | begin | show(Letter)
 type Steps = List<Step> where it.size <= 40
 
 fn take_step(edit world: World, edit model: Model, step: Step) {
@@ -103,6 +103,16 @@ fn take_step(edit world: World, edit model: Model, step: Step) {
     :begin => {
       world.begin_ending()
       _ = model.begin()
+    }
+    :show(letter) => {
+      moves = copy model.endings.get(letter) else return
+      world.show_ending(letter)
+      expect world.pace == :pause
+      if letter == model.shown { return }
+      seeds = min(seeds_in(model.behind()), seeds_in(moves))
+      (model.shown, model.previous) = (letter, model.shown)
+      model.stand_at(0)
+      model.go_to(seeds)
     }
   }
 }

@@ -73,6 +73,12 @@ pub fn Garden.newest_setting(self) -> Percent {
   if @head.seeds_placed() == 0 { 100 } else { @latest().wanted }
 }
 
+// The counts at the rim just after this many seeds, if it got that far.
+pub fn Garden.counts_after(self, seeds: Size) -> Pair? {
+  if seeds > @head.seeds_placed() { return none }
+  @diary[@head.size_after(seeds) - 1].counts
+}
+
 // The garden as it was when it had this many discs. Nothing is searched for, so this is quick.
 pub fn Garden.as_far_as(self, size: Size) -> Garden {
   require 1 <= size <= @head.discs.size

@@ -1,5 +1,5 @@
 // Helpers for the tests that play with the page and look at its picture.
-import test_tabs { BrowserTab, TestColor, css, open_blank_tab, wait }
+import test_tabs { BrowserTab, TestColor, css, open_blank_tab, open_tab, wait }
 import ./contacts { touches }
 import ./disc { Disc, Point }
 import ./garden { Garden }
@@ -15,6 +15,14 @@ pub fn open_with_gpu() -> BrowserTab {
   tab.set_gpu_drawing(false)
   tab
 }
+
+pub fn open_slowly() -> BrowserTab {
+  tab = open_tab("/")
+  tab.set_frame_rate(20)
+  tab
+}
+
+pub fn counts(tab: BrowserTab) -> List<Text> { tab.texts(css(".counts dd"))[..2] }
 
 pub fn placed(tab: BrowserTab) -> Int {
   tab.texts(css("#tally"))[0].cut(' ').0.replace(",", "").to_int() else panic("no tally")

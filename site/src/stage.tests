@@ -1,6 +1,6 @@
 import test_tabs { BrowserTab, css, open_tab, wait }
 import ./lens { Lens }
-import ./looking { open_with_gpu, sow_until }
+import ./looking { counts, open_with_gpu, sow_until }
 
 with test_tabs
 
@@ -28,8 +28,6 @@ test "on a phone, whichever way it's held, the legend is in sight and hides none
 }
 
 const back = "Back to the rim"
-
-fn counts(tab: BrowserTab) -> List<Text> { tab.texts(css(".counts dd"))[..2] }
 
 fn phone_with(seeds: Int) -> BrowserTab {
   tab = open_with_gpu()

@@ -1,6 +1,7 @@
 // What the page knows, and all the ways to change it.
 import widgets/toasts
 import ./disc { Point }
+import ./endings { Letter }
 import ./lens { Lens }
 import ./packets { Packet, Percent }
 import ./world { Pace, World }
@@ -24,6 +25,7 @@ pub fn set_lens(choice: Lens) { @chosen_lens = choice }
 pub fn set_held(is_held: Bool) { @world.is_held = is_held }
 pub fn set_pace(pace: Pace) { @world.pace = pace }
 pub fn go_to(seeds: Size) { @world.go_to(seeds) }
+pub fn show_ending(letter: Letter) { @world.show_ending(letter) }
 
 pub fn go_back_one() {
   placed = @world.garden.head.seeds_placed()

@@ -1,6 +1,6 @@
 // A garden in time: it's sown at a steady pace, while the view draws back to keep it in sight.
 import ./disc { Disc, Point }
-import ./endings { Endings, are_kept }
+import ./endings { Endings, Letter, are_kept }
 import ./garden { Garden, is_start_of }
 import ./packets { Packet, Percent }
 
@@ -144,6 +144,23 @@ pub fn World.begin_ending(edit self) {
   // Otherwise moves would lie ahead again at once, and one drag of the slider would use every
   // letter.
   if @pace == :rewind { @pace = :pause }
+}
+
+// Pauses at the same number of seeds in this ending, or at its last seed if it has fewer.
+pub fn World.show_ending(edit self, letter: Letter) {
+  require @endings.gardens.has(letter)
+  claim if old @is_held { identical(self, old self) }
+
+  if @is_held { return }
+  if letter != @endings.shown {
+    @endings.show(letter)
+    head = @endings.whole().head
+    seeds = min(@garden.head.seeds_placed(), head.seeds_placed())
+    @garden = @endings.whole().as_far_as(head.size_after(seeds))
+    @set_slider_to_newest()
+  }
+
+  @stand_still()
 }
 
 fn World.take_back(edit self) {

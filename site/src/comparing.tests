@@ -1,0 +1,115 @@
+import test_tabs { BrowserTab, css, wait }
+import ./looking { counts, go_to, open_slowly, placed }
+
+with test_tabs
+
+const pebble = "Wedge in a pebble"
+
+fn listed(tab: BrowserTab) -> List<Text> { tab.texts(css(".endings tbody tr")) }
+fn shown(tab: BrowserTab) -> Text { tab.texts(css(`.endings [aria-current="true"]`)).join(" ") }
+
+fn open_experiment() -> BrowserTab {
+  tab = open_slowly()
+  go_to(tab, 300)
+  tab.click(pebble)
+  go_to(tab, 420)
+  tab
+}
+
+test "a head that's only gone back and forth in is one ending, left alone" {
+  set_time_limit(2m)
+  tab = open_slowly()
+  go_to(tab, 200)
+  go_to(tab, 140)
+  tab.press("b")
+  expect listed(tab) == ["A left alone 21 and 13"] and shown(tab) == "A"
+}
+
+test "a pebble that lies ahead is still asked about, and comes back when it's reached" {
+  set_time_limit(4m)
+  tab = open_experiment()
+  before = tab.screen()
+  expect counts(tab) == ["20", "33"]
+
+  go_to(tab, 300)
+  expect counts(tab) == ["21", "34"]
+  expect tab.is_visible("The dashed circle is the pebble that comes next.")
+  tab.click("Start over")
+  expect tab.is_visible("Discard this head?")
+  tab.click("Keep it")
+  tab.click("One more seed")
+  expect placed(tab) == 301 and tab.has_text(css(".hint"), "room for one more seed")
+
+  tab.click("Rewind")
+  while placed(tab) > 0 { wait(1s) }
+  tab.click("Hurry")
+  while placed(tab) < 420 { wait(100ms) }
+  go_to(tab, 420)
+  expect tab.screen() == before and listed(tab) == ["A pebble after 300 20 and 33"]
+}
+
+fn open_two_endings() -> BrowserTab {
+  tab = open_experiment()
+  go_to(tab, 300)
+  tab.click("New ending")
+  go_to(tab, 420)
+  tab
+}
+
+test "a new ending is compared with the old one after the same number of seeds" {
+  set_time_limit(4m)
+  tab = open_two_endings()
+  at_420: List<Text> = ["A pebble after 300 20 and 33", "B left alone 21 and 34"]
+  expect listed(tab) == at_420 and shown(tab) == "B" and counts(tab) == ["21", "34"]
+
+  go_to(tab, 521)
+  expect listed(tab) == ["A pebble after 300 stops at 420", "B left alone 55 and 34"]
+  tab.click("Contacts")
+  tab.click("Zoom in")
+  tab.click("Grow")
+  tab.click("Show ending A")
+  wait(1s)
+  expect placed(tab) == 420 and counts(tab) == ["20", "33"]
+  expect listed(tab) == at_420 and shown(tab) == "A"
+  expect tab.attribute("Contacts", "aria-pressed") == "true" and tab.is_enabled("Zoom out")
+}
+
+test "a pebble begins an ending by itself, if moves lie ahead" {
+  set_time_limit(8m)
+  tab = open_slowly()
+  go_to(tab, 1600)
+  for seeds in [950, 500] {
+    go_to(tab, seeds)
+    tab.click(pebble)
+    go_to(tab, 1600)
+  }
+
+  expect listed(tab)
+    == ["A left alone 55 and 89", "B pebble after 950 56 and 89", "C pebble after 500 55 and 89"]
+  go_to(tab, 1100)
+  expect listed(tab)
+    == ["A left alone 55 and 34", "B pebble after 950 53 and 35", "C pebble after 500 55 and 39"]
+  expect shown(tab) == "C"
+}
+
+test "the slider follows a replay, and begins an ending if it's moved" {
+  set_time_limit(4m)
+  tab = open_slowly()
+  go_to(tab, 300)
+  tab.type("Seed size", "40")
+  go_to(tab, 600)
+  expect counts(tab) == ["57", "69"]
+
+  go_to(tab, 200)
+  expect tab.value("Seed size") == "100"
+  go_to(tab, 450)
+  expect tab.value("Seed size") == "40" and listed(tab) == ["A 40% after 300 58 and 40"]
+
+  // The slider can go no lower, so this doesn't move it.
+  tab.press("s")
+  expect shown(tab) == "A"
+  tab.press("l")
+  expect shown(tab) == "B" and tab.value("Seed size") == "50"
+  go_to(tab, 600)
+  expect listed(tab) == ["A 40% after 300 57 and 69", "B 50% after 450 55 and 48"]
+}
