@@ -79,6 +79,12 @@ aside .segmented { display: flex; width: 100%; }
 aside .segmented button { flex: 1; padding-inline: 4px; }
 
 .endings header { align-items: center; }
+.endings table { width: 100%; min-width: 0; table-layout: fixed; font-variant-numeric: tabular-nums; }
+.endings :is(th, td) { min-width: 0; height: 36px; padding: 0 4px; white-space: normal; line-height: 1.15; }
+.endings th { height: 24px; font-size: 12px; }
+.endings th:first-child { width: 48px; }
+.endings th:nth-child(3) { width: 104px; }
+.endings th:last-child { width: 40px; }
 .toasts { --toasts-inset: 56px auto auto 12px; }
 
 /* A small picture has no corner to spare, so the legend goes at the top of the panel. */

@@ -13,6 +13,10 @@ claim before state.open_packet(_) {
   Endings.has_experiment returned false or dialog.confirm returned true
 }
 
+claim before state.remove_ending(letter) {
+  Endings.is_experiment(_, letter) returned false or dialog.confirm returned true
+}
+
 view Page() {
   <main class="dark" on.keydown={keys.press(event)}>
     <Stage/>

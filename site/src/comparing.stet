@@ -1,7 +1,9 @@
 // The list of endings, in which a class compares them and chooses one to show.
 import fields
+import icons { Icon }
 import extra/data_table
 import ./changes { last_change }
+import ./controls { ask_to_discard }
 import ./endings { Endings, Letter }
 import ./state
 
@@ -29,6 +31,7 @@ pub view EndingList() {
     data_table.column("letter", "Ending", sortable: false),
     data_table.column("change", "Last change", sortable: false),
     data_table.column("counts", "At seed {@placed.with_commas()}", sortable: false),
+    data_table.actions_column("Remove", width: 48),
   ]
 
   live table = data_table.table(@rows, row => row.letter.label, @columns)
@@ -43,6 +46,17 @@ pub view EndingList() {
   </section>
 }
 
+action remove(letter: Letter) {
+  skip if running
+
+  if state.world.endings.is_experiment(letter)
+      and not await ask_to_discard("ending {letter.label}") {
+    return
+  }
+
+  state.remove_ending(letter)
+}
+
 view Cell(row: Row, field: Text) {
   match field {
     "letter" => <button
@@ -54,6 +68,15 @@ view Cell(row: Row, field: Text) {
       {row.letter.label}
     </button>
     "change" => "{row.change}"
+    "actions" => if row.letter != state.world.endings.shown {
+      <button
+        class="ghost icon small"
+        aria-label="Remove ending {row.letter.label}"
+        on.click={remove(row.letter)}
+      >
+        <Icon name={icons.trash_2}/>
+      </button>
+    }
     else => match row.counts {
       some((clockwise, other_way)) => {
         <b class="clockwise">{clockwise}</b>" and "<b class="counterclockwise">{other_way}</b>

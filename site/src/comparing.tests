@@ -113,3 +113,100 @@ test "the slider follows a replay, and begins an ending if it's moved" {
   go_to(tab, 600)
   expect listed(tab) == ["A 40% after 300 57 and 69", "B 50% after 450 55 and 48"]
 }
+
+test "with five endings, nothing begins another until one is removed" {
+  set_time_limit(8m)
+  tab = open_experiment()
+  go_to(tab, 200)
+  for _ in 0..4 { tab.press("e") }
+  expect listed(tab).size == 5 and shown(tab) == "E" and tab.count(css(".toast")) == 0
+  tab.press("e")
+  expect listed(tab).size == 5 and shown(tab) == "E"
+  expect tab.has_text(css(".toast"), "Remove an ending")
+
+  tab.click("Show ending A")
+  wait(10s)
+  before = tab.screen()
+  for attempt in ["slider", "s", "l", "w", "click", "button"] {
+    match attempt {
+      "slider" => tab.type("Seed size", "150")
+      "click" => tab.click(css("canvas"))
+      "button" => tab.click("New ending")
+      else => tab.press(attempt)
+    }
+
+    expect tab.count(css(".toast")) == 1 and tab.has_text(css(".toast"), "Remove an ending")
+    tab.hover(css("h1"))
+    wait(10s)
+    expect tab.screen() == before
+  }
+
+  tab.click("Remove ending C")
+  expect listed(tab).size == 4 and not tab.has_text(css("aside"), "Remove an ending")
+  tab.click(pebble)
+  expect shown(tab) == "C" and listed(tab)[2].starts_with("C pebble after 200 ")
+
+  // Nothing lies ahead now, so the slider and the pebbles need no new ending.
+  tab.press("l")
+  tab.press("n")
+  expect listed(tab)[2].starts_with("C 110% after 200 ")
+}
+
+test "removing an experiment asks, and the head stands still meanwhile" {
+  set_time_limit(4m)
+  tab = open_two_endings()
+  go_to(tab, 521)
+  tab.click("Grow")
+  expect tab.is_visible("Remove ending A") and not tab.is_visible("Remove ending B")
+
+  tab.click("Remove ending A")
+  held = placed(tab)
+  expect tab.is_visible("Discard ending A?") and tab.is_focused("Keep it")
+  for key in ["b", "e"] { tab.press(key) }
+  wait(2s)
+  expect placed(tab) == held
+  tab.click("Keep it")
+  wait(1s)
+  expect placed(tab) > held and listed(tab).size == 2 and shown(tab) == "B"
+
+  tab.type("Kind of seed", "Peas")
+  expect tab.is_visible("Discard this head?")
+  tab.click("Keep it")
+  tab.click("Remove ending A")
+  tab.click("Discard")
+  expect listed(tab).size == 1 and shown(tab) == "B"
+
+  tab.click("Start over")
+  expect not tab.is_visible("Discard this head?") and listed(tab) == ["A left alone 0 and 0"]
+}
+
+test "the keys alone can choose and remove an ending, and still work once its row has gone" {
+  tab = open_slowly()
+  go_to(tab, 12)
+  tab.press_in("New ending", "enter")
+  tab.press_in("Show ending A", "enter")
+  expect shown(tab) == "A"
+  tab.press_in("Remove ending B", "enter")
+  expect listed(tab).size == 1 and tab.count(css(".endings :focus")) == 1
+  tab.press("b")
+  expect placed(tab) == 11
+}
+
+test "on a phone, a tap on a row shows its ending, and nothing spills out of the panel" {
+  set_time_limit(8m)
+  tab = open_slowly()
+  tab.type("Seed size", "40")
+  go_to(tab, 1001)
+  for key in ["w", "e", "n", "n"] { tab.press(key) }
+  for (width, height) in [(320, 568), (390, 800), (667, 375)] {
+    tab.resize(width, height)
+    expect not tab.overflows_horizontally(css("aside, .data-table"))
+  }
+
+  tab.resize(320, 568)
+  tab.tap("Remove ending A")
+  tab.tap("Keep it")
+  tab.finger_down(css(".endings tbody tr:first-child"), 120.0, 15.0)
+  tab.finger_up()
+  expect shown(tab) == "A" and placed(tab) == 1001
+}

@@ -90,21 +90,23 @@ view PaceButton(pace: Pace) {
   </button>
 }
 
+// The head stands still until the question is answered.
+pub fn ask_to_discard(what: Str) -> Bool {
+  state.set_held(true)
+  discards = await dialog.confirm(
+    "Discard {what}?",
+    accept: "Discard",
+    decline: "Keep it",
+    is_destructive: true,
+  )
+  state.set_held(false)
+  discards
+}
+
 action start_over(packet: Packet) {
   skip if running
 
-  if state.world.endings.has_experiment() {
-    state.set_held(true)
-    discards = await dialog.confirm(
-      "Discard this head?",
-      accept: "Discard",
-      decline: "Keep it",
-      is_destructive: true,
-    )
-    state.set_held(false)
-    if not discards { return }
-  }
-
+  if state.world.endings.has_experiment() and not await ask_to_discard("this head") { return }
   state.open_packet(packet)
   viewpoint.show_all()
   viewpoint.stop_pointing()

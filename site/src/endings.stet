@@ -45,6 +45,12 @@ fn Endings.free_letter(self) -> Letter? {
   Letter.all.first_where(letter => not @gardens.has(letter))
 }
 
+pub fn Endings.is_experiment(self, letter: Letter) -> Bool {
+  claim result == (@gardens.get(letter) is some(garden) and garden.is_experiment())
+
+  @gardens.get(letter) is some(garden) and garden.is_experiment()
+}
+
 pub fn Endings.has_experiment(self) -> Bool {
   claim result == any _, garden in @gardens { garden.is_experiment() }
 
@@ -65,4 +71,11 @@ pub fn Endings.show(edit self, letter: Letter) {
   require @gardens.has(letter), letter != @shown
 
   (@shown, @previous) = (letter, @shown)
+}
+
+// The shown ending stays.
+pub fn Endings.remove(edit self, letter: Letter) {
+  if letter == @shown { return }
+  @gardens.retain((other, _) => other != letter)
+  if @previous == letter { @previous = none }
 }

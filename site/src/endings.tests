@@ -61,7 +61,18 @@ fn Model.may_change(edit self) -> Bool { not @has_moves_ahead() or @begin() }
 
 type Seeds = Int where 0 <= it <= 14
 type Setting = small | usual | large
-type Step = go_to(Seeds) | sow | grow | rewind | slide(Setting) | wedge(Bool) | begin | show(Letter)
+
+type Step =
+  | go_to(Seeds)
+  | sow
+  | grow
+  | rewind
+  | slide(Setting)
+  | wedge(Bool)
+  | begin
+  | show(Letter)
+  | remove(Letter)
+
 type Steps = List<Step> where it.size <= 40
 
 fn take_step(edit world: World, edit model: Model, step: Step) {
@@ -114,6 +125,11 @@ fn take_step(edit world: World, edit model: Model, step: Step) {
       model.stand_at(0)
       model.go_to(seeds)
     }
+    :remove(letter) => {
+      world.remove_ending(letter)
+      if letter != model.shown { _ = model.endings.swap_remove(letter) }
+      if letter == model.previous { model.previous = none }
+    }
   }
 }
 
@@ -134,11 +150,12 @@ test "whatever a class does, each ending is the head that its own moves grow" (
     expect world.garden == grown_by(edit heads, model.behind())
     expect world.seed_size == model.slider
     expect (world.endings.shown, world.endings.previous) == (model.shown, model.previous)
-    expect world.endings.gardens.keys() == model.endings.keys()
+    expect Letter.all.all(letter => world.endings.gardens.has(letter) == model.endings.has(letter))
   }
 
   for letter, moves in model.endings {
     expect world.endings.gardens[letter] == grown_by(edit heads, moves)
+    expect world.endings.is_experiment(letter) == moves.any(move => move != :seed(100))
   }
 }
 

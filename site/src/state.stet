@@ -26,6 +26,7 @@ pub fn set_held(is_held: Bool) { @world.is_held = is_held }
 pub fn set_pace(pace: Pace) { @world.pace = pace }
 pub fn go_to(seeds: Size) { @world.go_to(seeds) }
 pub fn show_ending(letter: Letter) { @world.show_ending(letter) }
+pub fn remove_ending(letter: Letter) { @world.remove_ending(letter) }
 
 pub fn go_back_one() {
   placed = @world.garden.head.seeds_placed()

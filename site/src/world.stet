@@ -32,7 +32,7 @@ pub type World {
   seeds_due: F64 = 1.0,
 }
   claim is_start_of(@garden, @endings.whole())
-  claim every method { are_kept(old @endings, @endings) }
+  claim every method except [remove_ending] { are_kept(old @endings, @endings) }
 
 pub fn World.new(packet: Packet) -> World {
   garden = Garden(packet)
@@ -161,6 +161,18 @@ pub fn World.show_ending(edit self, letter: Letter) {
   }
 
   @stand_still()
+}
+
+pub fn World.remove_ending(edit self, letter: Letter) {
+  claim if old @is_held { identical(self, old self) }
+  claim every other, garden in old @endings.gardens {
+    if other != letter or other == old @endings.shown {
+      identical(@endings.gardens.get(other), some(garden))
+    }
+  }
+
+  if @is_held { return }
+  @endings.remove(letter)
 }
 
 fn World.take_back(edit self) {
