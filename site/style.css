@@ -10,6 +10,8 @@
   --split: #3fe8c0;
   --merge: #ff4f9e;
   --graze: #d8d8d8;
+  --pebble: #b4c0cc;
+  --resize: #ffe9b0;
   --glass: rgb(14 16 14 / 0.92);
 }
 
@@ -64,10 +66,27 @@ aside header, .counts { font-variant-numeric: lining-nums tabular-nums; }
 .clockwise { color: var(--clockwise); }
 .counterclockwise { color: var(--counterclockwise); }
 
-.history { width: 100%; overflow: visible; border-radius: 4px; background: rgb(255 255 255 / 0.035); }
+.history { display: grid; gap: 2px; margin: 0; }
+.history svg { width: 100%; overflow: visible; }
+.history rect { fill: rgb(255 255 255 / 0.035); }
 .history polyline { fill: none; stroke: currentColor; stroke-width: 2; stroke-linejoin: round; }
+.history polyline.dashed { stroke-width: 1.25; stroke-dasharray: 4 3; opacity: 0.8; }
+.history .reached { stroke: white; stroke-width: 1.5; stroke-dasharray: 0 3; stroke-linecap: round; }
 .history text { fill: currentColor; font-size: 12px; }
-.history .caption { fill: var(--muted-foreground); font-size: 11px; text-anchor: end; }
+.scale line { stroke: var(--muted-foreground); }
+.scale text { fill: var(--muted-foreground); font-size: 11px; text-anchor: middle; }
+.scale .last { text-anchor: end; }
+.scale .pebble { fill: var(--pebble); }
+.scale .resize { fill: var(--resize); }
+
+.history figcaption { display: flex; gap: 10px; margin: 0; font-size: 11px; color: var(--muted-foreground); }
+.history span { display: flex; align-items: center; gap: 4px; white-space: nowrap; }
+.history span::before { content: ""; flex: none; }
+span.solid::before { width: 15px; border-top: 2px solid var(--foreground); }
+span.dashed::before { width: 15px; border-top: 2px dashed var(--foreground); }
+span.pebble { margin-left: auto; }
+span.pebble::before { width: 7px; height: 7px; border-radius: 50%; background: var(--pebble); }
+span.resize::before { width: 8px; height: 8px; clip-path: polygon(50% 0, 100% 100%, 0 100%); background: var(--resize); }
 
 .slider { display: grid; grid-template-columns: auto 1fr auto; gap: 10px; align-items: center; }
 .buttons { display: grid; grid-auto-flow: column; grid-auto-columns: 1fr; gap: 8px; }

@@ -8,6 +8,13 @@ const pebble = "Wedge in a pebble"
 fn listed(tab: BrowserTab) -> List<Text> { tab.texts(css(".endings tbody tr")) }
 fn shown(tab: BrowserTab) -> Text { tab.texts(css(`.endings [aria-current="true"]`)).join(" ") }
 
+// The ending that the graph names as dashed, which has a line for each count.
+fn dashed(tab: BrowserTab) -> Text {
+  names = tab.texts(css("figcaption .dashed"))
+  expect tab.count(css("polyline.dashed")) == names.size * 2
+  names.join(" ")
+}
+
 fn open_experiment() -> BrowserTab {
   tab = open_slowly()
   go_to(tab, 300)
@@ -61,6 +68,7 @@ test "a new ending is compared with the old one after the same number of seeds" 
   tab = open_two_endings()
   at_420: List<Text> = ["A pebble after 300 20 and 33", "B left alone 21 and 34"]
   expect listed(tab) == at_420 and shown(tab) == "B" and counts(tab) == ["21", "34"]
+  expect dashed(tab) == "Ending A"
 
   go_to(tab, 521)
   expect listed(tab) == ["A pebble after 300 stops at 420", "B left alone 55 and 34"]
@@ -70,7 +78,7 @@ test "a new ending is compared with the old one after the same number of seeds" 
   tab.click("Show ending A")
   wait(1s)
   expect placed(tab) == 420 and counts(tab) == ["20", "33"]
-  expect listed(tab) == at_420 and shown(tab) == "A"
+  expect listed(tab) == at_420 and shown(tab) == "A" and dashed(tab) == "Ending B"
   expect tab.attribute("Contacts", "aria-pressed") == "true" and tab.is_enabled("Zoom out")
 }
 
@@ -89,7 +97,7 @@ test "a pebble begins an ending by itself, if moves lie ahead" {
   go_to(tab, 1100)
   expect listed(tab)
     == ["A left alone 55 and 34", "B pebble after 950 53 and 35", "C pebble after 500 55 and 39"]
-  expect shown(tab) == "C"
+  expect shown(tab) == "C" and dashed(tab) == "Ending B"
 }
 
 test "the slider follows a replay, and begins an ending if it's moved" {
@@ -174,7 +182,7 @@ test "removing an experiment asks, and the head stands still meanwhile" {
   tab.click("Keep it")
   tab.click("Remove ending A")
   tab.click("Discard")
-  expect listed(tab).size == 1 and shown(tab) == "B"
+  expect listed(tab).size == 1 and shown(tab) == "B" and dashed(tab) == ""
 
   tab.click("Start over")
   expect not tab.is_visible("Discard this head?") and listed(tab) == ["A left alone 0 and 0"]

@@ -50,11 +50,15 @@ test "the counts follow a pebble, and go back with the seeds" {
   expect counts != sunflower(200).latest().counts
   expect tab.texts(css(".counts dd"))[..2] == ["{counts.clockwise}", "{counts.counterclockwise}"]
 
+  labels = tab.texts(css(".history .clockwise text"))
+  expect labels[..3] == ["3", "8", "21"]
   tab.click("Rewind")
   while placed(tab) > 60 { wait(50ms) }
   tab.click("Pause")
   expect tab.texts(css(".counts dd"))[..2] == ["8", "13"]
-  expect tab.texts(css(".history .clockwise text")) == ["3", "8"]
+
+  // The graph still has all of the ending.
+  expect tab.texts(css(".history .clockwise text")) == labels
 }
 
 test "a wall of pebbles stops the spirals, and the page doesn't blame a lack of seeds" {

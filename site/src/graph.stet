@@ -1,28 +1,45 @@
-// Lays out a graph of the counts over the life of a head. Both axes go by square roots, so that the
-// early counts have room too.
+// Lays out a graph of the counts over the life of an ending. Both axes go by square roots, so that
+// the early counts have room too.
 import ./contacts { Hand }
 import ./findings { plateaus }
-import ./garden { Entry }
+import ./garden { Entry, Garden }
 
 pub const width = 340.0
 pub const height = 130.0
 
 const headroom = 16.0
 const label_spacing = 22.0
+const room_for_last_tick = 75.0
+
+// The diary without its pebbles, so that each entry's position is its number of seeds. The axes go
+// by diaries like this one.
+pub fn by_seeds(garden: Garden) -> List<Entry> {
+  var entries = List<Entry>()
+  for index, disc in garden.head.discs {
+    if disc.kind != :pebble { entries.push(garden.diary[index]) }
+  }
+
+  entries
+}
 
 // `length` and `top` are the values at the ends of the axes.
 pub data Axes { length: Int, top: Int }
 
-pub fn Axes.fitting(diary: [Entry], seeds_left: Int) -> Axes {
+pub fn Axes.fitting(entries: [Entry], seeds: Int) -> Axes {
   var top = 36
-  for entry in diary {
+  for entry in entries {
     top = max(top, max(entry.counts.clockwise, entry.counts.counterclockwise))
   }
 
-  Axes { length: diary.size - 1 + seeds_left, top }
+  Axes { length: seeds, top }
 }
 
-fn Axes.x(self, index: Int) -> F64 { (F64(index) / F64(@length)).sqrt() * width }
+pub fn Axes.x(self, seeds: Int) -> F64 { (F64(seeds) / F64(@length)).sqrt() * width }
+
+// The numbers on the scale of seeds, before the packet's count at its end.
+pub fn Axes.ticks(self) -> List<Int> {
+  [0, 100, 400, 900].filter(seeds => @x(seeds) < width - room_for_last_tick)
+}
 
 fn Axes.y(self, count: Int) -> F64 {
   height - (F64(count) / F64(@top)).sqrt() * (height - headroom)

@@ -1,8 +1,9 @@
 // Says what the contacts show.
+import ./changes { Change, changes_in }
 import ./contacts { Hand }
 import ./findings { sequence_of, steady_turn }
 import ./garden { Entry }
-import ./graph { Axes }
+import ./graph { Axes, by_seeds }
 import ./spirals { Pair }
 import ./state
 import ./viewpoint
@@ -41,24 +42,65 @@ fn verdict(counts: Pair, diary: [Entry]) -> Text {
 }
 
 view History() {
-  live axes = Axes.fitting(state.world.garden.diary, state.world.garden.head.seeds_left)
+  live endings = state.world.endings
+  live shown = by_seeds(@endings.whole())
+  live previous = if @endings.previous is some(letter) {
+    by_seeds(@endings.gardens[letter])
+  } else {
+    []
+  }
 
-  <svg
-    class="history"
-    viewBox="0 0 {graph.width} {graph.height}"
-    role="img"
-    aria-label="The counts so far"
-  >
-    for hand in Hand.all {
-      <g class={if hand == :clockwise { "clockwise" } else { "counterclockwise" }}>
-        <polyline points={@axes.line(state.world.garden.diary, hand)}/>
-        for index, label in @axes.labels(state.world.garden.diary, hand) key index {
-          <text x={label.x} y={label.y}>{label.count}</text>
+  live axes = Axes.fitting(@shown + @previous, state.world.garden.packet.count)
+  live reached = @axes.x(state.world.garden.head.seeds_placed())
+
+  <figure class="history">
+    <svg
+      viewBox="0 0 {graph.width} {graph.height + scale_height}"
+      role="img"
+      aria-label="The counts at the rim, seed by seed"
+    >
+      <rect width={graph.width} height={graph.height} rx="4"/>
+      <line class="reached" x1={@reached} x2={@reached} y1="0" y2={graph.height}/>
+      if @endings.previous is not none {
+        for hand in Hand.all {
+          <polyline class="dashed {hand.name}" points={@axes.line(@previous, hand)}/>
         }
-      </g>
+      }
+      for hand in Hand.all {
+        <g class="solid {hand.name}">
+          <polyline points={@axes.line(@shown, hand)}/>
+          for index, label in @axes.labels(@shown, hand) key index {
+            <text x={label.x} y={label.y}>{label.count}</text>
+          }
+        </g>
+      }
+      <Scale axes={@axes} changes={changes_in(@endings.whole())}/>
+    </svg>
+    <figcaption>
+      <span class="solid">"Ending {@endings.shown.label}"</span>
+      if @endings.previous is some(letter) { <span class="dashed">"Ending {letter.label}"</span> }
+      <span class="pebble">"Pebble"</span>
+      <span class="resize">"New size"</span>
+    </figcaption>
+  </figure>
+}
+
+const scale_height = 21.0
+
+// The scale of seeds is under the graph, and has a mark at each change.
+view Scale(axes: Axes, changes: List<Change>) {
+  <g class="scale" transform="translate(0 {graph.height})">
+    for seeds in axes.ticks() {
+      <line x1={axes.x(seeds)} x2={axes.x(seeds)} y1="0" y2="8"/>
+      <text x={axes.x(seeds)} y="19">{seeds}</text>
     }
-    <text class="caption" x={graph.width - 6.0} y={graph.height - 6.0}>
-      "the counts, from first seed to last"
-    </text>
-  </svg>
+    <line x1={graph.width} x2={graph.width} y1="0" y2="8"/>
+    <text class="last" x={graph.width} y="19">"{axes.length.with_commas()} seeds"</text>
+    for index, change in changes key index {
+      match change.act {
+        :pebble => <circle class="pebble" cx={axes.x(change.after)} cy="5" r="3.5"/>
+        :resize(_) => <path class="resize" d="M {axes.x(change.after)} 1 l 4 8 h -8 z"/>
+      }
+    }
+  </g>
 }
