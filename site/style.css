@@ -66,13 +66,14 @@ aside header, .counts { font-variant-numeric: lining-nums tabular-nums; }
 .clockwise { color: var(--clockwise); }
 .counterclockwise { color: var(--counterclockwise); }
 
-.history { display: grid; gap: 2px; margin: 0; }
+.history { display: grid; gap: 4px; margin: 0; }
 .history svg { width: 100%; overflow: visible; }
 .history rect { fill: rgb(255 255 255 / 0.035); }
 .history polyline { fill: none; stroke: currentColor; stroke-width: 2; stroke-linejoin: round; }
 .history polyline.dashed { stroke-width: 1.25; stroke-dasharray: 4 3; opacity: 0.8; }
 .history .reached { stroke: white; stroke-width: 1.5; stroke-dasharray: 0 3; stroke-linecap: round; }
 .history text { fill: currentColor; font-size: 12px; }
+.solid text { stroke: var(--background); stroke-width: 2; paint-order: stroke; }
 .scale line { stroke: var(--muted-foreground); }
 .scale text { fill: var(--muted-foreground); font-size: 11px; text-anchor: middle; }
 .scale .last { text-anchor: end; }

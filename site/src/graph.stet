@@ -1,7 +1,7 @@
 // Lays out a graph of the counts over the life of an ending. Both axes go by square roots, so that
 // the early counts have room too.
 import ./contacts { Hand }
-import ./findings { plateaus }
+import ./findings { Plateau, plateaus }
 import ./garden { Entry, Garden }
 
 pub const width = 340.0
@@ -57,19 +57,73 @@ pub fn Axes.line(self, diary: [Entry], hand: Hand) -> Text {
   corners.join(" ")
 }
 
-pub data Label { count: Int, x: F64, y: F64 }
+// x and y are the left end of the text's baseline.
+pub data Label { hand: Hand, count: Int, x: F64, y: F64 }
 
-fn Label.crowds(self, other: Label) -> Bool { (@x - other.x).hypot(@y - other.y) < label_spacing }
+// These allow for a wide typeface, and `margin` for the thickness of a line.
+const digit_width = 7.7
+const ascent = 10.0
+const margin = 1.5
 
-// Each count that held is written once, above the upper line or below the lower one.
-pub fn Axes.labels(self, diary: [Entry], hand: Hand) -> List<Label> {
+fn Label.right(self) -> F64 { @x + F64("{@count}".size) * digit_width }
+
+fn Label.crowds(self, other: Label) -> Bool {
+  if @hand == other.hand and (@x - other.x).hypot(@y - other.y) < label_spacing { return true }
+  @x < other.right() + margin
+    and other.x < @right() + margin
+    and (@y - other.y).abs() < ascent + margin
+}
+
+// Whether the label is inside the graph, and off both of the lines.
+fn Axes.has_room_for(self, label: Label, diary: [Entry]) -> Bool {
+  if label.x < 0.0 or label.right() > width or label.y < ascent or label.y > height { return false }
+  first = @seeds_at(label.x - margin).floor().to_int_clamped()
+  last = @seeds_at(label.right() + margin).ceil().to_int_clamped()
+  beside = diary[min(first, diary.size - 1)..min(last + 1, diary.size)]
+  Hand.all.all(hand => {
+    beside.all(entry => @y(entry.counts.of(hand)) > label.y + margin)
+      or beside.all(entry => @y(entry.counts.of(hand)) < label.y - ascent - margin)
+  })
+}
+
+fn Axes.seeds_at(self, x: F64) -> F64 { (max(x, 0.0) / width).powi(2) * F64(@length) }
+
+// The places where a plateau's count might be written, from the best to the worst. They're above
+// the upper line or below the lower one: along the plateau, then just before it, and then farther
+// off.
+fn Axes.places_for(self, plateau: Plateau, hand: Hand) -> List<Label> {
+  count = plateau.counts.of(hand)
+  is_upper = count * 2 > plateau.counts.clockwise + plateau.counts.counterclockwise
+  start = min(@x(plateau.start), width - label_spacing)
+  steps = ((@x(plateau.start + plateau.length - 1) - start) / 2.0).to_int_clamped()
+  var places = List<Label>()
+  for gap in [4.0, 7.0, 10.0] {
+    y = @y(count) + if is_upper { -gap } else { ascent + gap - 1.0 }
+    for step in 0..=steps {
+      places.push(Label { hand, count, x: start + F64(step) * 2.0, y })
+    }
+
+    for step in 1..=5 {
+      places.push(Label { hand, count, x: start - F64(step) * 2.0, y })
+    }
+  }
+
+  places
+}
+
+// Each count that held is written once, unless there's no room for it.
+pub fn Axes.labels(self, diary: [Entry]) -> List<Label> {
   var labels = List<Label>()
   for plateau in plateaus(diary) {
-    (count, x) = (plateau.counts.of(hand), min(@x(plateau.start), width - label_spacing))
-    is_upper = count * 2 > plateau.counts.clockwise + plateau.counts.counterclockwise
-    label = Label { count, x, y: @y(count) + if is_upper { -4.0 } else { 13.0 } }
-    if labels.last()?.count != count and not labels.any(other => other.crowds(label)) {
-      labels.push(label)
+    for hand in Hand.all {
+      if labels.last_where(label => label.hand == hand)?.count == plateau.counts.of(hand) {
+        continue
+      }
+
+      found = @places_for(plateau, hand).first_where(
+        label => not labels.any(other => other.crowds(label)) and @has_room_for(label, diary)
+      )
+      if found is some(label) { labels.push(label) }
     }
   }
 

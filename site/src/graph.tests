@@ -18,3 +18,57 @@ test "pebbles take no room on the scale of seeds" {
 
 expect Axes { length: 1600, top: 36 }.ticks() == [0, 100, 400, 900]
 expect Axes { length: 1200, top: 36 }.ticks() == [0, 100, 400]
+
+// Walks along the line as it's drawn, and looks for a point whose stroke touches the label's
+// digits.
+fn crosses(line: Str, label: Label) -> Bool {
+  corners = line.split(' ').list().map(corner => {
+    (x, y) = corner.cut(',')
+    (x.to_float() else panic("no x"), y?.to_float() else panic("no y"))
+  })
+
+  right = label.x + F64("{label.count}".size) * 7.0
+  for index in 1..corners.size {
+    (from, to) = (corners[index - 1], corners[index])
+    steps = (to.0 - from.0).hypot(to.1 - from.1).to_int_clamped() * 2 + 1
+    for step in 0..=steps {
+      along = F64(step) / F64(steps)
+      (x, y) = (from.0 + (to.0 - from.0) * along, from.1 + (to.1 - from.1) * along)
+      if label.x - 1.0 <= x <= right + 1.0 and label.y - 10.0 <= y <= label.y + 1.0 { return true }
+    }
+  }
+
+  false
+}
+
+fn check_labels(diary: [Entry], seeds: Int) -> List<Label> {
+  axes = Axes.fitting(diary, seeds)
+  labels = axes.labels(diary)
+  for hand in Hand.all {
+    line = axes.line(diary, hand)
+    expect not labels.any(label => crosses(line, label))
+  }
+
+  labels
+}
+
+test "a sunflower's counts are all written, and off the lines at every stage of its growth" {
+  set_time_limit(2m)
+  diary = by_seeds(sunflower(1600))
+  for seeds in 0..1600 by 7 { _ = check_labels(diary[..=seeds], 1600) }
+  expect check_labels(diary, 1600).map(label => label.count).sorted()
+    == [2, 3, 5, 8, 13, 21, 34, 55, 89]
+}
+
+type Count = Int where 0 <= it <= 130
+type Spell = Int where 1 <= it <= 130
+type Spells = List<(Count, Count, Spell)> where it.size <= 12
+
+test "no label is on a line, however the counts rise and fall" (spells: Spells) {
+  var diary: List<Entry> = [Entry {}]
+  for (clockwise, counterclockwise, seeds) in spells {
+    diary.grow_by(seeds, Entry { counts: Pair { clockwise, counterclockwise } })
+  }
+
+  _ = check_labels(diary, 1600)
+}

@@ -51,6 +51,7 @@ view History() {
   }
 
   live axes = Axes.fitting(@shown + @previous, state.world.garden.packet.count)
+  live labels = @axes.labels(@shown)
   live reached = @axes.x(state.world.garden.head.seeds_placed())
 
   <figure class="history">
@@ -69,7 +70,7 @@ view History() {
       for hand in Hand.all {
         <g class="solid {hand.name}">
           <polyline points={@axes.line(@shown, hand)}/>
-          for index, label in @axes.labels(@shown, hand) key index {
+          for index, label in @labels.filter(label => label.hand == hand) key index {
             <text x={label.x} y={label.y}>{label.count}</text>
           }
         </g>
