@@ -43,7 +43,7 @@ main { display: grid; height: 100dvh; grid-template: "stage panel" minmax(0, 1fr
 .both::before { background: linear-gradient(to right, var(--split) 50%, var(--merge) 50%); }
 .legend .grazes::before { height: 1px; border-radius: 0; background: var(--graze); }
 
-.hint { position: absolute; inset: auto 64px 12px; width: fit-content; margin: 0 auto; padding: 6px 16px; }
+.hint { position: absolute; inset: auto 120px 12px; width: fit-content; margin: 0 auto; padding: 6px 16px; }
 .hint { border-radius: 16px; background: var(--glass); text-align: center; pointer-events: none; }
 
 .help { width: min(34rem, 92vw); }
@@ -112,6 +112,12 @@ aside .segmented button { flex: 1; padding-inline: 4px; }
   main { grid-template: "stage legend" auto "stage panel" minmax(0, 1fr) / minmax(0, 1fr) 380px; }
   .legend { grid-area: legend; place-self: stretch; display: flex; flex-wrap: wrap; gap: 0 14px; margin: 0; }
   .legend { padding: 4px 20px; border-bottom: 1px solid var(--border); border-radius: 0; font-size: 11px; }
+}
+
+/* The hint needs most of a small picture's width, so the zoom buttons stand in a column beside it. */
+@media (max-width: 960px) and (orientation: landscape), (min-width: 761px) and (max-width: 960px) {
+  .stage .zoomable-buttons { flex-direction: column; }
+  .hint { inset: auto 48px 8px 8px; padding: 4px 10px; border-radius: 10px; font-size: 12px; line-height: 1.25; }
 }
 
 /* On a narrow screen the flower stays at the top, and the panel scrolls below it. */

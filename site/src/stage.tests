@@ -27,6 +27,21 @@ test "on a phone, whichever way it's held, the legend is in sight and hides none
   }
 }
 
+test "on a phone that's held sideways, or in a small window, the hint is off the zoom buttons" {
+  set_time_limit(2m)
+  tab = open_tab("/")
+  tab.click("Pause")
+  for (width, height) in [
+    (568, 320), (667, 375), (800, 390), (932, 430), (820, 1180), (1000, 560),
+  ] {
+    tab.resize(width, height)
+    hint = tab.bounding_box(css(".hint"))
+    for button in ["Zoom in", "Zoom out", "Show all"] {
+      expect not hint.overlaps(tab.bounding_box(button))
+    }
+  }
+}
+
 const back = "Back to the rim"
 
 fn phone_with(seeds: Int) -> BrowserTab {
