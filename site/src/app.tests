@@ -2,7 +2,7 @@ import test_tabs { css, wait }
 import ./disc { Disc, Point, center, distance }
 import ./contacts { Hand }
 import ./looking {
-  color_in_picture, color_in_plot, develop, grown, has_hoop, is_gray, point_in_plot, is_blue,
+  color_in_picture, color_in_plot, develop, go_to, grown, has_hoop, is_gray, point_in_plot, is_blue,
   is_dark, is_mint, is_rose, is_warm, open_with_gpu, sow_until, sunflower,
 }
 
@@ -129,6 +129,28 @@ test "a pause shows where the next seed will go" {
   sow_until(tab, 30)
   develop(tab)
   expect has_hoop(tab, garden, sunflower(31).head.discs[31])
+}
+
+test "going back lifts a pebble out of the picture, and one more seed puts it where it was" {
+  set_time_limit(8m)
+  (tab, before) = (open_with_gpu(), sunflower(300))
+  var after = copy before
+  after.wedge(center)
+  pebble = copy after.head.discs[301]
+  after.sow(100)
+
+  go_to(tab, 300)
+  tab.click("Wedge in a pebble")
+  go_to(tab, 420)
+  go_to(tab, 300)
+  develop(tab)
+  expect has_hoop(tab, before, pebble) and not is_gray(color_in_plot(tab, before, pebble.at))
+
+  tab.set_gpu_drawing(false)
+  tab.click("One more seed")
+  develop(tab)
+  expect is_gray(color_in_plot(tab, after, pebble.at))
+  expect is_warm(color_in_plot(tab, after, after.head.discs[302].at))
 }
 
 test "pointing beside the seeds offers a pebble, and a click wedges it in" {

@@ -82,6 +82,10 @@ pub view Help() {
       <p>
         "The turn from one seed to the next is measured afterward, as the mean of the last twenty."
       </p>
+      <p>
+        "Go back to any seed, and going forward replays what you did. Change something on the way, "
+        "and that begins a new ending, which the list and the graph compare with the old one."
+      </p>
       <shortcuts.Sheet commands={commands}/>
       <footer><button on.click={@is_open = false}>"Close"</button></footer>
     </dialog.Dialog>
