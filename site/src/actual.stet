@@ -109,6 +109,24 @@ pub spec fn are_the_contacts(contacts: [Contact], discs: [Disc]) -> Bool {
     }
 }
 
+// So whatever is counted among the contacts depends on the discs alone.
+pub proof fn the_discs_settle_the_contacts(first: [Contact], second: [Contact], discs: [Disc]) {
+  require are_the_contacts(first, discs), are_the_contacts(second, discs)
+
+  claim is_permutation(first, second)
+
+  each_is_listed_once(first)
+  each_is_listed_once(second)
+}
+
+proof fn each_is_listed_once(contacts: [Contact]) {
+  require has_no_repeats(contacts)
+
+  claim every contact: Contact { contacts.count_of(contact) == Int(contacts.has(contact)) }
+
+  if contacts.size > 0 { each_is_listed_once(contacts[..contacts.size - 1]) }
+}
+
 pub proof fn later_discs_alter_no_contact(discs: [Disc], count: Size) {
   require count <= discs.size
 

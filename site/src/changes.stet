@@ -14,6 +14,11 @@ pub fn changes_in(garden: Garden) -> List<Change> {
 
   var changes = List<Change>(), seeds = 0, setting: Percent = 100
   for index, disc in garden.head.discs {
+    invariant if changes.is_empty() { setting == 100 }
+    invariant changes.is_empty() == every earlier, laid in garden.head.discs[..index] {
+      laid.kind != :pebble and (laid.kind != :seed or garden.diary[earlier].wanted == 100)
+    }
+
     if disc.kind == :pebble { changes.push(Change { act: :pebble, after: seeds }) }
     if disc.kind != :seed { continue }
     wanted = garden.diary[index].wanted

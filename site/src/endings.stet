@@ -1,7 +1,9 @@
 // The endings of one packet. Each is kept as the head that it has grown to, which has all its
 // moves: the pebbles among its discs, and each seed's setting in its diary.
+import ./actual { the_discs_settle_the_contacts }
 import ./disc { Point }
 import ./garden { Garden, is_start_of }
+import ./lens { Lens }
 import ./packets { Packet, Percent }
 
 // There can be no more endings than there are letters.
@@ -30,6 +32,26 @@ pub spec fn are_kept(before: Endings, after: Endings) -> Bool {
   }
 }
 
+// `first` was pictured while its ending was `then`, and `again` is pictured at the same point now.
+pub proof fn a_point_is_always_the_same(
+  first: Garden,
+  then: Garden,
+  again: Garden,
+  now: Garden,
+  ring: F64,
+  lens: Lens,
+  index: Size,
+) {
+  require is_start_of(first, then), is_start_of(then, now), is_start_of(again, now)
+  require index < first.head.discs.size == again.head.discs.size
+
+  claim first.head.discs == again.head.discs and identical(first.diary, again.diary)
+  claim first.counts_at(ring) == again.counts_at(ring)
+  claim lens.change_at(first, index) == lens.change_at(again, index)
+
+  the_discs_settle_the_contacts(first.spirals.contacts, again.spirals.contacts, first.head.discs)
+}
+
 pub fn Endings.new(packet: Packet) -> Endings {
   var gardens = Map<Letter, Garden>()
   gardens[:a] = Garden(packet)
@@ -39,14 +61,18 @@ pub fn Endings.new(packet: Packet) -> Endings {
 // The shown ending, with any moves that lie ahead.
 pub fn Endings.whole(self) -> read Garden { @gardens[@shown] }
 
-pub fn Endings.is_full(self) -> Bool { @free_letter() is none }
+pub fn Endings.is_full(self) -> Bool {
+  claim result == every letter: Letter { @gardens.has(letter) }
+
+  @free_letter() is none
+}
 
 fn Endings.free_letter(self) -> Letter? {
   Letter.all.first_where(letter => not @gardens.has(letter))
 }
 
 pub fn Endings.is_experiment(self, letter: Letter) -> Bool {
-  claim result == (@gardens.get(letter) is some(garden) and garden.is_experiment())
+  claim result == any other, garden in @gardens { other == letter and garden.is_experiment() }
 
   @gardens.get(letter) is some(garden) and garden.is_experiment()
 }

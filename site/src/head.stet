@@ -14,7 +14,7 @@ pub type Head {
     every earlier in 0..later { are_apart(@discs[earlier], @discs[later]) }
   }
   claim @discs.count(disc => disc.kind == :seed) + @seeds_left == @starting_count
-  claim @discs.size >= 1
+  claim @discs.size >= 1 and @discs[0].kind == :tip
 
 spec fn are_apart(a: Disc, b: Disc) -> Bool {
   (across, down, reach) = (a.at.x - b.at.x, a.at.y - b.at.y, a.radius + b.radius)
@@ -60,6 +60,8 @@ pub fn Head.seeds_placed(self) -> Int {
 // followed.
 pub fn Head.size_after(self, seeds: Size) -> Size {
   require seeds <= @seeds_placed()
+  claim 1 <= result <= @discs.size and @discs[..result].count(disc => disc.kind == :seed) == seeds
+  claim @discs[result - 1].kind != :pebble
 
   var size: Size = 1, found = 0
   while found < seeds {

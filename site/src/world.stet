@@ -2,6 +2,7 @@
 import ./disc { Disc, Point }
 import ./endings { Endings, Letter, are_kept }
 import ./garden { Garden, is_start_of }
+import ./head { Head }
 import ./packets { Packet, Percent }
 
 pub table Pace | label: Str | speed: F64 {
@@ -37,6 +38,10 @@ pub type World {
 pub fn World.new(packet: Packet) -> World {
   garden = Garden(packet)
   World { span: span_for(garden), garden, endings: Endings(packet) }
+}
+
+spec fn is_just_after(head: Head, seeds: Int) -> Bool {
+  head.discs.count(disc => disc.kind == :seed) == seeds and head.discs.last()?.kind != :pebble
 }
 
 // The face is wide enough for the seeds that are about to come.
@@ -92,6 +97,13 @@ pub fn World.sow(edit self) {
 // Pauses just after this seed, before any pebble that followed it.
 pub fn World.go_to(edit self, seeds: Size) {
   claim if old @is_held { identical(self, old self) }
+  claim if not old @is_held {
+    @pace == :pause
+      and @endings.shown == old @endings.shown
+      and if seeds <= @endings.whole().head.seeds_placed() { is_just_after(@garden.head, seeds) }
+  }
+
+  claim if seeds <= old @endings.whole().head.seeds_placed() { identical(@endings, old @endings) }
 
   if @is_held { return }
   @reach(seeds)
@@ -116,7 +128,10 @@ fn World.stand_still(edit self) {
 }
 
 pub fn World.wedge(edit self, goal: Point) {
-  claim if old @is_held { identical(self, old self) }
+  claim if old @is_held or old @is_locked() { identical(self, old self) }
+  claim if old @move_ahead() is not none {
+    identical(self, old self) or not (old @endings.gardens).has(@endings.shown)
+  }
 
   if @is_held or @is_locked() or not @garden.can_wedge() { return }
   if @move_ahead() is not none { @begin_ending() }
@@ -126,7 +141,10 @@ pub fn World.wedge(edit self, goal: Point) {
 }
 
 pub fn World.set_seed_size(edit self, size: Percent) {
-  claim if old @is_held { identical(self, old self) }
+  claim if old @is_held or old @is_locked() { identical(self, old self) }
+  claim if old @move_ahead() is not none {
+    identical(self, old self) or not (old @endings.gardens).has(@endings.shown)
+  }
 
   if @is_held or @is_locked() or size == @seed_size { return }
   if @move_ahead() is not none { @begin_ending() }
@@ -135,7 +153,13 @@ pub fn World.set_seed_size(edit self, size: Percent) {
 }
 
 pub fn World.begin_ending(edit self) {
-  claim if old @is_held { identical(self, old self) }
+  claim if old @is_held or old @endings.is_full() {
+    identical(self, old self)
+  } else {
+    not (old @endings.gardens).has(@endings.shown) and identical(@endings.whole(), old @garden)
+  }
+
+  claim identical(@garden, old @garden)
 
   if @is_held or @endings.is_full() { return }
   @endings.begin(@garden)
@@ -149,7 +173,14 @@ pub fn World.begin_ending(edit self) {
 // Pauses at the same number of seeds in this ending, or at its last seed if it has fewer.
 pub fn World.show_ending(edit self, letter: Letter) {
   require @endings.gardens.has(letter)
-  claim if old @is_held { identical(self, old self) }
+  claim if old @is_held { identical(self, old self) } else { @endings.shown == letter }
+  claim identical(@endings.gardens, old @endings.gardens)
+  claim if @endings.shown != old @endings.shown {
+    is_just_after(
+      @garden.head,
+      min(old @garden.head.seeds_placed(), @endings.whole().head.seeds_placed()),
+    )
+  }
 
   if @is_held { return }
   if letter != @endings.shown {
