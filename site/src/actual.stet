@@ -115,6 +115,7 @@ pub proof fn the_discs_settle_the_contacts(first: [Contact], second: [Contact], 
 
   claim is_permutation(first, second)
 
+  // Both lists have each actual contact once, and no other.
   each_is_listed_once(first)
   each_is_listed_once(second)
 }

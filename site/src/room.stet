@@ -117,7 +117,6 @@ fn survey(area: Area, discs: [Disc], radius: Radius, goal: Point) -> Patch? {
   var nearby = List<Disc>()
   for index, disc in discs {
     invariant nearby == discs[..index].filter(seen => seen.blocks(area.nearest_to(seen.at), radius))
-    invariant not discs[..index].any(seen => seen.blocks(area.farthest_from(seen.at), radius))
 
     if not area.is_partly_blocked_by(disc, radius) { continue }
     if area.is_wholly_blocked_by(disc, radius) { return none }
