@@ -105,7 +105,7 @@ aside .segmented button { flex: 1; padding-inline: 4px; }
 .endings th:first-child { width: 48px; }
 .endings th:nth-child(3) { width: 104px; }
 .endings th:last-child { width: 40px; }
-.toasts { --toasts-inset: 56px auto auto 12px; }
+.toasts { --toasts-inset: 96px auto auto 12px; }
 
 /* A small picture has no corner to spare, so the legend goes at the top of the panel. */
 @media (max-width: 960px) {

@@ -70,6 +70,7 @@ view GoToSeed() {
       placeholder={@range}
       aria-invalid={@is_refused}
       value={edit @typed}
+      on.input={@is_refused = false}
     />
     <button>"Go"</button>
     if @is_refused {

@@ -279,6 +279,9 @@ test "the range is the packet's own, and a refused entry doesn't pause the head"
   tab.press("enter")
   expect tab.is_visible("Enter a whole number from 0 to 800.")
   expect tab.attribute("Grow", "aria-pressed") == "true"
+
+  tab.type("Go to seed", "80")
+  expect tab.count(css(".go small")) == 0
 }
 
 test "there's no going back from the empty head" {
