@@ -8,7 +8,8 @@ A flower head that grows by one rule: each seed settles as near to the center as
 - **Wedge in a pebble** by clicking beside the seeds, and see whether the pattern heals. There are forty.
 - **Point at a seed** to trace its spirals, and to count those that cross a ring there. The ring stops at the rim.
 - **Change the view** to see the contacts, or the rows that run one way, numbered so that a class can check the count. Zoom in as far as the first seed.
-- **Pause, step or rewind.** Rewinding puts seeds back in the packet.
+- **Pause, step, rewind or go to any seed.** Going back puts seeds back in the packet, and going forward replays what was done.
+- **Compare up to five endings.** Go back and change something, and the old ending stays in the list and the graph.
 - **Try another packet.** They differ only in the sizes and number of their seeds, and give doubled Fibonacci numbers, Lucas numbers, 50 and 81, a jumble or a honeycomb.
 
 "How it works", on the page, lists the keys. With Shift, the arrows point as a mouse does, and the zoom buttons then zoom in on that place.
@@ -45,8 +46,12 @@ Places and radii are whole numbers, on a square plot. These are **proved**, for 
 - A count changes only at the splits and merges, and by just the rows that each adds or takes away.
 - Inside the rim, a seed is chosen for green just when more contacts leave it than arrive in a direction that the view shows, and for pink just when fewer do. None beyond the rim is chosen.
 - While the slider is lower than it was for an earlier seed, each seed brings the rim to within two of its widths.
-- No control opens a fresh packet unless the head was found to be no experiment, or the question was answered yes. A head is found to be one just when it holds a pebble, or a seed that was sown away from 100%.
-- While a head is held for the question, time, sowing and wedging change nothing.
+- The pictured head is always the start of the shown ending. However a class returns to a point in an ending, the seeds and pebbles, the counts on every ring and the seeds that are chosen for paint are as they first were there.
+- Short of being removed or cleared, an ending never loses or alters a move, and only the shown one gains any. Removing one leaves the others as they were, and the shown one can't be removed.
+- Going to a seed pauses. If the ending has that seed, the head stands just after it, before any pebble, and if it had it already, no ending changes. Showing another ending changes none, and stands just after the same number of seeds, or its last.
+- A new ending begins as the pictured head, under a letter that was free. While moves lie ahead, the slider and a pebble either begin one or change nothing. With five endings, "New ending" changes nothing, and nor do they while moves lie ahead.
+- No control opens a fresh packet unless no ending was found to be an experiment, or removes an ending unless that one was found to be none, or else a question was answered yes. An ending is found to be one just when it has a pebble, or a seed that was sown away from 100%, even ahead. That's just when it has a change.
+- While a head is held for a question, time, sowing, wedging, the slider, going to a seed, and beginning, showing or removing an ending all change nothing.
 
 The proofs stop at the values that the page is given to draw, and don't rule out a panic. But for the one about the slider and the rim, they hold wherever the rim is, and whatever size a packet gives a seed. These are **only tested**:
 
@@ -57,9 +62,11 @@ The proofs stop at the values that the page is given to draw, and don't rule out
 - That any seed can be pointed at, which spiral is traced through it, and which row it's shaded as.
 - The keys work in every control, and count and wedge as the mouse does.
 - The counts that the sunflower and the three "alike" packets pass through, and the sunflower's angle.
-- "Discard" is the only yes. The head is held for just as long as the question is up, no key works meanwhile, and keeping it changes nothing. A head that goes unasked is the one that its packet grows again.
-- When "Back to the rim" shows, what it does, and that the legend is clear of the picture on six sizes of phone.
-- There are only forty pebbles, and seeds and pebbles go where their dashed circles were shown.
+- Where the slider is left, which letter an ending takes, that the slider and pebbles do begin one, that new seeds follow the replayed ones, and which ending is dashed. Random lessons are compared with a plain model that keeps lists of moves.
+- Which entries "Go to seed" takes, what the list and the graph say, and that the graph's labels are off its solid lines.
+- "Discard" is the only yes. The head is held for just as long as a question is up, no key works meanwhile, and keeping it changes nothing. A head that goes unasked is the one that its packet grows again.
+- When "Back to the rim" shows, what it does, and that the legend is clear of the picture on six sizes of phone. The hint is clear of the zoom buttons on six small screens, and the list fits on three.
+- Each ending has only forty pebbles, and seeds and pebbles go where their dashed circles were shown.
 - What's drawn and what the page says. The tests look in the picture for seeds, paint, contacts, pale lines, rings, pebbles and petals, and read the figures back. They use a software GPU, and the page hasn't been tried on a real one.
 
 ## What the brief left open
@@ -68,10 +75,16 @@ The proofs stop at the values that the page is given to draw, and don't rule out
 - **The center is a point that no seed may cover,** so the first two seeds meet there and make the first notches.
 - **No spiral runs through a pebble,** and a seed that touches three discs is taken to rest on the outer two.
 - **Ties are settled one way.** A contact between level seeds runs from the older, and one that points straight outward is counterclockwise.
-- **The rim's count is taken about a seed's width in,** where the contacts are complete: even the smallest seed that's still to come couldn't touch one that's inside the rim. That goes by where the slider stands. Moving it down can send seeds into holes all through the head. The rim doesn't wait for those, but follows the growing edge, and the counts and the paint inside it then change with the contacts. The graph keeps what was counted at the time.
+- **The rim's count is taken about a seed's width in,** where the contacts are complete: even the smallest seed that's still to come couldn't touch one that's inside the rim. That goes by where the slider stands. Moving it down can send seeds into holes all through the head. The rim doesn't wait for those, but follows the growing edge, and the counts and the paint inside it then change with the contacts. The graph and the list keep what was counted at the time.
+- **Beginning an ending stops a rewind.** Otherwise moves would lie ahead again at once, and one drag of the slider would use every letter. Any other pace goes on.
+- **What does nothing begins no ending,** such as S with the slider at 40%, or a forty-first pebble. Choosing the ending that's already shown only pauses it.
+- **"New ending" shows another ending,** so it too sets the slider to the newest seed's setting.
+- **The letter keys work in the "Go to seed" box,** as they do in every control, so it takes no letters that are keys. It accepts "1,600" as well as "1600", and is emptied once it has gone there.
+- **The page stands still while it sows its way to a far seed.** In headless Chromium on a slow server, a whole packet took up to about 3 seconds, or 5 if its seeds shrink from 200% to 40%. A seed that an ending already has takes a few hundredths of a second.
+- **A count that has no room** beside its line in the graph goes unlabeled.
 
 ## The code
 
-It's all in site/src. room.stet, notch.stet and head.stet have the rule, contacts.stet, spirals.stet and rim.stet do the counting, grazes.stet finds the contacts that aren't counted, and garden.stet and world.stet grow a head over time. art/ draws it, and app.stet is the page. actual.stet and gains.stet say what the claims mean by a contact, a split and a merge. They repeat some of the code on purpose, so that one slip can't change both.
+It's all in site/src. room.stet, notch.stet and head.stet have the rule, contacts.stet, spirals.stet and rim.stet do the counting, grazes.stet finds the contacts that aren't counted, and garden.stet and world.stet grow a head over time. endings.stet keeps each ending whole, changes.stet finds its changes, and comparing.stet lists them. art/ draws it, and app.stet is the page. actual.stet and gains.stet say what the claims mean by a contact, a split and a merge. They repeat some of the code on purpose, so that one slip can't change both.
 
-The page uses Stet's look, icons, dialog, shortcuts, gestures and zoom buttons. It leaves out extra/zoomable's frame, which would stretch the canvas where this has to draw it afresh at up to a thousand times the size. It leaves out tabs, since the four views share one canvas, and toasts and tooltips, since a hint should stay up while a class reads it.
+The page uses Stet's look, icons, dialog, toasts, data table, shortcuts, gestures and zoom buttons. It leaves out extra/zoomable's frame, which would stretch the canvas where this has to draw it afresh at up to a thousand times the size. It leaves out tabs, since the four views share one canvas, and tooltips, since a hint should stay up while a class reads it. It leaves out extra/undo, which keeps one line of versions, where the endings branch.
