@@ -80,7 +80,7 @@ The proofs stop at the values that the page is given to draw, and don't rule out
 - **What does nothing begins no ending,** such as S with the slider at 40%, or a forty-first pebble. Choosing the ending that's already shown only pauses it.
 - **"New ending" shows another ending,** so it too sets the slider to the newest seed's setting.
 - **The letter keys work in the "Go to seed" box,** as they do in every control, so it takes no letters that are keys. It accepts "1,600" as well as "1600", and is emptied once it has gone there.
-- **The page stands still while it sows its way to a far seed.** In headless Chromium on a slow server, a whole packet took up to about 3 seconds, or 5 if its seeds shrink from 200% to 40%. A seed that an ending already has takes a few hundredths of a second.
+- **The page stands still while it sows its way to a far seed.** In headless Chromium on a slow server, a whole packet took from 1 to 4 seconds. A seed that an ending already has takes a few hundredths of a second.
 - **A count that has no room** beside its line in the graph goes unlabeled.
 
 ## The code
