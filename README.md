@@ -25,9 +25,11 @@ The owner has settled these:
 - **"Go to seed"** takes a whole number from 0 to the packet's count, and pauses just after that seed, before any pebble that followed it. Anything else changes nothing, and shows the range. "One seed back" goes to one seed fewer.
 - **An ending remembers its moves:** each seed with the slider's setting, and each pebble. Going back leaves them ahead. Going forward replays them, and then sows new seeds. "One more seed" replays any pebbles before its seed, and the dashed circle marks the seed or pebble that comes next. Going back, replaying or showing another ending sets the slider to the newest seed's setting, or 100% if there's no seed.
 - **A packet opens with ending A.** "New ending" begins another from the head as it stands, and keeps the old one whole. Moving the slider or wedging a pebble while moves lie ahead does that first. Each ending takes the first free letter, and has its own forty pebbles, counting those it began with. With five endings, whatever would begin another is refused, and the page says to remove one.
+- **"Lift out a pebble,"** or U, lifts the newest pebble out of the pictured head, and pauses. Any other pebbles stay. As many seeds are placed and left as before, each of the size that it had, and the view and zoom stay. It begins an ending as "New ending" does, in which that pebble is neither a change nor one of the forty. While the pictured head has no pebble, even if one lies ahead, the button is disabled and U does nothing. A lift that's refused changes nothing.
 - **The list** gives each ending's letter, its last change, and its counts at the rim after as many seeds as are now placed, or else where it stops. A change is a pebble, or a seed whose setting differs from that of the seed before it (100% for the first). Choosing an ending shows it, paused, at the same number of seeds, or at its last seed if it has fewer. The view and zoom stay.
 - **The graph** has a scale of seeds, in which pebbles take no room. It draws the whole of the shown ending, marks its changes, and has a line at the seed now reached. The ending that was shown just before, unless it's been removed, is dashed and named. No label touches a solid line. The big figures, paint and tally describe only the pictured head.
-- **An experiment isn't discarded unasked.** An ending is one if it has a change, even one that lies ahead. Any ending but the shown one can be removed, and removing an experiment asks, as in "Discard ending B?". "Start over" and choosing a packet clear all the endings, and ask "Discard this head?" if any is an experiment. "Keep it" has the focus, and Escape does the same. While a question is up, nothing is sown, wedged or taken back. Keeping leaves the endings, slider, pace and zoom as they were, and the menu names the head's own packet. Any other ending can be grown again exactly, so it goes unasked.
+- **An experiment isn't discarded unasked.** An ending is one if it has a change, even one that lies ahead. Any ending but the shown one can be removed, and removing an experiment asks, as in "Discard ending B?". "Start over" and choosing a packet clear all the endings, and ask "Discard this head?" if any is an experiment. "Keep it" has the focus, and Escape does the same. While a question is up, nothing is sown, wedged, lifted out or taken back. Keeping leaves the endings, slider, pace and zoom as they were, and the menu names the head's own packet. Any other ending can be grown again exactly, so it goes unasked.
+- **At 1280 by 760, the tally is in sight** without scrolling, however many endings there are. At 667 by 375, all four view buttons can be read whole and pressed.
 - **Reloading loses every ending,** even an experiment. That's a limit of the page, which saves nothing.
 - **A ring that a finger or the keys put there stays.** While it shows, the picture has a button, "Back to the rim", which removes the ring and its traced spirals, and changes neither the head nor the zoom. A drag, Escape and a fresh start remove it too, and so does a tap that wedges in a pebble. A ring under a mouse has no button.
 
@@ -78,7 +80,8 @@ The proofs stop at the values that the page is given to draw, and don't rule out
 - **The rim's count is taken about a seed's width in,** where the contacts are complete: even the smallest seed that's still to come couldn't touch one that's inside the rim. That goes by where the slider stands. Moving it down can send seeds into holes all through the head. The rim doesn't wait for those, but follows the growing edge, and the counts and the paint inside it then change with the contacts. The graph and the list keep what was counted at the time.
 - **Beginning an ending stops a rewind.** Otherwise moves would lie ahead again at once, and one drag of the slider would use every letter. Any other pace goes on.
 - **What does nothing begins no ending,** such as S with the slider at 40%, or a forty-first pebble. Choosing the ending that's already shown only pauses it.
-- **"New ending" shows another ending,** so it too sets the slider to the newest seed's setting.
+- **"New ending" and a lift show another ending,** so they too set the slider to the newest seed's setting.
+- **The seeds that came after a lifted pebble settle again,** in the same order and at the same sizes, so they may move. The new ending is the head that would have grown without that pebble. If they stayed put around its hole, they wouldn't be in the innermost notches, and an ending that's "left alone" would be discarded unasked though it couldn't be grown again.
 - **The letter keys work in the "Go to seed" box,** as they do in every control, so it takes no letters that are keys. It accepts "1,600" as well as "1600", and is emptied once it has gone there.
 - **The page stands still while it sows its way to a far seed.** In headless Chromium on a slow server, a whole packet took from 1 to 4 seconds. A seed that an ending already has takes a few hundredths of a second.
 - **A count that has no room** beside its line in the graph goes unlabeled.
