@@ -69,6 +69,7 @@ type Step =
   | rewind
   | slide(Setting)
   | wedge(Bool)
+  | lift
   | begin
   | show(Letter)
   | remove(Letter)
@@ -110,6 +111,14 @@ fn take_step(edit world: World, edit model: Model, step: Step) {
         model.endings[model.shown].push(:pebble(goal))
         model.played += 1
       }
+    }
+    :lift => {
+      world.lift_pebble()
+      newest = model.behind().find_last_where(move => move is :pebble(_)) else return
+      if not model.begin() { return }
+      expect world.pace == :pause
+      _ = model.endings[model.shown].remove(newest)
+      model.stand_at(model.played - 1)
     }
     :begin => {
       world.begin_ending()
@@ -177,6 +186,26 @@ test "each ending has its own forty pebbles, counting those that it began with" 
   world.go_to(11)
   for _ in 0..25 { world.wedge(center) }
   expect world.endings.gardens.values().map(pebbles_in) == [40, 40]
+}
+
+test "a lift leaves what lay ahead in the old ending, and sets the slider as a new ending does" {
+  var world = World(:sunflower)
+  for seeds in [10, 20, 30] {
+    world.go_to(seeds)
+    world.wedge(center)
+    world.set_seed_size(100 + seeds)
+  }
+
+  world.go_to(25)
+  old_ending = copy world.endings.whole()
+  world.lift_pebble()
+  expect world.endings.gardens[:a] == old_ending and world.move_ahead() is none
+  expect (pebbles_in(world.garden), world.garden.head.seeds_placed()) == (1, 25)
+
+  world.set_seed_size(200)
+  world.pace = :hurry
+  world.lift_pebble()
+  expect (world.endings.shown, world.seed_size, world.pace) == (:c, 120, :pause)
 }
 
 test "dragging the slider during a rewind begins just one ending" {

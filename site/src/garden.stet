@@ -89,6 +89,21 @@ pub fn Garden.as_far_as(self, size: Size) -> Garden {
   earlier
 }
 
+// The garden that would have grown without its newest pebble. The seeds that came after that are
+// sown again, since they may have rested on it, or have passed over the place where it lay.
+pub fn Garden.without_newest_pebble(self) -> Garden {
+  require @has_pebble()
+
+  lifted = @head.discs.find_last_where(disc => disc.kind == :pebble) else panic("there's a pebble")
+  var garden = @as_far_as(lifted)
+  for index in lifted + 1..@diary.size {
+    garden.sow(@diary[index].wanted)
+    if garden.diary.size != index { panic("every packet fits the plot") }
+  }
+
+  garden
+}
+
 // The spirals that cross a ring each way. The contacts are the actual ones, by the garden's claims.
 pub fn Garden.counts_at(self, ring: F64) -> Pair {
   claim are_counted(result, @spirals.contacts, @head.discs, ring)
@@ -104,6 +119,8 @@ fn Garden.pebble_radius(self) -> Radius { min(@seed_radius() * 12 / 5, largest_r
 pub fn Garden.can_wedge(self) -> Bool {
   @head.seeds_left > 0 and @head.discs.count(disc => disc.kind == :pebble) < most_pebbles
 }
+
+pub fn Garden.has_pebble(self) -> Bool { @head.discs.any(disc => disc.kind == :pebble) }
 
 // Any other head can be grown again exactly, just by opening its packet.
 pub fn Garden.is_experiment(self) -> Bool {

@@ -189,6 +189,41 @@ test "a pebble upsets the counts, and taking it back restores them" {
   expect garden == grown(:sunflower, 300)
 }
 
+test "lifting a buried pebble gives the head that would have grown without it" {
+  set_time_limit(2m)
+  packet = Packet.all[each(0..Packet.all.size)]
+  var garden = grown(packet, each(0, 40))
+  garden.wedge(center)
+  grow(edit garden, 120 - garden.head.seeds_placed())
+  expect garden.without_newest_pebble() == grown(packet, 120)
+}
+
+fn seed_radii(garden: Garden) -> List<Radius> {
+  garden.head.discs.filter(disc => disc.kind == :seed).map(disc => disc.radius)
+}
+
+test "seeds that are sown again keep their sizes, even while those are easing to a new one" {
+  var garden = grown(:wild, 20)
+  garden.wedge(center)
+  grow(edit garden, 5, size: 200)
+  garden.wedge(center)
+  for size in [200, 40, 130] { grow(edit garden, 15, size: size) }
+
+  lifted = garden.without_newest_pebble()
+  expect seed_radii(lifted) == seed_radii(garden) and out_of_notches(lifted) == []
+  expect lifted.head.discs.filter(disc => disc.kind == :pebble) == [garden.head.discs[21]]
+}
+
+test "the fullest head has room for all its seeds when a pebble is lifted" {
+  set_time_limit(5m)
+  var garden = Garden(:sunflower)
+  grow(edit garden, 1500, size: 200)
+  for _ in 0..40 { garden.wedge(center) }
+  grow(edit garden, 100, size: 200)
+  expect seed_radii(garden.without_newest_pebble()) == seed_radii(garden)
+  expect garden.head.seeds_left == 0
+}
+
 test "seeds and pebbles go where they were shown" {
   var garden = grown(:wild, 30)
   seed = garden.next_seed(150)

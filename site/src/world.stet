@@ -170,6 +170,15 @@ pub fn World.begin_ending(edit self) {
   if @pace == :rewind { @pace = :pause }
 }
 
+// Pauses in a new ending, which is the pictured head without its newest pebble.
+pub fn World.lift_pebble(edit self) {
+  if @is_held or @endings.is_full() or not @garden.has_pebble() { return }
+  @garden = @garden.without_newest_pebble()
+  @endings.begin(@garden)
+  @set_slider_to_newest()
+  @stand_still()
+}
+
 // Pauses at the same number of seeds in this ending, or at its last seed if it has fewer.
 pub fn World.show_ending(edit self, letter: Letter) {
   require @endings.gardens.has(letter)

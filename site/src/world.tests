@@ -39,7 +39,7 @@ test "rewinding returns every seed to the packet, and then stops" {
 
 type Seconds = Int where 1 <= it <= 3
 type Pixel = Int where 0 <= it <= 600
-type Play = run(Pace, Seconds) | slide(Percent) | click(Pixel, Pixel) | wedge
+type Play = run(Pace, Seconds) | slide(Percent) | click(Pixel, Pixel) | wedge | lift
 type Plays = List<Play> where it.size <= 7
 
 fn stage_of(world: World) -> Framing { Framing { width: 600.0, height: 600.0, span: world.span } }
@@ -59,6 +59,7 @@ fn play_with(edit world: World, play: Play) {
       }
     }
     :wedge => world.wedge(disc.center)
+    :lift => world.lift_pebble()
   }
 }
 
