@@ -91,8 +91,8 @@ span.resize::before { width: 8px; height: 8px; clip-path: polygon(50% 0, 100% 10
 
 .slider { display: grid; grid-template-columns: auto 1fr auto; gap: 10px; align-items: center; }
 .buttons { display: grid; grid-auto-flow: column; grid-auto-columns: 1fr; gap: 8px; }
-.steps { display: flex; flex-wrap: wrap; gap: 6px; }
-.steps button { flex: auto; padding-inline: 4px; font-size: 13px; }
+.steps { display: grid; grid-template-columns: 1fr 1fr; gap: 6px; }
+.steps button { padding-inline: 4px; font-size: 13px; }
 .go { display: grid; grid-template-columns: auto minmax(0, 1fr) auto; gap: 4px 8px; align-items: center; }
 .go small { grid-column: 1 / -1; }
 aside .segmented { display: flex; width: 100%; }

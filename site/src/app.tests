@@ -153,6 +153,45 @@ test "going back lifts a pebble out of the picture, and one more seed puts it wh
   expect is_warm(color_in_plot(tab, after, after.head.discs[302].at))
 }
 
+test "a lift takes the newest pebble out of the picture, and leaves the other where it was" {
+  set_time_limit(8m)
+  tab = open_with_gpu()
+  var garden = sunflower(300)
+  garden.wedge(center)
+  for _ in 0..120 { garden.sow(100) }
+  first = garden.head.discs[301]
+  second = garden.next_pebble(center) else panic("there's room")
+
+  for seeds in [300, 420] {
+    go_to(tab, seeds)
+    tab.click("Wedge in a pebble")
+  }
+
+  develop(tab)
+  expect [first, second].all(pebble => is_gray(color_in_plot(tab, garden, pebble.at)))
+
+  tab.set_gpu_drawing(false)
+  tab.press("u")
+  develop(tab)
+  expect is_gray(color_in_plot(tab, garden, first.at))
+  expect not is_gray(color_in_plot(tab, garden, second.at))
+
+  // Seeds have grown around the first, and close over its place.
+  tab.set_gpu_drawing(false)
+  tab.click("Lift out a pebble")
+  develop(tab)
+  healed = sunflower(420)
+  expect not is_gray(color_in_plot(tab, healed, first.at))
+  for seed in healed.head.discs[301..=305] {
+    expect not is_dark(color_in_plot(tab, healed, seed.at))
+  }
+
+  // In a browser, the keys still work when the button that has the focus is disabled.
+  tab.set_gpu_drawing(false)
+  tab.press("b")
+  expect tab.is_visible("419 placed + 1,181 left = 1,600")
+}
+
 test "pointing beside the seeds offers a pebble, and a click wedges it in" {
   set_time_limit(8m)
   (tab, garden) = (open_with_gpu(), sunflower(100))

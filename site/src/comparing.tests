@@ -4,6 +4,7 @@ import ./looking { counts, go_to, open_slowly, placed }
 with test_tabs
 
 const pebble = "Wedge in a pebble"
+const lift = "Lift out a pebble"
 
 fn listed(tab: BrowserTab) -> List<Text> { tab.texts(css(".endings tbody tr")) }
 fn shown(tab: BrowserTab) -> Text { tab.texts(css(`.endings [aria-current="true"]`)).join(" ") }
@@ -217,4 +218,119 @@ test "on a phone, a tap on a row shows its ending, and nothing spills out of the
   tab.finger_down(css(".endings tbody tr:first-child"), 120.0, 15.0)
   tab.finger_up()
   expect shown(tab) == "A" and placed(tab) == 1001
+}
+
+test "lifting a pebble begins an ending without it, and the old ending keeps it" {
+  set_time_limit(4m)
+  tab = open_slowly()
+  go_to(tab, 300)
+  tab.click(pebble)
+  tab.click(lift)
+  expect tab.is_visible("300 placed + 1,300 left = 1,600") and tab.is_disabled(lift)
+  expect listed(tab) == ["A pebble after 300 21 and 34", "B left alone 21 and 34"]
+  expect shown(tab) == "B" and dashed(tab) == "Ending A"
+
+  go_to(tab, 420)
+  expect listed(tab) == ["A pebble after 300 stops at 300", "B left alone 21 and 34"]
+}
+
+test "only the newest pebble is lifted, so the one before it is the last change" {
+  set_time_limit(4m)
+  tab = open_experiment()
+  tab.click(pebble)
+  tab.press("u")
+  expect listed(tab) == ["A pebble after 420 20 and 33", "B pebble after 300 20 and 33"]
+  go_to(tab, 521)
+  expect counts(tab) == ["51", "34"]
+}
+
+test "a lift keeps the seeds' sizes, and the slider goes on from them" {
+  set_time_limit(4m)
+  tab = open_slowly()
+  go_to(tab, 300)
+  tab.type("Seed size", "40")
+  go_to(tab, 450)
+  tab.click(pebble)
+  tab.press("u")
+  expect listed(tab)[1] == "B 40% after 300 58 and 40" and tab.value("Seed size") == "40"
+  go_to(tab, 600)
+  expect counts(tab) == ["57", "69"]
+}
+
+test "lifting a buried pebble heals the head, pauses it, and keeps the view and the zoom" {
+  set_time_limit(4m)
+  tab = open_experiment()
+  for button in ["Contacts", "Zoom in", "Grow", lift] { tab.click(button) }
+  wait(1s)
+  expect tab.is_visible("420 placed + 1,180 left = 1,600") and counts(tab) == ["21", "34"]
+  expect listed(tab) == ["A pebble after 300 20 and 33", "B left alone 21 and 34"]
+  expect tab.texts(css(`[aria-pressed="true"]`)) == ["Contacts", "Pause"]
+  expect tab.is_enabled("Zoom out")
+
+  // The button had the focus when it was disabled, and the keys still work.
+  tab.press("b")
+  expect placed(tab) == 419
+}
+
+test "a lifted pebble isn't one of the forty" {
+  set_time_limit(2m)
+  tab = open_slowly()
+  go_to(tab, 100)
+  for _ in 0..40 { tab.click(pebble) }
+  expect tab.is_disabled(pebble)
+  tab.click(lift)
+  tab.click(pebble)
+  expect tab.is_disabled(pebble) and listed(tab).size == 2 and shown(tab) == "B"
+}
+
+fn expect_nothing_to_lift(tab: BrowserTab) {
+  before = tab.screen()
+  tab.press("u")
+  expect tab.is_disabled(lift) and tab.screen() == before
+}
+
+test "there's nothing to lift while the pictured head has no pebble, even if one lies ahead" {
+  set_time_limit(4m)
+  tab = open_slowly()
+  go_to(tab, 300)
+  expect_nothing_to_lift(tab)
+  tab.click(pebble)
+  go_to(tab, 420)
+  go_to(tab, 200)
+  expect_nothing_to_lift(tab)
+  expect listed(tab) == ["A pebble after 300 21 and 13"]
+
+  // Removing an ending wouldn't help, so the page doesn't say to.
+  for _ in 0..4 { tab.press("e") }
+  expect_nothing_to_lift(tab)
+
+  tab.press("p")
+  expect_nothing_to_lift(tab)
+  expect tab.attribute("Grow", "aria-pressed") == "true"
+}
+
+test "with five endings, a lift is refused until one has been removed" {
+  set_time_limit(4m)
+  tab = open_slowly()
+  go_to(tab, 300)
+  tab.click(pebble)
+  for _ in 0..4 { tab.press("e") }
+  before = tab.screen()
+  for is_key in [true, false] {
+    if is_key { tab.press("u") } else { tab.click(lift) }
+    expect tab.has_text(css(".toast"), "Remove an ending")
+    wait(10s)
+    expect tab.screen() == before
+  }
+
+  tab.click("Remove ending B")
+  asking = tab.screen()
+  tab.press("u")
+  expect tab.is_visible("Discard ending B?") and tab.screen() == asking
+  expect tab.count(css(".toast")) == 0
+
+  tab.click("Discard")
+  tab.press("u")
+  expect shown(tab) == "B" and listed(tab)[1] == "B left alone 21 and 34"
+  expect dashed(tab) == "Ending E"
 }

@@ -41,6 +41,9 @@ pub view SowingControls() {
       <button disabled={not state.world.garden.can_wedge()} on.click={state.wedge(center)}>
         "Wedge in a pebble"
       </button>
+      <button disabled={not state.world.garden.has_pebble()} on.click={state.lift_pebble()}>
+        "Lift out a pebble"
+      </button>
     </div>
     <div class="segmented" role="group" aria-label="Pace">
       for pace in Pace.all { <PaceButton pace={pace}/> }

@@ -133,6 +133,7 @@ test "the keys work the controls" {
   expect tab.is_visible("Each seed drops into the lowest notch it can find.")
   tab.click("How it works")
   expect tab.is_visible("Swell the coming seeds")
+  expect tab.has_text(css(".help"), "Lift out a pebble")
 }
 
 test "P pauses a head whose packet has just been chosen, and doesn't swap it for Peas" {

@@ -12,6 +12,7 @@ type Action =
   | sow
   | back
   | wedge
+  | lift
   | shrink
   | swell
   | rewind
@@ -28,6 +29,7 @@ const commands: List<Command<Action>> = [
   Command { id: :shrink, label: "Shrink the coming seeds", keys: "s" },
   Command { id: :swell, label: "Swell the coming seeds", keys: "l" },
   Command { id: :wedge, label: "Wedge a pebble in the lowest notch", keys: "w" },
+  Command { id: :lift, label: "Lift out a pebble", keys: "u" },
   Command { id: :rewind, label: "Take seeds back", keys: "r" },
   Command { id: :new_ending, label: "Begin a new ending", keys: "e" },
   Command { id: :next_lens, label: "Change the view", keys: "v" },
@@ -50,6 +52,7 @@ pub fn press(event: KeyEvent) {
     :sow => state.sow_one()
     :back => state.go_back_one()
     :wedge => state.wedge(center)
+    :lift => state.lift_pebble()
     :shrink => state.set_seed_size(max(state.world.seed_size - 10, smallest_size))
     :swell => state.set_seed_size(min(state.world.seed_size + 10, largest_size))
     :rewind => state.set_pace(:rewind)
@@ -85,6 +88,10 @@ pub view Help() {
       <p>
         "Go back to any seed, and going forward replays what you did. Change something on the way, "
         "and that begins a new ending, which the list and the graph compare with the old one."
+      </p>
+      <p>
+        "Lifting out the newest pebble begins a new ending too, in which the seeds that came after "
+        "it settle again as if it had never been there."
       </p>
       <shortcuts.Sheet commands={commands}/>
       <footer><button on.click={@is_open = false}>"Close"</button></footer>

@@ -50,6 +50,11 @@ pub fn begin_ending() {
   if @world.endings.is_full() { refuse() } else { @world.begin_ending() }
 }
 
+pub fn lift_pebble() {
+  if not @world.garden.has_pebble() { return }
+  if @world.endings.is_full() { refuse() } else { @world.lift_pebble() }
+}
+
 pub const no_letters_left = "Five endings is the most. Remove an ending to begin another."
 
 const notice_time = 5s
