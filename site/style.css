@@ -56,7 +56,7 @@ section h2 { font: 600 11px var(--font-sans); letter-spacing: 0.09em; text-trans
 section h2, aside small, aside dt { color: var(--muted-foreground); }
 aside section { display: grid; gap: 9px; padding-top: 12px; border-top: 1px solid var(--border); }
 aside header { display: flex; justify-content: space-between; align-items: baseline; }
-aside header, .counts { font-variant-numeric: lining-nums tabular-nums; }
+aside header, .counts, .tally { font-variant-numeric: lining-nums tabular-nums; }
 
 .counts { display: grid; grid-template-columns: repeat(3, 1fr); gap: 0; margin: 0; }
 .counts div { display: flex; flex-direction: column-reverse; text-align: center; }
@@ -95,6 +95,7 @@ span.resize::before { width: 8px; height: 8px; clip-path: polygon(50% 0, 100% 10
 .steps button { padding-inline: 4px; font-size: 13px; }
 .go { display: grid; grid-template-columns: auto minmax(0, 1fr) auto; gap: 4px 8px; align-items: center; }
 .go small { grid-column: 1 / -1; }
+.tally { display: grid; grid-template-columns: minmax(0, 1fr) minmax(15em, auto); gap: 8px; align-items: center; text-align: end; }
 aside .segmented { display: flex; width: 100%; }
 aside .segmented button { flex: 1; padding-inline: 4px; }
 
@@ -106,6 +107,12 @@ aside .segmented button { flex: 1; padding-inline: 4px; }
 .endings th:nth-child(3) { width: 104px; }
 .endings th:last-child { width: 40px; }
 .toasts { --toasts-inset: 96px auto auto 12px; }
+
+/* On a laptop or a projector, a closer panel keeps the first endings in sight below the tally. */
+@media (min-width: 961px) and (max-height: 860px) {
+  aside { gap: 8px; padding-block: 12px; }
+  aside section { gap: 6px; padding-top: 8px; }
+}
 
 /* A small picture has no corner to spare, so the legend goes at the top of the panel. */
 @media (max-width: 960px) {

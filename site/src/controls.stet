@@ -49,7 +49,22 @@ pub view SowingControls() {
       for pace in Pace.all { <PaceButton pace={pace}/> }
     </div>
     <GoToSeed/>
+    <Tally/>
   </section>
+}
+
+// It's above the list of endings, which would otherwise push it out of sight as it grew.
+view Tally() {
+  live count = state.world.garden.packet.count
+  live placed = state.world.garden.head.seeds_placed()
+  live left = state.world.garden.head.seeds_left
+
+  <div class="tally">
+    <progress aria-label="Seeds placed" max={@count} value={@placed}></progress>
+    <span id="tally">
+      "{@placed.with_commas()} placed + {@left.with_commas()} left = {@count.with_commas()}"
+    </span>
+  </div>
 }
 
 view GoToSeed() {
@@ -118,17 +133,10 @@ action start_over(packet: Packet) {
 
 pub view PacketControls() {
   live packet = state.world.garden.packet
-  live placed = state.world.garden.head.seeds_placed()
   live left = state.world.garden.head.seeds_left
 
   <section>
-    <header>
-      <h2>"Packet"</h2>
-      <span id="tally">
-        "{@placed.with_commas()} placed + {@left.with_commas()} left = {@packet.count.with_commas()}"
-      </span>
-    </header>
-    <progress aria-label="Seeds placed" max={@packet.count} value={@placed}></progress>
+    <header><h2>"Packet"</h2></header>
     <div class="buttons">
       <select aria-label="Kind of seed" value={@packet} on.change={start_over(value)}>
         for choice in Packet.all { <option value={choice.name}>{choice.label}</option> }

@@ -1,6 +1,6 @@
 import test_tabs { BrowserTab, css, open_tab, wait }
 import ./disc { center }
-import ./looking { counts, go_to, open_slowly, placed, sow_until, sunflower }
+import ./looking { counts, go_to, is_within, open_slowly, placed, sow_until, sunflower }
 
 with test_tabs
 
@@ -34,6 +34,23 @@ test "the tally follows seeds out of the packet and back in" {
   tab.click("Rewind")
   wait(3s)
   expect tab.is_visible("0 placed + 1,600 left = 1,600")
+}
+
+test "at 1280 by 760, the tally is in sight with any number of endings" {
+  set_time_limit(2m)
+  tab = open_slowly()
+  tab.resize(1280, 760)
+  go_to(tab, 300)
+
+  // The warning about the range takes a line above the tally.
+  tab.press("enter")
+  expect tab.is_visible("Enter a whole number from 0 to 1,600.")
+  for endings in 1..=5 {
+    expect tab.count(css(".endings tbody tr")) == endings
+    expect is_within(tab, "h1, #tally, .endings tbody tr:first-child", "aside")
+    expect is_within(tab, "aside", "html") and not tab.overflows_horizontally(css(".tally"))
+    tab.press("e")
+  }
 }
 
 test "the counts follow a pebble, and go back with the seeds" {

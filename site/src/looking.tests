@@ -38,6 +38,16 @@ pub fn sow_until(tab: BrowserTab, count: Int) {
   expect placed(tab) == count
 }
 
+// Whether the elements that match `inner` lie wholly in the one that matches `outer`.
+pub fn is_within(tab: BrowserTab, inner: Str, outer: Str) -> Bool {
+  frame = tab.bounding_box(css(outer))
+  boxes = tab.bounding_boxes(css(inner))
+  not boxes.is_empty() and boxes.all(box => {
+    frame.x <= box.x and box.x + box.width <= frame.x + frame.width
+      and frame.y <= box.y and box.y + box.height <= frame.y + frame.height
+  })
+}
+
 pub fn go_to(tab: BrowserTab, seeds: Int) {
   tab.type("Go to seed", "{seeds}")
   tab.press("enter")
