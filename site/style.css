@@ -127,6 +127,19 @@ aside .segmented button { flex: 1; padding-inline: 4px; }
   .hint { inset: auto 48px 8px 8px; padding: 4px 10px; border-radius: 10px; font-size: 12px; line-height: 1.25; }
 }
 
+/* Beside the panel, a small phone's picture is narrower than the view buttons would like to be. */
+@media (max-width: 760px) and (orientation: landscape) {
+  .lenses { inset: 6px 6px auto; display: flex; flex-wrap: wrap; width: auto; }
+  .lenses button { flex: auto; padding-inline: 4px; font-size: 12px; }
+}
+
+/* On the smallest phones, they take two rows. */
+@media (max-width: 639px) and (orientation: landscape) {
+  .lenses button { flex-basis: 40%; }
+  .back { top: 94px; left: 6px; }
+  .toasts { --toasts-inset: 144px auto auto 12px; }
+}
+
 /* On a narrow screen the flower stays at the top, and the panel scrolls below it. */
 @media (max-width: 760px) and (orientation: portrait) {
   main { grid-template: "stage" min(110vw, 58dvh) "legend" auto "panel" minmax(0, 1fr) / minmax(0, 1fr); }

@@ -1,6 +1,8 @@
 import test_tabs { BrowserTab, css, open_tab, wait }
 import ./disc { center }
-import ./looking { counts, go_to, is_within, open_slowly, placed, sow_until, sunflower }
+import ./looking {
+  counts, go_to, is_within, open_slowly, open_with_gpu, placed, sow_until, sunflower,
+}
 
 with test_tabs
 
@@ -51,6 +53,14 @@ test "at 1280 by 760, the tally is in sight with any number of endings" {
     expect is_within(tab, "aside", "html") and not tab.overflows_horizontally(css(".tally"))
     tab.press("e")
   }
+}
+
+test "the tally is in sight on a touch screen of that size too, whose buttons are taller" {
+  set_time_limit(2m)
+  tab = open_with_gpu(has_touch: true)
+  tab.resize(1280, 760)
+  for _ in 0..4 { tab.press("e") }
+  expect tab.count(css(".endings tbody tr")) == 5 and is_within(tab, "h1, #tally", "aside")
 }
 
 test "the counts follow a pebble, and go back with the seeds" {

@@ -6,8 +6,9 @@ import ./garden { Garden }
 import ./packets { Packet }
 
 // Drawing in software is slow, so it's left off until there's something to look at.
-pub fn open_with_gpu() -> BrowserTab {
+pub fn open_with_gpu(has_touch: Bool = false) -> BrowserTab {
   tab = open_blank_tab()
+  if has_touch { tab.add_touch_screen() }
   tab.add_gpu()
   tab.resize(1000, 560)
   tab.visit("/")

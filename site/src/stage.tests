@@ -1,6 +1,6 @@
 import test_tabs { BrowserTab, css, open_tab, wait }
 import ./lens { Lens }
-import ./looking { counts, open_with_gpu, sow_until }
+import ./looking { counts, go_to, is_within, open_with_gpu, sow_until }
 
 with test_tabs
 
@@ -43,6 +43,28 @@ test "on a phone that's held sideways, or in a small window, the hint is off the
 }
 
 const back = "Back to the rim"
+
+test "on a phone that's held sideways, each view's button can be read whole and pressed" {
+  set_time_limit(8m)
+
+  // A touch screen's buttons are taller.
+  tab = open_with_gpu(has_touch: each(true, false))
+  go_to(tab, 40)
+  for (width, height) in [(667, 375), (568, 320), (640, 360), (740, 360), (800, 390)] {
+    tab.resize(width, height)
+    wait(100ms)
+    tab.press("shift+right")
+    expect not tab.bounding_box(back).overlaps(tab.bounding_box(css(".lenses")))
+    tab.press("escape")
+
+    expect is_within(tab, ".lenses button", ".stage")
+    expect not tab.overflows_horizontally(css(".lenses, .lenses button"))
+    for lens in Lens.all {
+      tab.tap(lens.label)
+      expect tab.attribute(lens.label, "aria-pressed") == "true"
+    }
+  }
+}
 
 fn phone_with(seeds: Int) -> BrowserTab {
   tab = open_with_gpu()
