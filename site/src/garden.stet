@@ -4,7 +4,7 @@ import ./contacts { Contact }
 import ./disc { Disc, Point, Radius, largest_radius }
 import ./grazes { Graze, are_the_grazes }
 import ./head { Head, is_sown, is_wedged }
-import ./notch { settle }
+import ./notch { is_settled, settle }
 import ./packets { Packet, Percent, eased, smallest_size }
 import ./rim { buried_ring, drawn_along }
 import ./room { has_no_room, is_nearest_room, nearest_room }
@@ -39,6 +39,23 @@ pub type Garden {
   claim are_the_grazes(@grazes, @head.discs)
   claim @diary.size == @head.discs.size
   claim is_faithful(@diary, @spirals.contacts, @head.discs)
+  claim are_sized(@head.discs, @diary, @packet)
+
+// A seed's size comes from the settings so far, and no pebble has any say in it.
+spec fn are_sized(discs: [Disc], diary: [Entry], packet: Packet) -> Bool {
+  opaque
+
+  diary.size == discs.size and every index in 1..discs.size {
+    placed = discs[..index].count(disc => disc.kind == :seed)
+    (before, entry) = (diary[index - 1], diary[index])
+    if discs[index].kind == :seed {
+      identical(entry.scale, eased(before.scale, placed, entry.wanted))
+        and discs[index].radius == packet.radius(placed, entry.scale)
+    } else {
+      identical(entry.scale, before.scale)
+    }
+  }
+}
 
 // Each entry counts the contacts among the discs that had been laid by then.
 spec fn is_faithful(diary: [Entry], contacts: [Contact], discs: [Disc]) -> Bool {
@@ -59,6 +76,22 @@ spec fn keeps_its_past(earlier: Garden, later: Garden) -> Bool {
 pub spec fn is_start_of(earlier: Garden, later: Garden) -> Bool {
   keeps_its_past(earlier, later)
     and later.head.discs[..earlier.head.discs.size] == earlier.head.discs
+}
+
+// The newest pebble has gone, and all that was laid before it is as it was. Each seed that came
+// after it has its old size and setting, and is in the innermost notch that there now was.
+pub spec fn is_lifted(before: Garden, after: Garden) -> Bool {
+  (was, now) = (before.head.discs, after.head.discs)
+  lifted = was.find_last_where(disc => disc.kind == :pebble) else return false
+  now.size == was.size - 1
+    and now[..lifted] == was[..lifted]
+    and identical(after.diary[..lifted], before.diary[..lifted])
+    and every index in lifted..now.size {
+      now[index].kind == :seed
+        and now[index].radius == was[index + 1].radius
+        and after.diary[index].wanted == before.diary[index + 1].wanted
+        and is_settled(now[index].at, now[..index], now[index].radius)
+    }
 }
 
 pub fn Garden.new(packet: Packet) -> Garden {
@@ -93,10 +126,26 @@ pub fn Garden.as_far_as(self, size: Size) -> Garden {
 // sown again, since they may have rested on it, or have passed over the place where it lay.
 pub fn Garden.without_newest_pebble(self) -> Garden {
   require @has_pebble()
+  claim is_lifted(self, result)
+  claim result.head.seeds_placed() == @head.seeds_placed()
+  claim result.head.seeds_left == @head.seeds_left
 
   lifted = @head.discs.find_last_where(disc => disc.kind == :pebble) else panic("there's a pebble")
   var garden = @as_far_as(lifted)
   for index in lifted + 1..@diary.size {
+    invariant garden.packet == @packet and garden.diary.size == index - 1
+    invariant garden.head.discs[..lifted] == @head.discs[..lifted]
+    invariant identical(garden.diary[..lifted], @diary[..lifted])
+    invariant garden.head.seeds_placed() == @head.discs[..index].count(disc => disc.kind == :seed)
+    invariant identical(garden.latest().scale, @diary[index - 1].scale)
+    invariant every earlier in lifted..index - 1 {
+      seed = garden.head.discs[earlier]
+      seed.kind == :seed
+        and seed.radius == @head.discs[earlier + 1].radius
+        and garden.diary[earlier].wanted == @diary[earlier + 1].wanted
+        and is_settled(seed.at, garden.head.discs[..earlier], seed.radius)
+    }
+
     garden.sow(@diary[index].wanted)
     if garden.diary.size != index { panic("every packet fits the plot") }
   }

@@ -15,6 +15,7 @@ pub type Head {
   }
   claim @discs.count(disc => disc.kind == :seed) + @seeds_left == @starting_count
   claim @discs.size >= 1 and @discs[0].kind == :tip
+  claim every index in 1..@discs.size { @discs[index].kind != :tip }
 
 spec fn are_apart(a: Disc, b: Disc) -> Bool {
   (across, down, reach) = (a.at.x - b.at.x, a.at.y - b.at.y, a.radius + b.radius)

@@ -44,8 +44,10 @@ pub fn is_within(tab: BrowserTab, inner: Str, outer: Str) -> Bool {
   frame = tab.bounding_box(css(outer))
   boxes = tab.bounding_boxes(css(inner))
   not boxes.is_empty() and boxes.all(box => {
-    frame.x <= box.x and box.x + box.width <= frame.x + frame.width
-      and frame.y <= box.y and box.y + box.height <= frame.y + frame.height
+    frame.x <= box.x
+      and box.x + box.width <= frame.x + frame.width
+      and frame.y <= box.y
+      and box.y + box.height <= frame.y + frame.height
   })
 }
 

@@ -1,7 +1,7 @@
 // A garden in time: it's sown at a steady pace, while the view draws back to keep it in sight.
 import ./disc { Disc, Point }
 import ./endings { Endings, Letter, are_kept }
-import ./garden { Garden, is_start_of }
+import ./garden { Garden, is_lifted, is_start_of }
 import ./head { Head }
 import ./packets { Packet, Percent }
 
@@ -172,6 +172,20 @@ pub fn World.begin_ending(edit self) {
 
 // Pauses in a new ending, which is the pictured head without its newest pebble.
 pub fn World.lift_pebble(edit self) {
+  claim @garden.head.seeds_placed() == old @garden.head.seeds_placed()
+  claim @garden.head.seeds_left == old @garden.head.seeds_left
+
+  spec has_none = every disc in old @garden.head.discs { disc.kind != :pebble }
+  claim if old @is_held or old @endings.is_full() or has_none {
+    identical(self, old self)
+  } else {
+    is_lifted(old @garden, @garden)
+      and @pace == :pause
+      and not (old @endings.gardens).has(@endings.shown)
+      and identical(@endings.whole(), @garden)
+      and @endings.previous == old @endings.shown
+  }
+
   if @is_held or @endings.is_full() or not @garden.has_pebble() { return }
   @garden = @garden.without_newest_pebble()
   @endings.begin(@garden)
