@@ -117,7 +117,7 @@ pub proof fn the_discs_settle_the_contacts(first: [Contact], second: [Contact], 
 
   // Both lists have each actual contact once, and no other.
   each_is_listed_once(first)
-  each_is_listed_once(second)
+  each_is_listed_once(second)  // The same argument holds for it.
 }
 
 proof fn each_is_listed_once(contacts: [Contact]) {
