@@ -5,7 +5,7 @@ A flower head that grows by one rule: each seed settles as near to the center as
     stet run    # serves the page, for a browser that has WebGPU
 
 - **Shrink or swell** the coming seeds. A seed is painted green where a row splits or begins, and pink where one merges or ends. One that splits a row one way and merges rows the other is half green and half pink. A view of the rows that run one way paints only their changes.
-- **Wedge in a pebble** by clicking beside the seeds, and see whether the pattern heals. There are forty.
+- **Wedge in a pebble** by clicking beside the seeds, and see whether the pattern heals. There are forty. Lift the newest out again, and see the head as it would have grown without it.
 - **Point at a seed** to trace its spirals, and to count those that cross a ring there. The ring stops at the rim.
 - **Change the view** to see the contacts, or the rows that run one way, numbered so that a class can check the count. Zoom in as far as the first seed.
 - **Pause, step, rewind or go to any seed.** Going back puts seeds back in the packet, and going forward replays what was done.
@@ -33,7 +33,7 @@ The owner has settled these:
 - **Reloading loses every ending,** even an experiment. That's a limit of the page, which saves nothing.
 - **A ring that a finger or the keys put there stays.** While it shows, the picture has a button, "Back to the rim", which removes the ring and its traced spirals, and changes neither the head nor the zoom. A drag, Escape and a fresh start remove it too, and so does a tap that wedges in a pebble. A ring under a mouse has no button.
 
-Places and radii are whole numbers, on a square plot. These are **proved**, for any sizes and any order of sowing, wedging and taking back:
+Places and radii are whole numbers, on a square plot. These are **proved**, for any sizes and any order of sowing, wedging, lifting out and taking back:
 
 - No two seeds or pebbles overlap, and laying one moves no other.
 - Each seed takes the innermost place where it fits: at every point of the plot that's nearer to the center, it would overlap something. The one exception is for rounding. If it would be balanced on a single disc there, it may take a notch that's at most three units higher. It's rolled to each side, and takes the lower of the notches that it finds.
@@ -51,9 +51,12 @@ Places and radii are whole numbers, on a square plot. These are **proved**, for 
 - The pictured head is always the start of the shown ending. However a class returns to a point in an ending, the seeds and pebbles, the counts on every ring and the seeds that are chosen for paint are as they first were there.
 - Short of being removed or cleared, an ending never loses or alters a move, and only the shown one gains any. Removing one leaves the others as they were, and the shown one can't be removed.
 - Going to a seed pauses. If the ending has that seed, the head stands just after it, before any pebble, and if it had it already, no ending changes. Showing another ending changes none, and stands just after the same number of seeds, or its last.
-- A new ending begins as the pictured head, under a letter that was free. While moves lie ahead, the slider and a pebble either begin one or change nothing. With five endings, "New ending" changes nothing, and nor do they while moves lie ahead.
+- "New ending" begins one as the pictured head, under a letter that was free. While moves lie ahead, the slider and a pebble either begin one or change nothing. With five endings, "New ending" changes nothing, and nor do they while moves lie ahead.
+- A lift never changes how many seeds are placed, or how many are left. That each seed finds room again is checked on every lift, which would panic otherwise.
+- A lift takes out the newest pebble of the pictured head, and all that was laid before that stays where it was. Each later seed keeps its size and its setting, and takes the innermost place again. That head is the whole of a new ending, under a letter that was free, which is shown and paused.
+- With no pebble in the pictured head, or with five endings, a lift changes nothing in the head, the endings, the slider or the pace.
 - No control opens a fresh packet unless no ending was found to be an experiment, or removes an ending unless that one was found to be none, or else a question was answered yes. An ending is found to be one just when it has a pebble, or a seed that was sown away from 100%, even ahead. That's just when it has a change.
-- While a head is held for a question, time, sowing, wedging, the slider, going to a seed, and beginning, showing or removing an ending all change nothing.
+- While a head is held for a question, time, sowing, wedging, lifting out, the slider, going to a seed, and beginning, showing or removing an ending all change nothing.
 
 The proofs stop at the values that the page is given to draw, and don't rule out a panic. But for the one about the slider and the rim, they hold wherever the rim is, and whatever size a packet gives a seed. These are **only tested**:
 
@@ -65,9 +68,10 @@ The proofs stop at the values that the page is given to draw, and don't rule out
 - The keys work in every control, and count and wedge as the mouse does.
 - The counts that the sunflower and the three "alike" packets pass through, and the sunflower's angle.
 - Where the slider is left, which letter an ending takes, that the slider and pebbles do begin one, that new seeds follow the replayed ones, and which ending is dashed. Random lessons are compared with a plain model that keeps lists of moves.
+- After a lift, the head and its counts are just those that the remaining moves grow, and the view and zoom stay. When its button is disabled, and when the page says to remove an ending.
 - Which entries "Go to seed" takes, what the list and the graph say, and that the graph's labels are off its solid lines.
 - "Discard" is the only yes. The head is held for just as long as a question is up, no key works meanwhile, and keeping it changes nothing. A head that goes unasked is the one that its packet grows again.
-- When "Back to the rim" shows, what it does, and that the legend is clear of the picture on six sizes of phone. The hint is clear of the zoom buttons on six small screens, and the list fits on three.
+- When "Back to the rim" shows, what it does, and that the legend is clear of the picture on six sizes of phone. The hint is clear of the zoom buttons on six small screens, and the list fits on three. The view buttons fit on five phones held sideways, and the tally is in sight at 1280 by 760, both with and without a touch screen.
 - Each ending has only forty pebbles, and seeds and pebbles go where their dashed circles were shown.
 - What's drawn and what the page says. The tests look in the picture for seeds, paint, contacts, pale lines, rings, pebbles and petals, and read the figures back. They use a software GPU, and the page hasn't been tried on a real one.
 
@@ -83,7 +87,8 @@ The proofs stop at the values that the page is given to draw, and don't rule out
 - **"New ending" and a lift show another ending,** so they too set the slider to the newest seed's setting.
 - **The seeds that came after a lifted pebble settle again,** in the same order and at the same sizes, so they may move. The new ending is the head that would have grown without that pebble. If they stayed put around its hole, they wouldn't be in the innermost notches, and an ending that's "left alone" would be discarded unasked though it couldn't be grown again.
 - **The letter keys work in the "Go to seed" box,** as they do in every control, so it takes no letters that are keys. It accepts "1,600" as well as "1600", and is emptied once it has gone there.
-- **The page stands still while it sows its way to a far seed.** In headless Chromium on a slow server, a whole packet took from 1 to 4 seconds. A seed that an ending already has takes a few hundredths of a second.
+- **The page stands still while it sows its way to a far seed.** In headless Chromium on a slow server, a whole packet took from 1 to 4 seconds. A seed that an ending already has takes a few hundredths of a second. A lift stands still in the same way while it sows the seeds that came after the pebble. With forty pebbles under a whole packet, that took about 5 seconds.
+- **The tally and its bar are just above the list of endings.** At 1280 by 760, the packet's menu and the later endings still need scrolling.
 - **A count that has no room** beside its line in the graph goes unlabeled.
 
 ## The code
