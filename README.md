@@ -33,32 +33,52 @@ The owner has settled these:
 - **Reloading loses every ending,** even an experiment. That's a limit of the page, which saves nothing.
 - **A ring that a finger or the keys put there stays.** While it shows, the picture has a button, "Back to the rim", which removes the ring and its traced spirals, and changes neither the head nor the zoom. A drag, Escape and a fresh start remove it too, and so does a tap that wedges in a pebble. A ring under a mouse has no button.
 
-Places and radii are whole numbers, on a square plot. These are **proved**, for any sizes and any order of sowing, wedging, lifting out and taking back:
+## What's proved, and what's only tested
+
+These are **proved**, for any sizes and any order of sowing, wedging, lifting out and taking back.
+
+Seeds and pebbles:
 
 - No two seeds or pebbles overlap, and laying one moves no other.
-- Each seed takes the innermost place where it fits: at every point of the plot that's nearer to the center, it would overlap something. The one exception is for rounding. If it would be balanced on a single disc there, it may take a notch that's at most three units higher. It's rolled to each side, and takes the lower of the notches that it finds.
-- A pebble takes the free place that's nearest to where it's aimed. None is offered while the pointer is on a seed or a pebble.
-- A seed is refused only if the packet is empty, or there's no room for it anywhere. The search for its place always ends.
 - The seeds in the head and those left in the packet always add up to the packet's starting count.
-- The contacts that make up the spirals are just those between a seed and the seeds that it rests on. None is missed, made up, listed twice or left behind by a seed that was taken back. A seed rests on the earlier discs that it touches, or on the outer two if there are more.
-- Every other pair of seeds that touch is listed apart, for the pale lines. So two seeds are listed once if they touch, and otherwise not at all, and no pebble is listed.
-- Each contact runs from the lower seed to the higher, and is clockwise just when that step is.
-- Touching allows a gap for rounding, of two units plus half the square root of the newer seed's radius. That's at most 6% of a radius of 150 or more, and a thousandth of one of 260,000 or more.
-- The counts on any ring are the numbers of those contacts that cross it each way. The counts that are kept for the graph are those of the contacts at the time, on the ring where the rim then was.
-- A count changes only at the splits and merges, and by just the rows that each adds or takes away.
-- Inside the rim, a seed is chosen for green just when more contacts leave it than arrive in a direction that the view shows, and for pink just when fewer do. None beyond the rim is chosen.
-- While the slider is lower than it was for an earlier seed, each seed brings the rim to within two of its widths.
-- The pictured head is always the start of the shown ending. However a class returns to a point in an ending, the seeds and pebbles, the counts on every ring and the seeds that are chosen for paint are as they first were there.
-- Short of being removed or cleared, an ending never loses or alters a move, and only the shown one gains any. Removing one leaves the others as they were, and the shown one can't be removed.
-- Going to a seed pauses. If the ending has that seed, the head stands just after it, before any pebble, and if it had it already, no ending changes. Showing another ending changes none, and stands just after the same number of seeds, or its last.
-- "New ending" begins one as the pictured head, under a letter that was free. While moves lie ahead, the slider and a pebble either begin one or change nothing. With five endings, "New ending" changes nothing, and nor do they while moves lie ahead.
-- A lift never changes how many seeds are placed, or how many are left. That each seed finds room again is checked on every lift, which would panic otherwise.
-- A lift takes out the newest pebble of the pictured head, and all that was laid before that stays where it was. Each later seed keeps its size and its setting, and takes the innermost place again. That head is the whole of a new ending, under a letter that was free, which is shown and paused.
-- With no pebble in the pictured head, or with five endings, a lift changes nothing in the head, the endings, the slider or the pace.
-- No control opens a fresh packet unless no ending was found to be an experiment, or removes an ending unless that one was found to be none, or else a question was answered yes. An ending is found to be one just when it has a pebble, or a seed that was sown away from 100%, even ahead. That's just when it has a change.
-- While a head is held for a question, time, sowing, wedging, lifting out, the slider, going to a seed, and beginning, showing or removing an ending all change nothing.
+- Each seed takes the innermost place where it fits. Places are whole-number points on a square plot, so a seed can pass over a hole that it would only just fit.
+- There's one exception, for rounding. A seed that would be balanced on a single disc may roll into a notch that's at most three units higher. If it finds one on each side, it takes the lower.
+- A pebble takes the free place that's nearest to where it's aimed. None is offered while the pointer is on a seed or a pebble.
+- The head refuses a seed only if the packet is empty, or there's no room for it anywhere. The search for its place always ends.
 
-The proofs stop at the values that the page is given to draw, and don't rule out a panic. But for the one about the slider and the rim, they hold wherever the rim is, and whatever size a packet gives a seed. These are **only tested**:
+Contacts, counts and paint:
+
+- The spirals are made of just the contacts between each seed and the seeds that it rests on. None is missed, made up, listed twice or left behind by a seed that was taken back. A seed rests on the earlier discs that it touches, or on the outer two if there are more.
+- Every other pair of seeds that touch is listed once, for the pale lines. No pebble is in either list.
+- Touching allows a small gap for rounding. That's at most 6% of the newer seed's radius if the radius is 150 or more, and a thousandth if it's 260,000 or more.
+- Each contact runs from the lower seed to the higher, and is clockwise just when that step is.
+- The counts on any ring are the numbers of the spirals' contacts that cross it each way. The counts that are kept for the graph are those at the rim as it was after each seed.
+- From one ring to another, a count changes only at the splits and merges, and by just the rows that each adds or takes away.
+- Inside the rim, a seed is chosen for green just when more contacts leave it than arrive, in a direction that the view shows. It's chosen for pink just when fewer do. None beyond the rim is chosen.
+- When a seed is sown with the slider lower than it was for an earlier one, the rim is left no more than two seed's widths behind it.
+
+Endings:
+
+- The pictured head is always the start of the shown ending. However a class returns to a point in an ending, the seeds, pebbles, counts and choice of paint are as they first were there.
+- Until it's removed or cleared, an ending never loses or alters a move, and only the shown one gains any. Removing one leaves the others as they were, and the shown one can't be removed.
+- Going to a seed pauses. If the shown ending already has that seed, the head stands just after it, before any pebble, and no ending changes.
+- Showing another ending changes none of them. The head stands just after the same number of seeds, or after that ending's last if it has fewer.
+- "New ending" copies the pictured head under a free letter. With five endings, it changes nothing.
+- While moves lie ahead, moving the slider or wedging a pebble either begins an ending or changes nothing. With five endings, it changes nothing.
+- A lift never changes how many seeds are placed, or how many are left.
+- A lift takes out the pictured head's newest pebble, and all that was laid before it stays put. Each later seed keeps its size and its setting, and takes the innermost place again. The result is a new ending under a free letter, shown and paused. That each seed finds room again is checked on every lift, which would panic otherwise.
+- With no pebble in the pictured head, or with five endings, a lift changes nothing in the head, the endings, the slider or the pace.
+- An ending counts as an experiment just when it has a pebble, or a seed that was sown at other than 100%, even one that lies ahead.
+- Before a control opens a packet or removes an ending, it has either found no experiment among what would go, or had a question answered yes.
+- While the head is held for a question, nothing changes it or the endings: not time, the slider, or any move.
+
+The proofs leave three things open:
+
+- **The page.** Apart from asking before a discard, they say what the head and the endings do when they're told to. That a button, key or click tells them the right thing is only tested, and so is what's drawn. That includes sowing a new seed at the slider's size, and aiming a pebble where the click was. REVIEWS.md has clicks that wedge a pebble unasked.
+- **Where the rim is.** The counts are right for whatever ring they're taken on. It isn't proved that the rim is far enough in for its contacts to be complete, or that it keeps up, except in the one case above.
+- **Panics and speed.** Nothing rules out a panic, or limits how long a search takes.
+
+These are **only tested**:
 
 - A seed's place is a notch, where it touches two earlier discs, unless it reaches the very center. It's compared with a slow construction from every pair, and tried with Peas at every size and in random play. So it's only tested that a balanced seed does roll off, and that rolling finds the notches beside it.
 - Each packet fits the plot at the smallest size and the largest. No seed's radius is under 150, and a full-grown sunflower's is over 260,000.
