@@ -1,12 +1,11 @@
 import test_tabs { BrowserTab, css, wait }
-import ./looking { counts, go_to, open_slowly, placed }
+import ./looking { counts, go_to, listed, open_slowly, placed }
 
 with test_tabs
 
 const pebble = "Wedge in a pebble"
 const lift = "Lift out a pebble"
 
-fn listed(tab: BrowserTab) -> List<Text> { tab.texts(css(".endings tbody tr")) }
 fn shown(tab: BrowserTab) -> Text { tab.texts(css(`.endings [aria-current="true"]`)).join(" ") }
 
 // The ending that the graph names as dashed, which has a line for each count.

@@ -24,6 +24,7 @@ pub fn open_slowly() -> BrowserTab {
 }
 
 pub fn counts(tab: BrowserTab) -> List<Text> { tab.texts(css(".counts dd"))[..2] }
+pub fn listed(tab: BrowserTab) -> List<Text> { tab.texts(css(".endings tbody tr")) }
 
 pub fn placed(tab: BrowserTab) -> Int {
   tab.texts(css("#tally"))[0].cut(' ').0.replace(",", "").to_int() else panic("no tally")
