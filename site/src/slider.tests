@@ -34,3 +34,29 @@ test "a swipe up from the slider's track only scrolls, and a drag along it sets 
   go_to(tab, 450)
   expect listed(tab) == ["A 40% after 300 58 and 40"]
 }
+
+// Each swipe scrolls by less than a control's height, so the finger lands on all of them in turn.
+test "no swipe up or down changes anything, wherever in the panel it begins" {
+  set_time_limit(8m)
+  tab = phone_gone_back(40, 20)
+  (panel, before) = (css("aside"), tab.screen())
+
+  // A thumb may roll sideways before it sets off, and seldom goes straight.
+  (x, roll, slant) = each((280.0, 0.0, 0.0), (166.0, 10.0, 0.0), (100.0, 0.0, 25.0))
+  tab.scroll_by(panel, 0.0, -2000.0)
+  for (y, down) in [(tab.bounding_box(panel).height - 10.0, -35.0), (10.0, 35.0)] {
+    var swipes = 0
+    loop {
+      top = tab.bounding_box(css("h1")).y
+      tab.finger_down(panel, x, y)
+      tab.finger_move(panel, x + roll, y)
+      tab.finger_move(panel, x + slant, y + down)
+      tab.finger_up()
+      expect tab.screen() == before
+      if tab.bounding_box(css("h1")).y == top { break }
+      swipes += 1
+    }
+
+    expect swipes > 25
+  }
+}
