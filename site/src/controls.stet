@@ -3,7 +3,8 @@ import icons { Icon }
 import widgets/dialog
 import ./disc { center }
 import ./lens { Lens }
-import ./packets { Packet, largest_size, smallest_size }
+import ./packets { Packet }
+import ./slider { SizeSlider }
 import ./state
 import ./viewpoint
 import ./world { Pace }
@@ -19,18 +20,7 @@ pub view SowingControls() {
         if @size_now == @size { "{@size}%" } else { "{@size_now}% → {@size}%" }
       </output>
     </header>
-    <div class="slider">
-      <small>"Shrink"</small>
-      <input
-        type="range"
-        aria-label="Seed size"
-        min={smallest_size}
-        max={largest_size}
-        value={@size}
-        on.input={state.set_seed_size(value)}
-      />
-      <small>"Swell"</small>
-    </div>
+    <SizeSlider/>
     <div class="steps">
       <button disabled={state.world.garden.head.seeds_placed() == 0} on.click={state.go_back_one()}>
         "One seed back"

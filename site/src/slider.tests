@@ -60,3 +60,34 @@ test "no swipe up or down changes anything, wherever in the panel it begins" {
     expect swipes > 25
   }
 }
+
+test "a tap or a drag sets the size, and the keys and a mouse still do after a swipe" {
+  set_time_limit(4m)
+  tab = phone_gone_back(40, 20)
+  track = tab.bounding_box(slider)
+  (end, middle) = (track.width - 2.0, track.height / 2.0)
+  tab.finger_down(slider, end, middle)
+  tab.finger_up()
+  expect tab.is_visible("100% → 200%") and listed(tab).size == 2
+
+  // The size follows a drag before the finger is lifted.
+  tab.finger_down(slider, end, middle)
+  tab.finger_move(slider, 0.0, middle)
+  expect tab.is_visible("100% → 40%")
+  tab.finger_up()
+
+  tab.finger_down(slider, end, middle)
+  tab.finger_move(slider, end, -40.0)
+  expect tab.value(slider) == "40"
+  tab.finger_up()
+  tab.press_in(slider, "right")
+  expect tab.is_visible("100% → 41%")
+
+  tab.finger_down(slider, end, middle)
+  tab.cancel_touch()
+  expect tab.is_visible("100% → 41%") and tab.value(slider) == "41"
+  tab.point_at(slider, 8.0, middle)
+  tab.pointer_down()
+  tab.point_at(slider, end, middle)
+  expect tab.is_visible("100% → 200%")
+}
