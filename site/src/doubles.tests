@@ -1,4 +1,4 @@
-import test_tabs { css, wait }
+import test_tabs { BrowserTab, css, wait }
 import ./looking { counts, double_tap, go_to, listed, open_at, phone_at, tap_right_of_middle }
 
 with test_tabs
@@ -50,4 +50,70 @@ test "a double tap on \"Back to the rim\" only goes back to the rim" {
   double_tap(tab, "Back to the rim")
   expect tab.is_visible("At the rim") and counts(tab) == ["21", "34"]
   expect listed(tab) == ["A left alone 21 and 34"]
+}
+
+// Each of these goes away or is disabled at a press. Beside the help is its backdrop, which may be
+// over anything.
+type Fleeting = keep_it | close | back | notice | show_all | beside_help(over: Text)
+
+// Returns the place to press it, in the window.
+fn bring_up(tab: BrowserTab, fleeting: Fleeting) -> (F64, F64) {
+  match fleeting {
+    :keep_it => tab.click("Start over")
+    :close => tab.click("How it works")
+    :back => tab.press("shift+right")
+    :notice => for _ in 0..5 { tab.press("e") }
+    :show_all => tab.click("Zoom in")
+    :beside_help(_) => tab.press_in("How it works", "enter")
+  }
+
+  box = tab.bounding_box(match fleeting {
+    :keep_it => "Keep it"
+    :close => "Close"
+    :back => "Back to the rim"
+    :notice => "Dismiss"
+    :show_all => "Show all"
+    :beside_help(over) => css(over)
+  })
+
+  (box.x + box.width * 0.1, box.y + box.height / 2.0)
+}
+
+fn press_at(tab: BrowserTab, x: F64, y: F64, is_finger: Bool) {
+  top = css(if tab.count(css("dialog[open]")) > 0 { "dialog[open]" } else { "html" })
+  corner = tab.bounding_box(top)
+  if is_finger {
+    tab.finger_down(top, x - corner.x, y - corner.y)
+    tab.finger_up()
+  } else {
+    tab.point_at(top, x - corner.x, y - corner.y)
+    tab.pointer_down()
+    tab.pointer_up()
+  }
+}
+
+test "no further click or tap changes the head, if the first was on something that has gone" {
+  set_time_limit(8m)
+  is_finger = each(false, true)
+  tab = open_at(20, width: 1920, height: 1080)
+  tab.press("w")
+  go_to(tab, 30)
+  for fleeting in [
+    Fleeting.keep_it, :close, :back, :show_all, :beside_help("canvas"),
+    :beside_help(".slider input"), :beside_help(".steps :nth-child(3)"), :notice,
+  ] {
+    (x, y) = bring_up(tab, fleeting)
+    before = (listed(tab), tab.value("Seed size"))
+    wait(600ms)
+
+    // A hand doesn't come down twice in just the same place.
+    drift = if is_finger { 12.0 } else { 2.0 }
+    for (across, pause) in [(0.0, 100ms), (drift, 350ms), (0.0, 600ms)] {
+      press_at(tab, x + across, y, is_finger)
+      wait(pause)
+    }
+
+    expect (listed(tab), tab.value("Seed size")) == before
+    expect tab.count(css("dialog[open], .back, .toast")) == 0 and tab.is_disabled("Show all")
+  }
 }
