@@ -30,6 +30,7 @@ The owner has settled these:
 - **The graph** has a scale of seeds, in which pebbles take no room. It draws the whole of the shown ending, marks its changes, and has a line at the seed now reached. The ending that was shown just before, unless it's been removed, is dashed and named. No label touches a solid line. The big figures, paint and tally describe only the pictured head.
 - **An experiment isn't discarded unasked.** An ending is one if it has a change, even one that lies ahead. Any ending but the shown one can be removed, and removing an experiment asks, as in "Discard ending B?". "Start over" and choosing a packet clear all the endings, and ask "Discard this head?" if any is an experiment. "Keep it" has the focus, and Escape does the same. While a question is up, nothing is sown, wedged, lifted out or taken back. Keeping leaves the endings, slider, pace and zoom as they were, and the menu names the head's own packet. Any other ending can be grown again exactly, so it goes unasked.
 - **At 1280 by 760, the tally is in sight** without scrolling, however many endings there are. At 667 by 375, all four view buttons can be read whole and pressed.
+- **A double click or tap that begins on a button, or beside the help, never reaches the picture or the slider.** A press is part of one if it comes within three quarters of a second of the last and in nearly the same place, or if the browser counts it so.
 - **A swipe up or down the panel only scrolls it,** even one that begins on the slider. Tapping the slider, or dragging along it, sets the size.
 - **Reloading loses every ending,** even an experiment. That's a limit of the page, which saves nothing.
 - **A ring that a finger or the keys put there stays.** While it shows, the picture has a button, "Back to the rim", which removes the ring and its traced spirals, and changes neither the head nor the zoom. A drag, Escape and a fresh start remove it too, and so does a tap that wedges in a pebble. A ring under a mouse has no button.
@@ -75,7 +76,7 @@ Endings:
 
 The proofs leave three things open:
 
-- **The page.** Apart from asking before a discard, they say what the head and the endings do when they're told to. That a button, key or click tells them the right thing is only tested, and so is what's drawn. That includes sowing a new seed at the slider's size, and aiming a pebble where the click was. REVIEWS.md has clicks that wedge a pebble unasked.
+- **The page.** Apart from asking before a discard, they say what the head and the endings do when they're told to. That a button, key or click tells them the right thing is only tested, and so is what's drawn. That includes sowing a new seed at the slider's size, and aiming a pebble where the click was.
 - **Where the rim is.** The counts are right for whatever ring they're taken on. It isn't proved that the rim is far enough in for its contacts to be complete, or that it keeps up, except in the one case above.
 - **Panics and speed.** Nothing rules out a panic, or limits how long a search takes.
 
@@ -93,6 +94,7 @@ These are **only tested**:
 - Which entries "Go to seed" takes, what the list and the graph say, and that the graph's labels are off its solid lines.
 - "Discard" is the only yes. The head is held for just as long as a question is up, no key works meanwhile, and keeping it changes nothing. A head that goes unasked is the one that its packet grows again.
 - When "Back to the rim" shows, what it does, and that the legend is clear of the picture on six sizes of phone. The hint is clear of the zoom buttons on six small screens, and the list fits on three. The view buttons fit on five phones held sideways, and the tally is in sight at 1280 by 760, both with and without a touch screen.
+- A double click or tap changes no head by way of the picture or the slider, if it begins on a question, the help, the notice or one of the picture's buttons.
 - A swipe changes nothing, from any row of a phone's panel, and a tap or a drag on the slider sets the size. The touches are Chromium's emulated ones.
 - Each ending has only forty pebbles, and seeds and pebbles go where their dashed circles were shown.
 - What's drawn and what the page says. The tests look in the picture for seeds, paint, contacts, pale lines, rings, pebbles and petals, and read the figures back. They use a software GPU, and the page hasn't been tried on a real one.

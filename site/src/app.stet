@@ -2,6 +2,7 @@ import widgets/dialog
 import widgets/toasts
 import ./comparing { EndingList }
 import ./controls { PacketControls, SowingControls }
+import ./doubles
 import ./endings { Endings }
 import ./keys { Help }
 import ./readout { Readout }
@@ -18,7 +19,12 @@ claim before state.remove_ending(letter) {
 }
 
 view Page() {
-  <main class="dark" on.keydown={keys.press(event)}>
+  <main
+    class="dark"
+    on.keydown={keys.press(event)}
+    on.pointerdown={doubles.note_press(event, :other)}
+    on.mousedown={doubles.note_mouse_down(event)}
+  >
     <Stage/>
     <Legend/>
     <aside>

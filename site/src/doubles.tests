@@ -61,7 +61,7 @@ fn bring_up(tab: BrowserTab, fleeting: Fleeting) -> (F64, F64) {
   match fleeting {
     :keep_it => tab.click("Start over")
     :close => tab.click("How it works")
-    :back => tab.press("shift+right")
+    :back => for key in ["escape", "shift+right"] { tab.press(key) }
     :notice => for _ in 0..5 { tab.press("e") }
     :show_all => tab.click("Zoom in")
     :beside_help(_) => tab.press_in("How it works", "enter")
@@ -79,16 +79,26 @@ fn bring_up(tab: BrowserTab, fleeting: Fleeting) -> (F64, F64) {
   (box.x + box.width * 0.1, box.y + box.height / 2.0)
 }
 
-fn press_at(tab: BrowserTab, x: F64, y: F64, is_finger: Bool) {
+// Gives a place in the window as one in whatever takes presses now.
+fn on_top(tab: BrowserTab, x: F64, y: F64) -> (Text, F64, F64) {
   top = css(if tab.count(css("dialog[open]")) > 0 { "dialog[open]" } else { "html" })
   corner = tab.bounding_box(top)
-  if is_finger {
-    tab.finger_down(top, x - corner.x, y - corner.y)
+  (top, x - corner.x, y - corner.y)
+}
+
+fn double_click_at(tab: BrowserTab, x: F64, y: F64) {
+  (top, across, down) = on_top(tab, x, y)
+  tab.point_at(top, across, down)
+  tab.double_click(top)
+}
+
+// A finger doesn't come down twice in just the same place.
+fn triple_tap_at(tab: BrowserTab, x: F64, y: F64) {
+  for (pause, drift) in [(0ms, 0.0), (100ms, 12.0), (350ms, 0.0)] {
+    wait(pause)
+    (top, across, down) = on_top(tab, x + drift, y)
+    tab.finger_down(top, across, down)
     tab.finger_up()
-  } else {
-    tab.point_at(top, x - corner.x, y - corner.y)
-    tab.pointer_down()
-    tab.pointer_up()
   }
 }
 
@@ -105,14 +115,8 @@ test "no further click or tap changes the head, if the first was on something th
     (x, y) = bring_up(tab, fleeting)
     before = (listed(tab), tab.value("Seed size"))
     wait(600ms)
-
-    // A hand doesn't come down twice in just the same place.
-    drift = if is_finger { 12.0 } else { 2.0 }
-    for (across, pause) in [(0.0, 100ms), (drift, 350ms), (0.0, 600ms)] {
-      press_at(tab, x + across, y, is_finger)
-      wait(pause)
-    }
-
+    if is_finger { triple_tap_at(tab, x, y) } else { double_click_at(tab, x, y) }
+    wait(600ms)
     expect (listed(tab), tab.value("Seed size")) == before
     expect tab.count(css("dialog[open], .back, .toast")) == 0 and tab.is_disabled("Show all")
   }

@@ -2,6 +2,7 @@
 import widgets/dialog
 import widgets/shortcuts { Command, Listener }
 import ./disc { center }
+import ./doubles
 import ./lens { Lens }
 import ./packets { largest_size, smallest_size }
 import ./state
@@ -69,7 +70,13 @@ pub view Help() {
 
   <button class="link" on.click={@is_open = true}>"How it works"</button>
   if @is_open {
-    <dialog.Dialog class="help" aria-label="About this page" on.close={@is_open = false}>
+    // A Dialog keeps its presses from the page around it.
+    <dialog.Dialog
+      class="help"
+      aria-label="About this page"
+      on.close={@is_open = false}
+      on.pointerdown={doubles.note_press(event, :other)}
+    >
       // With the focus on its button, a sheet that's taller than the window would open at its end.
       <h2 tabindex="-1" autofocus>"One rule, and no angle"</h2>
       <p>

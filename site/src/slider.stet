@@ -1,5 +1,6 @@
 // The slider for the seeds' size. A browser moves it as soon as a finger lands on its track, before
 // anyone can tell whether that finger has come to scroll.
+import ./doubles
 import ./packets { Percent, largest_size, smallest_size }
 import ./state
 
@@ -13,6 +14,7 @@ pub view SizeSlider() {
   var grip = Grip.free
 
   fn press(event: PointerEvent) {
+    doubles.note_press(event, :slider)
     @grip = if event.touch or event.pen {
       :unsure(event.client_x, event.client_y, none)
     } else {
@@ -51,9 +53,9 @@ pub view SizeSlider() {
       value={state.world.seed_size}
       on.input={slide_to(value)}
       on.pointerdown={press(event)}
-      on.pointerup={set_free()}
+      on.pointerup={if doubles.is_stray { @grip = :free } else { set_free() }}
       on.pointercancel={@grip = :ignored}
-      on.touchend={set_free()}
+      on.touchend={@grip = :free}
       on.touchcancel={@grip = :free}
     />
     <small>"Swell"</small>

@@ -1,5 +1,6 @@
 // What part of the picture the stage shows, and where the pointer is in it.
 import extra/gestures { Motion, Placement, Pointers }
+import ./doubles
 import ./focus { Focus, focus_at }
 import ./framing { Framing }
 import ./state
@@ -36,6 +37,7 @@ pub live has_lasting_ring = @focus is :probe(_, _) and @pointer?.source != :mous
 pub fn resize(width: F64, height: F64) { @size = (width, height) }
 
 pub fn press(event: PointerEvent) {
+  doubles.note_press(event, :picture)
   if event.button == main_button { @presses.press(event) }
 }
 
@@ -84,7 +86,7 @@ pub fn leave(event: PointerEvent) {
 
 pub fn lift(event: PointerEvent) {
   is_tap = @presses.lift(event)
-  if not is_tap { return }
+  if not is_tap or doubles.is_stray { return }
   @pointer = pointer_of(event)
   if wedge_at_pointer() { @pointer = none }
 }
