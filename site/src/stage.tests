@@ -1,6 +1,6 @@
 import test_tabs { BrowserTab, css, open_tab, wait }
 import ./lens { Lens }
-import ./looking { counts, go_to, is_within, open_with_gpu, sow_until }
+import ./looking { counts, go_to, is_within, listed, open_at, open_with_gpu, sow_until }
 
 with test_tabs
 
@@ -39,6 +39,28 @@ test "on a phone that's held sideways, or in a small window, the hint is off the
     for button in ["Zoom in", "Zoom out", "Show all"] {
       expect not hint.overlaps(tab.bounding_box(button))
     }
+  }
+}
+
+// Clicks or taps whatever is at this place in the window.
+fn press_at(tab: BrowserTab, x: F64, y: F64, is_finger: Bool = false) {
+  if is_finger {
+    tab.finger_down(css("html"), x, y)
+    tab.finger_up()
+  } else {
+    tab.point_at(css("html"), x, y)
+    tab.pointer_down()
+    tab.pointer_up()
+  }
+}
+
+test "a click on the legend or the hint wedges in no pebble" {
+  set_time_limit(4m)
+  tab = open_at(300)
+  for part in [".legend", ".hint"] {
+    box = tab.bounding_box(css(part))
+    press_at(tab, box.x + box.width / 2.0, box.y + box.height / 2.0)
+    expect listed(tab) == ["A left alone 21 and 34"]
   }
 }
 
