@@ -64,6 +64,35 @@ test "a click on the legend or the hint wedges in no pebble" {
   }
 }
 
+// Anything that's added to the stage is tried too. Only the numbers and the keys' mark are drawn as
+// part of the picture.
+const overlays = ".legend, .stage > :not(:has(canvas), .numbers, .pointer)"
+
+test "nothing that lies over the picture passes on a click or a tap" {
+  set_time_limit(8m)
+  is_finger = each(false, true)
+  tab = open_at(20)
+  for (width, height) in [(1280, 760), (800, 390)] {
+    tab.resize(width, height)
+    for index in 0..tab.count(css(overlays)) {
+      for along in [0.05, 0.5, 0.95] {
+        // The hint's width changes with its words.
+        tab.hover(css("h1"))
+        wait(1s)
+        box = tab.bounding_boxes(css(overlays))[index]
+        press_at(tab, box.x + box.width * along, box.y + box.height / 2.0, is_finger: is_finger)
+        expect listed(tab) == ["A left alone 4 and 5"] and tab.is_visible("At the rim")
+      }
+    }
+  }
+
+  // The same press does wedge one where the picture is bare.
+  tab.click("Zoom in")
+  tab.click("Show all")
+  press_at(tab, 30.0, 200.0, is_finger: is_finger)
+  expect listed(tab) == ["A pebble after 20 4 and 5"]
+}
+
 const back = "Back to the rim"
 
 test "on a phone that's held sideways, each view's button can be read whole and pressed" {
