@@ -19,7 +19,7 @@ A flower head that grows by one rule: each seed settles as near to the center as
 The owner has settled these:
 
 - **A third contact is drawn, but not counted.** The Contacts view joins two seeds just when they touch, and only once. A pair that's no step of a spiral gets a thinner, pale line, which is never counted, traced, numbered or painted. None runs to a pebble, and each goes when one of its seeds is taken back. No other view has these lines.
-- **The legend** says "A row splits or begins", "Rows merge or end" and "Both", and in the Contacts view "Touching, not counted". On a phone it's beside the picture, and so hides no seed.
+- **The legend** says "A row splits or begins", "Rows merge or end" and "Both", and in the Contacts view "Touching, not counted". On a phone it's beside the picture, and so hides no seed. Neither it nor the hint passes a pointer on to the picture.
 - **A hole is a notch.** Seeds that have shrunk far enough fill the old holes before they go back to the rim, and are counted and painted like any others. The slider runs from 40% to 200%.
 - **A balanced seed takes the lower of the notches on its two sides.**
 - **"Go to seed"** takes a whole number from 0 to the packet's count, and pauses just after that seed, before any pebble that followed it. Anything else changes nothing, and shows the range. "One seed back" goes to one seed fewer.
@@ -95,6 +95,7 @@ These are **only tested**:
 - "Discard" is the only yes. The head is held for just as long as a question is up, no key works meanwhile, and keeping it changes nothing. A head that goes unasked is the one that its packet grows again.
 - When "Back to the rim" shows, what it does, and that the legend is clear of the picture on six sizes of phone. The hint is clear of the zoom buttons on six small screens, and the list fits on three. The view buttons fit on five phones held sideways, and the tally is in sight at 1280 by 760, both with and without a touch screen.
 - A double click or tap changes no head by way of the picture or the slider, if it begins on a question, the help, the notice or one of the picture's buttons.
+- Nothing that lies over the picture passes on a click or a tap.
 - A swipe changes nothing, from any row of a phone's panel, and a tap or a drag on the slider sets the size. The touches are Chromium's emulated ones.
 - Each ending has only forty pebbles, and seeds and pebbles go where their dashed circles were shown.
 - What's drawn and what the page says. The tests look in the picture for seeds, paint, contacts, pale lines, rings, pebbles and petals, and read the figures back. They use a software GPU, and the page hasn't been tried on a real one.

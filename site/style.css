@@ -35,7 +35,7 @@ main { display: grid; height: 100dvh; grid-template: "stage panel" minmax(0, 1fr
 .back { position: absolute; z-index: 1; top: 56px; left: 12px; background: var(--glass); }
 
 .legend { grid-area: stage; place-self: start end; position: relative; margin: 12px; list-style: none; }
-.legend { padding: 6px 12px; border-radius: 8px; background: var(--glass); pointer-events: none; }
+.legend { padding: 6px 12px; border-radius: 8px; background: var(--glass); }
 .legend li { display: flex; align-items: center; gap: 0.45em; margin: 0; }
 .legend li::before { content: ""; width: 0.8em; height: 0.8em; border-radius: 50%; }
 .splits::before { background: var(--split); }
@@ -44,7 +44,7 @@ main { display: grid; height: 100dvh; grid-template: "stage panel" minmax(0, 1fr
 .legend .grazes::before { height: 1px; border-radius: 0; background: var(--graze); }
 
 .hint { position: absolute; inset: auto 120px 12px; width: fit-content; margin: 0 auto; padding: 6px 16px; }
-.hint { border-radius: 16px; background: var(--glass); text-align: center; pointer-events: none; }
+.hint { border-radius: 16px; background: var(--glass); text-align: center; }
 
 .help { width: min(34rem, 92vw); }
 .help p { color: inherit; }

@@ -203,3 +203,17 @@ test "the keys keep their ring when the button appears under a resting mouse" {
   tab.click(back)
   expect tab.is_visible("At the rim")
 }
+
+test "the keys keep their ring when the hint widens under a resting mouse" {
+  set_time_limit(4m)
+  tab = open_at(20)
+  tab.press("shift+right")
+  wide = tab.bounding_box(css(".hint"))
+  tab.press("p")
+  tab.press("escape")
+  tab.point_at(css("canvas"), wide.x + 20.0, wide.y + wide.height / 2.0)
+  for key in ["escape", "shift+right"] { tab.press(key) }
+  wait(1s)
+  tab.hover(css(".hint"))
+  expect tab.is_visible("On your ring") and tab.is_visible(back)
+}

@@ -79,9 +79,9 @@ pub fn zoom_by(scale: F64) {
 
 pub fn show_all() { @zoom = Placement {} }
 
-// A finger can't hover, so what it tapped stays in focus after it's lifted.
+// Only a mouse's own pointer goes with it. It may not even have moved, if the hint grew under it.
 pub fn leave(event: PointerEvent) {
-  if not event.touch { @pointer = none }
+  if not event.touch and @pointer?.source == :mouse { @pointer = none }
 }
 
 pub fn lift(event: PointerEvent) {
