@@ -54,3 +54,43 @@ test "a ring that was tapped in a close view is still there after \"Show all\"" 
   tab.tap("Show all")
   expect left_ring(tab) == "21 and 13"
 }
+
+// The fingers land and lift one at a time, and each slips a little while it's alone.
+fn pinch(tab: BrowserTab) {
+  picture = css("canvas")
+  tab.finger_down(picture, 120.0, 200.0)
+  tab.finger_move(picture, 122.0, 200.0)
+  tab.finger_down(picture, 160.0, 200.0, finger: 2)
+  tab.finger_move(picture, 260.0, 220.0, finger: 2)
+  tab.finger_up(finger: 2)
+  tab.finger_move(picture, 100.0, 200.0)
+  tab.finger_up()
+}
+
+test "however the picture is zoomed or the head grows, a ring stays as it was left" {
+  set_time_limit(8m)
+  (is_tapped, steps) = each((true, 8), (true, 19), (false, 5), (false, 18))
+  tab = phone_at(230)
+  if is_tapped {
+    tap_right_of_middle(tab, F64(steps) * 6.0)
+  } else {
+    for _ in 0..steps { tab.press("shift+right") }
+  }
+
+  as_left = left_ring(tab) else panic("that's among the seeds")
+  for seeds in [231, 260, 400, 0, 12, 230] {
+    go_to(tab, seeds)
+    expected = if seeds >= 230 { as_left } else { listed(tab)[0].replace("A left alone ", "") }
+    expect left_ring(tab) == expected
+    for change in ["Zoom in", "pinch", "turn", "Zoom out", "turn back", "Show all"] {
+      match change {
+        "pinch" => pinch(tab)
+        "turn" => tab.resize(800, 390)
+        "turn back" => tab.resize(390, 800)
+        else => tab.tap(change)
+      }
+
+      expect left_ring(tab) == expected
+    }
+  }
+}
