@@ -33,7 +33,7 @@ The owner has settled these:
 - **A double click or tap that begins on a button, or beside the help, never reaches the picture or the slider.** A press is part of one if it comes within three quarters of a second of the last and in nearly the same place, or if the browser counts it so.
 - **A swipe up or down the panel only scrolls it,** even one that begins on the slider. Tapping the slider, or dragging along it, sets the size.
 - **Reloading loses every ending,** even an experiment. That's a limit of the page, which saves nothing.
-- **A ring that a finger or the keys put there stays.** While it shows, the picture has a button, "Back to the rim", which removes the ring and its traced spirals, and changes neither the head nor the zoom. A drag, Escape and a fresh start remove it too, and so does a tap that wedges in a pebble. A ring under a mouse has no button.
+- **A ring that a finger or the keys put there stays,** among the same seeds and at its distance from the head's center, however the picture zooms or the head grows. While the head is too small for it, it stops at the rim. Shift with the arrows moves it. While it shows, the picture has a button, "Back to the rim", which removes the ring and its traced spirals, and changes neither the head nor the zoom. A drag, Escape and a fresh start remove it too, and so does a tap that wedges in a pebble. A ring under a mouse has no button.
 
 ## What's proved, and what's only tested
 
@@ -57,6 +57,7 @@ Contacts, counts and paint:
 - The counts on any ring are the numbers of the spirals' contacts that cross it each way. The counts that are kept for the graph are those at the rim as it was after each seed.
 - From one ring to another, a count changes only at the splits and merges, and by just the rows that each adds or takes away.
 - Inside the rim, a seed is chosen for green just when more contacts leave it than arrive, in a direction that the view shows. It's chosen for pink just when fewer do. None beyond the rim is chosen.
+- Whatever head it's asked about, a ring that was left is still a ring, at its own distance or at the rim if that's nearer. That the page holds on to it through zooming and growing is only tested.
 - When a seed is sown with the slider lower than it was for an earlier one, the rim is left no more than two seed's widths behind it.
 
 Endings:
@@ -108,6 +109,7 @@ These are **only tested**:
 - **Ties are settled one way.** A contact between level seeds runs from the older, and one that points straight outward is counterclockwise.
 - **The rim's count is taken about a seed's width in,** where the contacts are complete: even the smallest seed that's still to come couldn't touch one that's inside the rim. That goes by where the slider stands. Moving it down can send seeds into holes all through the head. The rim doesn't wait for those, but follows the growing edge, and the counts and the paint inside it then change with the contacts. The graph and the list keep what was counted at the time.
 - **Beginning an ending stops a rewind.** Otherwise moves would lie ahead again at once, and one drag of the slider would use every letter. Any other pace goes on.
+- **A pinch is a zoom and not a drag,** so it keeps a ring that was left. A ring that's left on a seed beyond the rim keeps the distance that the rim had then. The keys move a ring that has stopped at the rim from there. If they point beside the seeds and the head grows to meet them, that leaves a ring too.
 - **What does nothing begins no ending,** such as S with the slider at 40%, or a forty-first pebble. Choosing the ending that's already shown only pauses it.
 - **"New ending" and a lift show another ending,** so they too set the slider to the newest seed's setting.
 - **The seeds that came after a lifted pebble settle again,** in the same order and at the same sizes, so they may move. The new ending is the head that would have grown without that pebble. If they stayed put around its hole, they wouldn't be in the innermost notches, and an ending that's "left alone" would be discarded unasked though it couldn't be grown again.

@@ -44,11 +44,18 @@ pub fn Framing.on_stage(self, x: F64, y: F64) -> (F64, F64) {
   (center.0 + x * scale, center.1 + y * scale)
 }
 
-pub fn Framing.point_under(self, x: F64, y: F64) -> Point {
+// Takes a place on the stage to the plot.
+pub fn Framing.in_plot(self, x: F64, y: F64) -> (F64, F64) {
   (center, scale) = (@center_on_stage(), @span / @pixels_per_unit())
+  ((x - center.0) * scale, (y - center.1) * scale)
+}
+
+pub fn Framing.point_under(self, x: F64, y: F64) -> Point { rounded(@in_plot(x, y)) }
+
+pub fn rounded(place: (F64, F64)) -> Point {
   Point {
-    x: ((x - center.0) * scale).round().to_int_clamped(-plot_edge, plot_edge),
-    y: ((y - center.1) * scale).round().to_int_clamped(-plot_edge, plot_edge),
+    x: place.0.round().to_int_clamped(-plot_edge, plot_edge),
+    y: place.1.round().to_int_clamped(-plot_edge, plot_edge),
   }
 }
 

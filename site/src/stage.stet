@@ -43,8 +43,8 @@ pub view Stage() {
   <div class="stage">
     <Picture/>
     if state.chosen_lens.hand is some(hand) { <Numbers hand={hand}/> }
-    if viewpoint.pointer is some(at) and at.source == :keys {
-      <div class="pointer" style.left="{at.x}px" style.top="{at.y}px"></div>
+    if viewpoint.keys_mark is some((x, y)) {
+      <div class="pointer" style.left="{x}px" style.top="{y}px"></div>
     }
     <LensPicker/>
     <p class="hint">{hint(state.world, viewpoint.focus)}</p>

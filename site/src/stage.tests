@@ -140,7 +140,7 @@ test "a tapped ring stays as the head grows, until its button is tapped" {
 
   sow_until(tab, 521)
   wait(3s)
-  expect tab.is_visible("On your ring") and counts(tab) == ["21", "34"]
+  expect tab.is_visible("On your ring") and counts(tab) == ["8", "13"]
   tab.tap(back)
   expect tab.is_visible("At the rim") and counts(tab) == ["55", "34"]
   expect not tab.is_visible(back) and tab.is_visible("521 placed + 1,079 left = 1,600")

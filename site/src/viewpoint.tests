@@ -94,3 +94,41 @@ test "however the picture is zoomed or the head grows, a ring stays as it was le
     }
   }
 }
+
+test "a ring stays even if it was the head that grew out to the keys' mark" {
+  set_time_limit(4m)
+  tab = open_at(300)
+  for _ in 0..37 { tab.press("shift+right") }
+  expect left_ring(tab) is none
+  tab.press("p")
+  while left_ring(tab) is none {}
+  for _ in 0..50 { expect left_ring(tab) is not none }
+}
+
+test "the keys move a ring from where it shows, and a drag or a pebble still removes it" {
+  set_time_limit(4m)
+  tab = phone_at(300)
+  tap_right_of_middle(tab, 55.0)
+  tab.scroll_by(css("canvas"), 0.0, -200.0)
+  expect left_ring(tab) == "21 and 13" and tab.is_enabled("Show all")
+  tab.tap("Show all")
+  for _ in 0..6 { tab.press("shift+left") }
+  expect left_ring(tab) == "8 and 13"
+
+  // This head is too small for the ring, which has stopped at its rim.
+  for _ in 0..12 { tab.press("shift+right") }
+  go_to(tab, 50)
+  expect left_ring(tab) == "8 and 13"
+  for _ in 0..5 { tab.press("shift+left") }
+  expect left_ring(tab) == "8 and 5"
+
+  pinch(tab)
+  tab.finger_down(css("canvas"), 120.0, 200.0)
+  tab.finger_move(css("canvas"), 160.0, 200.0)
+  tab.finger_up()
+  expect tab.is_visible("At the rim") and not tab.is_visible(back)
+
+  tab.tap("Show all")
+  for pixels in [30.0, 180.0] { tap_right_of_middle(tab, pixels) }
+  expect tab.is_visible("At the rim") and listed(tab)[1] == "B pebble after 50 8 and 13"
+}

@@ -14,7 +14,7 @@ pub data Stroke { from: Vec2, to: Vec2, radius: F32, color: Rgb }
 pub fn strokes(world: World, lens: Lens, focus: Focus, framing: Framing) -> List<Stroke> {
   boldness: F32 = if focus is :probe(_, _) { 0.4 } else { 1 }
   lines = net(world, lens, boldness) + match focus {
-    :probe(seed, _) => spotlight(world, lens, seed)
+    :probe(some(seed), _) => spotlight(world, lens, seed)
     else => if lens == :flower { tour(world) } else { [] }
   }
 
