@@ -24,7 +24,12 @@ pub fn open_slowly() -> BrowserTab {
 }
 
 // A page with a GPU, in a window of this size, which is paused at this seed.
-pub fn open_at(seeds: Int, width: Int = 1280, height: Int = 760, has_touch: Bool = false) -> BrowserTab {
+pub fn open_at(
+  seeds: Int,
+  width: Int = 1280,
+  height: Int = 760,
+  has_touch: Bool = false,
+) -> BrowserTab {
   tab = open_with_gpu(has_touch: has_touch)
   tab.resize(width, height)
   go_to(tab, seeds)
@@ -32,7 +37,9 @@ pub fn open_at(seeds: Int, width: Int = 1280, height: Int = 760, has_touch: Bool
   tab
 }
 
-pub fn phone_at(seeds: Int) -> BrowserTab { open_at(seeds, width: 390, height: 800, has_touch: true) }
+pub fn phone_at(seeds: Int) -> BrowserTab {
+  open_at(seeds, width: 390, height: 800, has_touch: true)
+}
 
 // Taps the picture this far to the right of its middle.
 pub fn tap_right_of_middle(tab: BrowserTab, pixels: F64) {

@@ -9,8 +9,31 @@ pub data Label { key number: Int, x: F64, y: F64 }
 
 const label_width = 15.0
 
+// A number takes up this many pixels, with its dark outline.
+const digit_width = 6.2
+const outline = 2.0
+const label_height = 12.2
+
+fn Label.digits_width(self) -> F64 { F64("{@number}".size) * digit_width }
+
+// How far apart their middles have to be, if they're side by side.
+fn Label.width_with(self, other: Label) -> F64 {
+  (@digits_width() + other.digits_width()) / 2.0 + 2.0 * outline
+}
+
+fn Label.is_clear_of(self, other: Label) -> Bool {
+  (@x - other.x).abs() >= @width_with(other) or (@y - other.y).abs() >= label_height
+}
+
 // The numbers run clockwise from the top. Where they'd crowd, some are skipped, but never the last.
 pub fn labels(garden: Garden, ring: F64, hand: Hand, framing: Framing) -> List<Label> {
+  spec count = garden.spirals.crossing(ring, hand).size
+  claim every later in 0..result.size {
+    every earlier in 0..later { result[earlier].is_clear_of(result[later]) }
+  }
+
+  claim if count == 0 { result.is_empty() } else { result.last()?.number == count }
+
   var places =
     garden.spirals.crossing(ring, hand).map(contact => crossing_point(garden, contact, ring))
   places.sort_with((a, b) => clock_angle(a) < clock_angle(b))
