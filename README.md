@@ -30,6 +30,7 @@ The owner has settled these:
 - **The graph** has a scale of seeds, in which pebbles take no room. It draws the whole of the shown ending, marks its changes, and has a line at the seed now reached. The ending that was shown just before, unless it's been removed, is dashed and named. No label touches a solid line. The big figures, paint and tally describe only the pictured head.
 - **An experiment isn't discarded unasked.** An ending is one if it has a change, even one that lies ahead. Any ending but the shown one can be removed, and removing an experiment asks, as in "Discard ending B?". "Start over" and choosing a packet clear all the endings, and ask "Discard this head?" if any is an experiment. "Keep it" has the focus, and Escape does the same. While a question is up, nothing is sown, wedged, lifted out or taken back. Keeping leaves the endings, slider, pace and zoom as they were, and the menu names the head's own packet. Any other ending can be grown again exactly, so it goes unasked.
 - **At 1280 by 760, the tally is in sight** without scrolling, however many endings there are. At 667 by 375, all four view buttons can be read whole and pressed.
+- **No number on a ring covers another.** One may move along the ring to make room, by at most 16 pixels and three quarters of the mean gap between rows. If that isn't enough, only every second, fifth or tenth shows, or else none but the last. The last always shows.
 - **A double click or tap that begins on a button, or beside the help, never reaches the picture or the slider.** A press is part of one if it comes within three quarters of a second of the last and in nearly the same place, or if the browser counts it so.
 - **A swipe up or down the panel only scrolls it,** even one that begins on the slider. Tapping the slider, or dragging along it, sets the size.
 - **Reloading loses every ending,** even an experiment. That's a limit of the page, which saves nothing.
@@ -57,6 +58,7 @@ Contacts, counts and paint:
 - The counts on any ring are the numbers of the spirals' contacts that cross it each way. The counts that are kept for the graph are those at the rim as it was after each seed.
 - From one ring to another, a count changes only at the splits and merges, and by just the rows that each adds or takes away.
 - Inside the rim, a seed is chosen for green just when more contacts leave it than arrive, in a direction that the view shows. It's chosen for pink just when fewer do. None beyond the rim is chosen.
+- No two numbers on a ring overlap, at any size or zoom, and the last is the ring's count. That's because each layout is checked, and passed over for one with fewer numbers if it fails. That numbers aren't skipped needlessly, and fit the room that's allowed for them, is only tested.
 - Whatever head it's asked about, a ring that was left is still a ring, at its own distance or at the rim if that's nearer. That the page holds on to it through zooming and growing is only tested.
 - When a seed is sown with the slider lower than it was for an earlier one, the rim is left no more than two seed's widths behind it.
 
@@ -96,6 +98,7 @@ These are **only tested**:
 - "Discard" is the only yes. The head is held for just as long as a question is up, no key works meanwhile, and keeping it changes nothing. A head that goes unasked is the one that its packet grows again.
 - When "Back to the rim" shows, what it does, and that the legend is clear of the picture on six sizes of phone. The hint is clear of the zoom buttons on six small screens, and the list fits on three. The view buttons fit on five phones held sideways, and the tally is in sight at 1280 by 760, both with and without a touch screen.
 - A double click or tap changes no head by way of the picture or the slider, if it begins on a question, the help, the notice or one of the picture's buttons.
+- The numbers on a ring go around in order and in steady steps, each within 16 pixels of its row. All of them show where rows have room.
 - Nothing that lies over the picture passes on a click or a tap.
 - A swipe changes nothing, from any row of a phone's panel, and a tap or a drag on the slider sets the size. The touches are Chromium's emulated ones.
 - Each ending has only forty pebbles, and seeds and pebbles go where their dashed circles were shown.

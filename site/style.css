@@ -25,7 +25,7 @@ main { display: grid; height: 100dvh; grid-template: "stage panel" minmax(0, 1fr
 
 .numbers { position: absolute; inset: 0; width: 100%; height: 100%; pointer-events: none; }
 .numbers text { font-size: 11px; font-weight: 700; text-anchor: middle; dominant-baseline: central; }
-.numbers text { fill: white; stroke: #160c06; stroke-width: 6px; stroke-linejoin: round; paint-order: stroke; }
+.numbers text { fill: white; stroke: #160c06; stroke-width: 4px; stroke-linejoin: round; paint-order: stroke; }
 
 .pointer { position: absolute; width: 10px; height: 10px; translate: -50% -50%; pointer-events: none; }
 .pointer { border-radius: 50%; background: white; box-shadow: 0 0 0 3px #160c06; }

@@ -1,5 +1,7 @@
 import test_tabs { BrowserTab, css, wait }
-import ./looking { go_to, open_at, sunflower }
+import ./disc { center }
+import ./looking { go_to, grown, open_at, sunflower }
+import ./packets { Packet, Percent }
 
 test "the spirals are numbered clockwise around the ring, from the top" {
   garden = sunflower(300)
@@ -56,4 +58,81 @@ test "where shrinking has just split the rows, every number can be read" with te
   go_to(tab, 450)
   tab.click("Other way")
   expect read_ring(tab) == one_to(40)
+}
+
+// Where the rows meet the ring, on the stage and clockwise from the top. It halves each contact
+// until it's there.
+fn meetings(garden: Garden, ring: F64, hand: Hand, framing: Framing) -> List<(F64, F64)> {
+  var places = garden.spirals.crossing(ring, hand).map(contact => {
+    (inner, outer) = (garden.head.discs[contact.inner].at, garden.head.discs[contact.outer].at)
+    var inside = (F64(inner.x), F64(inner.y)), outside = (F64(outer.x), F64(outer.y))
+    for _ in 0..40 {
+      middle = ((inside.0 + outside.0) / 2.0, (inside.1 + outside.1) / 2.0)
+      if middle.0.hypot(middle.1) <= ring { inside = middle } else { outside = middle }
+    }
+
+    inside
+  })
+
+  places.sort_with((a, b) => a.0.atan2(-a.1).floor_mod(tau) < b.0.atan2(-b.1).floor_mod(tau))
+  places.map(place => framing.on_stage(place.0, place.1))
+}
+
+fn shift_of(label: Label, rows: [(F64, F64)]) -> F64 {
+  (x, y) = rows[label.number - 1]
+  (label.x - x).hypot(label.y - y)
+}
+
+test "all 89 of a whole sunflower's rows are numbered at 1280 by 760, each on its own row" {
+  set_time_limit(2m)
+  garden = sunflower(1600)
+  (ring, span) = (garden.latest().rim, garden.latest().edge + 0.6 * F64(garden.seed_radius()))
+  framing = Framing { width: 900.0, height: 760.0, span }
+  found = labels(garden, ring, :counterclockwise, framing)
+  rows = meetings(garden, ring, :counterclockwise, framing)
+
+  // The rows are 17 pixels apart.
+  expect found.size == 89 and found.all(label => shift_of(label, rows) < 8.0)
+}
+
+type Handful = Int where 0 <= it <= 60
+type Few = Int where 0 <= it <= 6
+
+test "on any ring, the numbers go around in steady steps, each by its own row" (
+  packet: Packet,
+  before: Handful,
+  pebbles: Few,
+  size: Percent,
+  after: Handful,
+) {
+  set_time_limit(4m)
+  var garden = grown(packet, before)
+  for _ in 0..pebbles { garden.wedge(center) }
+  for _ in 0..after { garden.sow(size) }
+  rim = garden.latest().rim
+  for pixels in [1.0, 40.0, 120.0, 390.0, 1080.0, 500_000.0] {
+    framing = Framing { width: pixels, height: pixels, span: max(rim, 1.0) }
+    for (ring, hand) in [rim, rim * 0.7, rim * 0.2].flat_map(
+      ring => Hand.all.map(hand => (ring, hand))
+    ) {
+      (found, rows) = (labels(garden, ring, hand, framing), meetings(garden, ring, hand, framing))
+      expect found.all(label => shift_of(label, rows) <= 16.001)
+      expect goes_once_around(
+        found.map(label => (label.x - pixels / 2.0).atan2(pixels / 2.0 - label.y))
+      )
+
+      for index, label in found {
+        expect label.number
+          == if index == found.size - 1 { rows.size } else { (index + 1) * found[0].number }
+      }
+
+      // There's room for every row, if a 45-pixel stretch of the ring never has more than two.
+      is_roomy = rows.size > 2 and every k in 0..rows.size {
+        (a, b) = (rows[k], rows[(k + 2) % rows.size])
+        (a.0 - b.0).hypot(a.1 - b.1) > 45.0
+      }
+
+      if is_roomy { expect found.size == rows.size }
+    }
+  }
 }

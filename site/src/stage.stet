@@ -8,7 +8,7 @@ import ./contacts { Hand }
 import ./controls { LensPicker }
 import ./framing { most_zoom }
 import ./hints { hint }
-import ./numbering { labels }
+import ./numbering { digits_width, labels }
 import ./state
 import ./viewpoint
 
@@ -95,7 +95,15 @@ view Numbers(hand: Hand) {
 
   <svg class="numbers">
     for label in labels(state.world.garden, @ring, hand, viewpoint.framing) {
-      <text x={label.x} y={label.y}>{label.number}</text>
+      // Its width is set, so that it fits its room whatever the device's font.
+      <text
+        x={label.x}
+        y={label.y}
+        textLength={digits_width(label.number)}
+        lengthAdjust="spacingAndGlyphs"
+      >
+        {label.number}
+      </text>
     }
   </svg>
 }
