@@ -36,6 +36,18 @@ The owner has settled these:
 - **Reloading loses every ending,** even an experiment. That's a limit of the page, which saves nothing.
 - **A ring that a finger or the keys put there stays,** among the same seeds and at its distance from the head's center, however the picture zooms or the head grows. While the head is too small for it, it stops at the rim. Shift with the arrows moves it. While it shows, the picture has a button, "Back to the rim", which removes the ring and its traced spirals, and changes neither the head nor the zoom. A drag, Escape and a fresh start remove it too, and so does a tap that wedges in a pebble. A ring under a mouse has no button.
 
+## Limits
+
+The owner has left these as they are:
+
+- Many pebbles can push the next seed's dashed circle out of sight, until that seed is sown.
+- Letters are keys in the "Go to seed" box, so typing a word there can change the head.
+- A held key repeats, so holding U or E can use up all five letters.
+- A lift sets the slider back to the newest seed's setting. A long lift gives no sign that it's working.
+- A mouse that passes over the picture removes the keys' ring.
+- On a very small screen, "Discard" can come up under "Start over", where a second tap presses it.
+- A click wedges a pebble even with no WebGPU, when it can't be seen. One beyond the plot's edge wedges it at the nearest place inside.
+
 ## What's proved, and what's only tested
 
 These are **proved**, for any sizes and any order of sowing, wedging, lifting out and taking back.
@@ -123,6 +135,6 @@ These are **only tested**:
 
 ## The code
 
-It's all in site/src. room.stet, notch.stet and head.stet have the rule, contacts.stet, spirals.stet and rim.stet do the counting, grazes.stet finds the contacts that aren't counted, and garden.stet and world.stet grow a head over time. endings.stet keeps each ending whole, changes.stet finds its changes, and comparing.stet lists them. art/ draws it, and app.stet is the page. actual.stet and gains.stet say what the claims mean by a contact, a split and a merge. They repeat some of the code on purpose, so that one slip can't change both.
+It's all in site/src. room.stet, notch.stet and head.stet have the rule, contacts.stet, spirals.stet and rim.stet do the counting, grazes.stet finds the contacts that aren't counted, and garden.stet and world.stet grow a head over time. endings.stet keeps each ending whole, changes.stet finds its changes, and comparing.stet lists them. art/ draws it, numbering.stet numbers its rows, and app.stet is the page. viewpoint.stet follows the pointer, and doubles.stet and slider.stet tell a press that was meant from one that wasn't. actual.stet and gains.stet say what the claims mean by a contact, a split and a merge. They repeat some of the code on purpose, so that one slip can't change both.
 
-The page uses Stet's look, icons, dialog, toasts, data table, shortcuts, gestures and zoom buttons. It leaves out extra/zoomable's frame, which would stretch the canvas where this has to draw it afresh at up to a thousand times the size. It leaves out tabs, since the four views share one canvas, and tooltips, since a hint should stay up while a class reads it. It leaves out extra/undo, which keeps one line of versions, where the endings branch.
+The page uses Stet's look, icons, dialog, toasts, data table, shortcuts, gestures and zoom buttons. It leaves out extra/zoomable's frame, which would stretch the canvas where this has to draw it afresh at up to a thousand times the size. It leaves out tabs, since the four views share one canvas, and tooltips, since a hint should stay up while a class reads it. It leaves out gestures' Taps, which allows a double click less than the usual half second. It leaves out extra/undo, which keeps one line of versions, where the endings branch.

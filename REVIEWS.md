@@ -1,5 +1,7 @@
 # Reviews
 
+The bugs below have since been fixed, except for the dashed circle that pebbles push out of sight. README.md gives that, and the questions for the owner, as limits.
+
 ## 2027-01-08, after "Lift out a pebble"
 
 Three bugs, all in what the picture does with a pointer. None was found in placing seeds, counting, or keeping endings.
