@@ -91,3 +91,13 @@ test "a tap or a drag sets the size, and the keys and a mouse still do after a s
   tab.point_at(slider, end, middle)
   expect tab.is_visible("100% → 200%")
 }
+
+// A test's panel doesn't coast, so this sends what Chromium does when a finger stops one.
+test "a finger that stops the coasting panel sets no size, though it lands on the slider" {
+  set_time_limit(4m)
+  tab = phone_gone_back(40, 20)
+  tab.finger_down(slider, 200.0, 12.0)
+  tab.fire_event(css("aside"), "scrollend")
+  tab.finger_up()
+  expect tab.value(slider) == "100" and listed(tab).size == 1
+}
