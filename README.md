@@ -32,7 +32,7 @@ The owner has settled these:
 - **At 1280 by 760, the tally is in sight** without scrolling, however many endings there are. At 667 by 375, all four view buttons can be read whole and pressed.
 - **No number on a ring covers another.** One may move along the ring to make room, by at most 16 pixels and three quarters of the mean gap between rows. If that isn't enough, only every second, fifth or tenth shows, or else none but the last. The last always shows.
 - **A double click or tap that begins on a button, or beside the help, never reaches the picture or the slider.** A press is part of one if it comes within three quarters of a second of the last and in nearly the same place, or if the browser counts it so.
-- **A swipe up or down the panel only scrolls it,** even one that begins on the slider. Tapping the slider, or dragging along it, sets the size.
+- **A swipe up or down the panel only scrolls it,** even one that begins on the slider, and a touch that stops it coasting only stops it. Tapping the slider, or dragging along it, sets the size.
 - **Reloading loses every ending,** even an experiment. That's a limit of the page, which saves nothing.
 - **A ring that a finger or the keys put there stays,** among the same seeds and at its distance from the head's center, however the picture zooms or the head grows. While the head is too small for it, it stops at the rim. Shift with the arrows moves it. While it shows, the picture has a button, "Back to the rim", which removes the ring and its traced spirals, and changes neither the head nor the zoom. A drag, Escape and a fresh start remove it too, and so does a tap that wedges in a pebble. A ring under a mouse has no button.
 
@@ -110,7 +110,7 @@ These are **only tested**:
 - "Discard" is the only yes. The head is held for just as long as a question is up, no key works meanwhile, and keeping it changes nothing. A head that goes unasked is the one that its packet grows again.
 - When "Back to the rim" shows, what it does, and that the legend is clear of the picture on six sizes of phone. The hint is clear of the zoom buttons on six small screens, and the list fits on three. The view buttons fit on five phones held sideways, and the tally is in sight at 1280 by 760, both with and without a touch screen.
 - A double click or tap changes no head by way of the picture or the slider, if it begins on a question, the help, the notice or one of the picture's buttons.
-- The numbers on a ring go around in order and in steady steps, each within 16 pixels of its row. All of them show where rows have room.
+- The numbers on a ring go around in order and in steady steps, each within 16 pixels of its row. None is skipped unless three rows cross within 45 pixels, and a whole sunflower shows all 89 at 1280 by 760.
 - Nothing that lies over the picture passes on a click or a tap.
 - A swipe changes nothing, from any row of a phone's panel, and a tap or a drag on the slider sets the size. The touches are Chromium's emulated ones.
 - Each ending has only forty pebbles, and seeds and pebbles go where their dashed circles were shown.

@@ -6,6 +6,7 @@ import ./doubles
 import ./endings { Endings }
 import ./keys { Help }
 import ./readout { Readout }
+import ./slider
 import ./stage { Legend, Stage }
 import ./state
 
@@ -27,7 +28,7 @@ view Page() {
   >
     <Stage/>
     <Legend/>
-    <aside>
+    <aside on.scrollend={slider.note_scroll_end()}>
       <hgroup>
         <h1>"Room for One More Seed"</h1>
         <p>"Each seed settles in the innermost notch where it fits. Nobody supplies an angle."</p>

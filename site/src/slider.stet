@@ -10,9 +10,14 @@ type Grip = free | unsure(x: F64, y: F64, size: Percent?) | ignored
 // A browser has made up its mind whether to scroll by the time that a finger has gone this far.
 const slack = 16.0
 
-pub view SizeSlider() {
-  var grip = Grip.free
+var grip = Grip.free
 
+// A finger that has stopped the coasting panel isn't a tap, though it may go on to drag.
+pub fn note_scroll_end() {
+  if @grip is :unsure(x, y, _) { @grip = :unsure(x, y, none) }
+}
+
+pub view SizeSlider() {
   fn press(event: PointerEvent) {
     doubles.note_press(event, :slider)
     @grip = if event.touch or event.pen {
