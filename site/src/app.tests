@@ -1,9 +1,10 @@
 import test_tabs { css, wait }
 import ./disc { Disc, Point, center, distance }
 import ./contacts { Hand }
+import ./helpers/heads { grow, grown, sunflower }
 import ./looking {
-  color_in_picture, color_in_plot, develop, go_to, grown, has_hoop, is_gray, point_in_plot, is_blue,
-  is_dark, is_mint, is_rose, is_warm, open_with_gpu, sow_until, sunflower,
+  color_in_picture, color_in_plot, develop, go_to, has_hoop, is_blue, is_dark, is_gray, is_mint,
+  is_rose, is_warm, open_with_gpu, point_in_plot, sow_until,
 }
 
 with test_tabs
@@ -39,7 +40,7 @@ test "each seed is drawn in its place, and painted only if a count changes there
   develop(tab)
 
   var garden = sunflower(240), splits = 0, merges = 0
-  for _ in 0..100 { garden.sow(200) }
+  grow(edit garden, 100, size: 200)
   for index in 130..=340 by 2 {
     junction = garden.spirals.junctions[index]
     color = color_in_plot(tab, garden, garden.head.discs[index].at)
@@ -158,7 +159,7 @@ test "a lift takes the newest pebble out of the picture, and leaves the other wh
   tab = open_with_gpu()
   var garden = sunflower(300)
   garden.wedge(center)
-  for _ in 0..120 { garden.sow(100) }
+  grow(edit garden, 120)
   first = garden.head.discs[301]
   second = garden.next_pebble(center) else panic("there's room")
 

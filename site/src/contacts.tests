@@ -1,8 +1,4 @@
-import ./disc { Kind, Point }
-
-fn disc_at(x: Int, y: Int, kind: Kind = :seed) -> Disc {
-  Disc { at: Point { x, y }, radius: 250, kind }
-}
+import ./helpers/heads { disc_at }
 
 // These seeds are above the center, where a clock's hand moves to the right.
 const left = disc_at(-300, -5000)

@@ -1,8 +1,7 @@
 import test_tabs { BrowserTab, css, open_tab, wait }
 import ./disc { center }
-import ./looking {
-  counts, go_to, is_within, open_slowly, open_with_gpu, placed, sow_until, sunflower,
-}
+import ./helpers/heads { grow, sunflower }
+import ./looking { counts, go_to, is_within, open_slowly, open_with_gpu, placed, sow_until }
 
 with test_tabs
 
@@ -72,7 +71,7 @@ test "the counts follow a pebble, and go back with the seeds" {
 
   var garden = sunflower(120)
   garden.wedge(center)
-  for _ in 0..80 { garden.sow(100) }
+  grow(edit garden, 80)
   counts = garden.latest().counts
   expect counts != sunflower(200).latest().counts
   expect tab.texts(css(".counts dd"))[..2] == ["{counts.clockwise}", "{counts.counterclockwise}"]

@@ -32,10 +32,6 @@ pub fn fits(discs: [Disc], at: Point, radius: Radius) -> Bool {
   discs.all(disc => not disc.blocks(at, radius))
 }
 
-pub fn Disc.gap_to(self, other: Disc) -> F64 {
-  distance(@at, other.at) - F64(@radius + other.radius)
-}
-
 // How far the disc's middle is from the center of the head.
 pub fn Disc.height(self) -> F64 {
   claim identical(result, F64(@at.x * @at.x + @at.y * @at.y).sqrt())

@@ -1,4 +1,4 @@
-import ./looking { grown, sunflower }
+import ./helpers/heads { grow, grown, sunflower }
 import ./packets { Packet }
 
 test "the page keeps up with a pointer that rests where it has just put a pebble" {
@@ -28,7 +28,7 @@ test "any seed can be traced, and the ground beside them takes a pebble" (
   set_time_limit(2m)
   var garden = grown(packet, before_pebble)
   garden.wedge(center)
-  for _ in 0..after_pebble { garden.sow(100) }
+  grow(edit garden, after_pebble)
   for index, disc in garden.head.discs {
     if disc.kind != :seed { continue }
     for point in [disc.at, Point { ..disc.at, x: disc.at.x + disc.radius - 1 }] {

@@ -1,12 +1,8 @@
 import ./contacts { Hand, touches }
 import ./disc { center }
 import ./findings { plateaus, steady_turn }
+import ./helpers/heads { gap_between, grow, grown, out_of_notches }
 import ./lens { Lens }
-import ./looking { grown, out_of_notches }
-
-fn grow(edit garden: Garden, seeds: Int, size: Percent = 100) {
-  for _ in 0..seeds { garden.sow(size) }
-}
 
 fn story(garden: Garden) -> Text {
   plateaus(garden.diary)
@@ -290,7 +286,7 @@ fn measured_links(discs: [Disc]) -> List<Link> {
   for index, seed in discs {
     if seed.kind != :seed { continue }
     hair = F64(seed.radius).sqrt() / 2.0 + 2.0
-    var sides = discs[1..index].filter(disc => disc.gap_to(seed) <= hair.floor())
+    var sides = discs[1..index].filter(disc => gap_between(disc, seed) <= hair.floor())
     sides.sort_with((a, b) => sine_from_outward(seed, a) < sine_from_outward(seed, b))
     while sides.size > 2 { _ = sides.remove(1) }
     for side in sides {

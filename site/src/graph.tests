@@ -1,5 +1,5 @@
 import ./disc { center }
-import ./looking { sunflower }
+import ./helpers/heads { sunflower }
 import ./spirals { Pair }
 
 test "a line has corners only where its count changes" {

@@ -1,10 +1,6 @@
 import ./disc { Kind, Point }
-import ./looking { grown, sunflower }
+import ./helpers/heads { disc_at, grown, sunflower }
 import ./spirals { Pair }
-
-fn disc_at(x: Int, y: Int, kind: Kind = :seed) -> Disc {
-  Disc { at: Point { x, y }, radius: 250, kind }
-}
 
 // The last of these touches the other three, and the first is the middle one.
 fn grazes_among(middle: Kind, side: Kind, last: Kind) -> List<Graze> {

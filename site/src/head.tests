@@ -1,4 +1,5 @@
 import vectors { Vec2, vec2 }
+import ./helpers/heads { gap_between }
 
 type SeedRadius = Int where 2000 <= it <= 9000
 type Nearby = Int where -40_000 <= it <= 40_000
@@ -40,7 +41,7 @@ test "each seed touches two earlier discs, in the lowest notch of all" (moves: L
         before = copy head.discs
         expect head.sow(radius)
         seed = head.discs[before.size]
-        expect before.count(disc => disc.gap_to(seed) < F64(radius) / 100.0) >= 2
+        expect before.count(disc => gap_between(disc, seed) < F64(radius) / 100.0) >= 2
 
         // Places are whole numbers, so a seed may need a unit to spare to get into a notch.
         expect seed.height() >= lowest_notch(before, F64(radius)) - 0.001
@@ -57,7 +58,7 @@ test "the first two seeds meet at the center" {
   expect head.sow(300) and head.sow(500)
   expect head.discs[1].height() == 300.0
   expect head.discs[2].height() < 501.0
-  expect head.discs[1].gap_to(head.discs[2]) < 1.0
+  expect gap_between(head.discs[1], head.discs[2]) < 1.0
 }
 
 test "an empty packet gives no seed until one is taken back" {

@@ -1,8 +1,7 @@
-import ./looking { grown }
+import ./helpers/heads { grown, sunflower }
 
 test "between two plateaus, a seed is painted for each spiral that's gained" {
-  var garden = Garden(:sunflower)
-  for _ in 0..300 { garden.sow(100) }
+  garden = sunflower(300)
 
   // The counts go from 21 and 13 to 21 and 34.
   outer = List

@@ -1,9 +1,7 @@
 // Helpers for the tests that play with the page and look at its picture.
 import test_tabs { BrowserTab, TestColor, css, open_blank_tab, open_tab, wait }
-import ./contacts { touches }
 import ./disc { Disc, Point }
 import ./garden { Garden }
-import ./packets { Packet }
 
 // Drawing in software is slow, so it's left off until there's something to look at.
 pub fn open_with_gpu(has_touch: Bool = false) -> BrowserTab {
@@ -111,27 +109,6 @@ fn on_canvas(tab: BrowserTab, x: F64, y: F64) -> (F64, F64) {
 pub fn color_in_picture(tab: BrowserTab, x: F64, y: F64) -> TestColor {
   (column, row) = on_canvas(tab, x, y)
   tab.color_at(css("canvas"), column, row)
-}
-
-// The garden that the page should be showing.
-pub fn grown(packet: Packet, seeds: Int) -> Garden {
-  var garden = Garden(packet)
-  for _ in 0..seeds { garden.sow(100) }
-  garden
-}
-
-pub fn sunflower(seeds: Int) -> Garden { grown(:sunflower, seeds) }
-
-// The seeds that are in no notch. One that reaches the very center needs nothing else to rest on.
-pub fn out_of_notches(garden: Garden) -> List<Int> {
-  discs = garden.head.discs
-  var found = List<Int>()
-  for index, seed in discs {
-    if seed.kind != :seed or touches(discs[0], seed) { continue }
-    if discs[..index].count(earlier => touches(earlier, seed)) < 2 { found.push(index) }
-  }
-
-  found
 }
 
 fn in_picture(garden: Garden, point: Point) -> (F64, F64) {

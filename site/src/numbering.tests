@@ -1,6 +1,7 @@
 import test_tabs { BrowserTab, css, wait }
 import ./disc { center }
-import ./looking { go_to, grown, open_at, sunflower }
+import ./helpers/heads { grow, grown, sunflower }
+import ./looking { go_to, open_at }
 import ./packets { Packet, Percent }
 
 test "the spirals are numbered clockwise around the ring, from the top" {
@@ -108,7 +109,7 @@ test "on any ring, the numbers go around in steady steps, each by its own row" (
   set_time_limit(4m)
   var garden = grown(packet, before)
   for _ in 0..pebbles { garden.wedge(center) }
-  for _ in 0..after { garden.sow(size) }
+  grow(edit garden, after, size: size)
   rim = garden.latest().rim
   for pixels in [1.0, 40.0, 120.0, 390.0, 1080.0, 500_000.0] {
     framing = Framing { width: pixels, height: pixels, span: max(rim, 1.0) }

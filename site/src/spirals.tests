@@ -1,9 +1,8 @@
 import ./disc { Point }
 import ./head { Head }
+import ./helpers/heads { disc_at }
 
 type SeedRadius = Int where 2000 <= it <= 4000
-
-fn seed_at(x: Int, y: Int) -> Disc { Disc { at: Point { x, y }, radius: 250 } }
 
 fn grown_from(radii: [SeedRadius]) -> List<Disc> {
   var head = Head(radii.size)
@@ -13,7 +12,7 @@ fn grown_from(radii: [SeedRadius]) -> List<Disc> {
 
 test "a row splits where two seeds rest on the same side of one" {
   discs = [
-    seed_at(-300, -49_600), seed_at(0, -50_000), seed_at(497, -50_055), seed_at(140, -50_480),
+    disc_at(-300, -49_600), disc_at(0, -50_000), disc_at(497, -50_055), disc_at(140, -50_480),
   ]
   spirals = Spirals(discs)
   expect spirals.counts_at(49_900.0) == Pair { clockwise: 1 }
@@ -85,7 +84,7 @@ test "a traced spiral runs in to its start, and out to the end of every branch" 
 }
 
 test "a spiral is traced through seeds that are level with each other" {
-  spirals = Spirals([seed_at(0, -62_069), seed_at(250, -62_502), seed_at(750, -62_498)])
+  spirals = Spirals([disc_at(0, -62_069), disc_at(250, -62_502), disc_at(750, -62_498)])
   expect spirals.junctions[1].height == spirals.junctions[2].height
   expect spirals.through(0, :clockwise).map(contact => contact.outer) == [1, 2]
   expect spirals.through(2, :clockwise).map(contact => contact.inner) == [1, 0]

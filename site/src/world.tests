@@ -3,8 +3,8 @@ import ./art/ink
 import ./contacts { Hand }
 import ./focus { focus_at }
 import ./framing { Framing }
+import ./helpers/heads { out_of_notches }
 import ./lens { Lens }
-import ./looking { out_of_notches }
 import ./numbering
 
 fn run_for(edit world: World, seconds: Int) {

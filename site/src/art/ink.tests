@@ -1,4 +1,5 @@
 import ../disc { center }
+import ../helpers/heads { gap_between }
 import ../packets { Packet }
 
 test "left alone, the page traces a spiral each way, until it's paused" {
@@ -39,7 +40,7 @@ fn measured_pairs(discs: [Disc]) -> List<(Vec2, Vec2)> {
   for index, seed in discs {
     hair = (F64(seed.radius).sqrt() / 2.0 + 2.0).floor()
     for other in discs[..index] {
-      if seed.kind == :seed and other.kind == :seed and other.gap_to(seed) <= hair {
+      if seed.kind == :seed and other.kind == :seed and gap_between(other, seed) <= hair {
         pairs.push((stage.place(other.at), stage.place(seed.at)))
       }
     }
