@@ -2,16 +2,17 @@ import test_tabs { css, wait }
 import ./disc { Disc, Point, center, distance }
 import ./contacts { Hand }
 import ./helpers/heads { grow, grown, sunflower }
-import ./looking {
-  color_in_picture, color_in_plot, develop, go_to, has_hoop, is_blue, is_dark, is_gray, is_mint,
-  is_rose, is_warm, open_with_gpu, point_in_plot, sow_until,
+import ./helpers/page { go_to, open_page, sow_until }
+import ./helpers/picture {
+  color_in_picture, color_in_plot, develop, has_hoop, is_blue, is_dark, is_gray, is_mint, is_rose,
+  is_warm, point_in_plot,
 }
 
 with test_tabs
 
 test "the first seeds lie on a dark face, among golden petals in a green field" {
   set_time_limit(8m)
-  tab = open_with_gpu()
+  tab = open_page(:small_window)
   develop(tab)
   expect [-0.15, 0.0, 0.15].any(x => is_warm(color_in_picture(tab, x, 0.15)))
   expect is_dark(color_in_picture(tab, 0.85, 0.0))
@@ -23,7 +24,7 @@ test "the first seeds lie on a dark face, among golden petals in a green field" 
 
 test "the flower is drawn again when a lost GPU comes back" {
   set_time_limit(8m)
-  tab = open_with_gpu()
+  tab = open_page(:small_window)
   wait(1s)
   tab.lose_gpu(missing_for: 1s)
   wait(3s)
@@ -33,7 +34,7 @@ test "the flower is drawn again when a lost GPU comes back" {
 
 test "each seed is drawn in its place, and painted only if a count changes there" {
   set_time_limit(8m)
-  tab = open_with_gpu()
+  tab = open_page(:small_window)
   sow_until(tab, 240)
   tab.type("Seed size", "200")
   sow_until(tab, 340)
@@ -61,7 +62,7 @@ test "each seed is drawn in its place, and painted only if a count changes there
 
 test "a seed that splits a row one way and merges rows the other is half green and half pink" {
   set_time_limit(8m)
-  tab = open_with_gpu()
+  tab = open_page(:small_window)
   tab.type("Kind of seed", "Wild mix")
   sow_until(tab, 70)
   develop(tab)
@@ -90,7 +91,7 @@ fn midway(a: Disc, b: Disc) -> Point {
 
 test "contacts and rows are gold if they run clockwise, and blue if they run the other way" {
   set_time_limit(8m)
-  (tab, garden) = (open_with_gpu(), sunflower(40))
+  (tab, garden) = (open_page(:small_window), sunflower(40))
   sow_until(tab, 40)
   tab.click("Contacts")
   develop(tab)
@@ -107,7 +108,7 @@ test "contacts and rows are gold if they run clockwise, and blue if they run the
 
 test "the Contacts view joins a third contact by a pale line" {
   set_time_limit(8m)
-  (tab, garden) = (open_with_gpu(), grown(:peas, 40))
+  (tab, garden) = (open_page(:small_window), grown(:peas, 40))
   tab.type("Kind of seed", "Peas")
   sow_until(tab, 40)
   tab.click("Contacts")
@@ -126,7 +127,7 @@ test "the Contacts view joins a third contact by a pale line" {
 
 test "a pause shows where the next seed will go" {
   set_time_limit(8m)
-  (tab, garden) = (open_with_gpu(), sunflower(30))
+  (tab, garden) = (open_page(:small_window), sunflower(30))
   sow_until(tab, 30)
   develop(tab)
   expect has_hoop(tab, garden, sunflower(31).head.discs[31])
@@ -134,7 +135,7 @@ test "a pause shows where the next seed will go" {
 
 test "going back lifts a pebble out of the picture, and one more seed puts it where it was" {
   set_time_limit(8m)
-  (tab, before) = (open_with_gpu(), sunflower(300))
+  (tab, before) = (open_page(:small_window), sunflower(300))
   var after = copy before
   after.wedge(center)
   pebble = copy after.head.discs[301]
@@ -156,7 +157,7 @@ test "going back lifts a pebble out of the picture, and one more seed puts it wh
 
 test "a lift takes the newest pebble out of the picture, and leaves the other where it was" {
   set_time_limit(8m)
-  tab = open_with_gpu()
+  tab = open_page(:small_window)
   var garden = sunflower(300)
   garden.wedge(center)
   grow(edit garden, 120)
@@ -195,7 +196,7 @@ test "a lift takes the newest pebble out of the picture, and leaves the other wh
 
 test "pointing beside the seeds offers a pebble, and a click wedges it in" {
   set_time_limit(8m)
-  (tab, garden) = (open_with_gpu(), sunflower(100))
+  (tab, garden) = (open_page(:small_window), sunflower(100))
   sow_until(tab, 100)
   goal = Point { x: -400_000, y: 330_000 }
   pebble = garden.next_pebble(goal) else panic("there's room")
@@ -213,7 +214,7 @@ test "pointing beside the seeds offers a pebble, and a click wedges it in" {
 
 test "pointing at a seed traces its spirals, and counts those that cross its ring" {
   set_time_limit(8m)
-  (tab, garden) = (open_with_gpu(), sunflower(260))
+  (tab, garden) = (open_page(:small_window), sunflower(260))
   sow_until(tab, 260)
   seed = garden.head.discs[150]
   point_in_plot(tab, garden, seed.at)
@@ -234,7 +235,7 @@ test "pointing at a seed traces its spirals, and counts those that cross its rin
 
 test "zooming in magnifies the picture, and dragging moves it" {
   set_time_limit(8m)
-  (tab, garden) = (open_with_gpu(), sunflower(30))
+  (tab, garden) = (open_page(:small_window), sunflower(30))
   sow_until(tab, 30)
   pebble = garden.next_pebble(center) else panic("there's room")
   tab.click("Wedge in a pebble")
@@ -253,8 +254,7 @@ test "zooming in magnifies the picture, and dragging moves it" {
 
 test "on a phone, a tap among the seeds counts there, and nothing spills off the screen" {
   set_time_limit(8m)
-  tab = open_with_gpu()
-  tab.resize(390, 800)
+  tab = open_page(:phone)
   sow_until(tab, 140)
   develop(tab)
   box = tab.bounding_box(css("canvas"))

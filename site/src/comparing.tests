@@ -1,5 +1,5 @@
 import test_tabs { BrowserTab, css, wait }
-import ./looking { counts, go_to, listed, open_slowly, placed }
+import ./helpers/page { counts, go_to, listed, open_experiment, open_page, placed }
 
 with test_tabs
 
@@ -15,17 +15,9 @@ fn dashed(tab: BrowserTab) -> Text {
   names.join(" ")
 }
 
-fn open_experiment() -> BrowserTab {
-  tab = open_slowly()
-  go_to(tab, 300)
-  tab.click(pebble)
-  go_to(tab, 420)
-  tab
-}
-
 test "a head that's only gone back and forth in is one ending, left alone" {
   set_time_limit(2m)
-  tab = open_slowly()
+  tab = open_page()
   go_to(tab, 200)
   go_to(tab, 140)
   tab.press("b")
@@ -34,7 +26,7 @@ test "a head that's only gone back and forth in is one ending, left alone" {
 
 test "a pebble that lies ahead is still asked about, and comes back when it's reached" {
   set_time_limit(4m)
-  tab = open_experiment()
+  tab = open_experiment(go_to)
   before = tab.screen()
   expect counts(tab) == ["20", "33"]
 
@@ -56,7 +48,7 @@ test "a pebble that lies ahead is still asked about, and comes back when it's re
 }
 
 fn open_two_endings() -> BrowserTab {
-  tab = open_experiment()
+  tab = open_experiment(go_to)
   go_to(tab, 300)
   tab.click("New ending")
   go_to(tab, 420)
@@ -84,7 +76,7 @@ test "a new ending is compared with the old one after the same number of seeds" 
 
 test "a pebble begins an ending by itself, if moves lie ahead" {
   set_time_limit(8m)
-  tab = open_slowly()
+  tab = open_page()
   go_to(tab, 1600)
   for seeds in [950, 500] {
     go_to(tab, seeds)
@@ -102,7 +94,7 @@ test "a pebble begins an ending by itself, if moves lie ahead" {
 
 test "the slider follows a replay, and begins an ending if it's moved" {
   set_time_limit(4m)
-  tab = open_slowly()
+  tab = open_page()
   go_to(tab, 300)
   tab.type("Seed size", "40")
   go_to(tab, 600)
@@ -124,7 +116,7 @@ test "the slider follows a replay, and begins an ending if it's moved" {
 
 test "with five endings, nothing begins another until one is removed" {
   set_time_limit(8m)
-  tab = open_experiment()
+  tab = open_experiment(go_to)
   go_to(tab, 200)
   for _ in 0..4 { tab.press("e") }
   expect listed(tab).size == 5 and shown(tab) == "E" and tab.count(css(".toast")) == 0
@@ -189,7 +181,7 @@ test "removing an experiment asks, and the head stands still meanwhile" {
 }
 
 test "the keys alone can choose and remove an ending, and still work once its row has gone" {
-  tab = open_slowly()
+  tab = open_page()
   go_to(tab, 12)
   tab.press_in("New ending", "enter")
   tab.press_in("Show ending A", "enter")
@@ -202,7 +194,7 @@ test "the keys alone can choose and remove an ending, and still work once its ro
 
 test "on a phone, a tap on a row shows its ending, and nothing spills out of the panel" {
   set_time_limit(8m)
-  tab = open_slowly()
+  tab = open_page()
   tab.type("Seed size", "40")
   go_to(tab, 1001)
   for key in ["w", "e", "n", "n"] { tab.press(key) }
@@ -221,7 +213,7 @@ test "on a phone, a tap on a row shows its ending, and nothing spills out of the
 
 test "lifting a pebble begins an ending without it, and the old ending keeps it" {
   set_time_limit(4m)
-  tab = open_slowly()
+  tab = open_page()
   go_to(tab, 300)
   tab.click(pebble)
   tab.click(lift)
@@ -235,7 +227,7 @@ test "lifting a pebble begins an ending without it, and the old ending keeps it"
 
 test "only the newest pebble is lifted, so the one before it is the last change" {
   set_time_limit(4m)
-  tab = open_experiment()
+  tab = open_experiment(go_to)
   tab.click(pebble)
   tab.press("u")
   expect listed(tab) == ["A pebble after 420 20 and 33", "B pebble after 300 20 and 33"]
@@ -245,7 +237,7 @@ test "only the newest pebble is lifted, so the one before it is the last change"
 
 test "a lift keeps the seeds' sizes, and the slider goes on from them" {
   set_time_limit(4m)
-  tab = open_slowly()
+  tab = open_page()
   go_to(tab, 300)
   tab.type("Seed size", "40")
   go_to(tab, 450)
@@ -258,7 +250,7 @@ test "a lift keeps the seeds' sizes, and the slider goes on from them" {
 
 test "lifting a buried pebble heals the head, pauses it, and keeps the view and the zoom" {
   set_time_limit(4m)
-  tab = open_experiment()
+  tab = open_experiment(go_to)
   for button in ["Contacts", "Zoom in", "Grow", lift] { tab.click(button) }
   wait(1s)
   expect tab.is_visible("420 placed + 1,180 left = 1,600") and counts(tab) == ["21", "34"]
@@ -273,7 +265,7 @@ test "lifting a buried pebble heals the head, pauses it, and keeps the view and 
 
 test "a lifted pebble isn't one of the forty" {
   set_time_limit(2m)
-  tab = open_slowly()
+  tab = open_page()
   go_to(tab, 100)
   for _ in 0..40 { tab.click(pebble) }
   expect tab.is_disabled(pebble)
@@ -290,7 +282,7 @@ fn expect_nothing_to_lift(tab: BrowserTab) {
 
 test "there's nothing to lift while the pictured head has no pebble, even if one lies ahead" {
   set_time_limit(4m)
-  tab = open_slowly()
+  tab = open_page()
   go_to(tab, 300)
   expect_nothing_to_lift(tab)
   tab.click(pebble)
@@ -310,7 +302,7 @@ test "there's nothing to lift while the pictured head has no pebble, even if one
 
 test "with five endings, a lift is refused until one has been removed" {
   set_time_limit(4m)
-  tab = open_slowly()
+  tab = open_page()
   go_to(tab, 300)
   tab.click(pebble)
   for _ in 0..4 { tab.press("e") }

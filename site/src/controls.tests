@@ -1,19 +1,19 @@
 import test_tabs { BrowserTab, css, open_tab, wait }
 import ./disc { center }
 import ./helpers/heads { grow, sunflower }
-import ./looking { counts, go_to, is_within, open_slowly, open_with_gpu, placed, sow_until }
+import ./helpers/page { counts, go_to, is_within, open_experiment, open_page, placed, sow_until }
 
 with test_tabs
 
 test "a browser with no GPU is told so" {
-  tab = open_tab("/")
+  tab = open_page()
   wait(100ms)
   expect tab.is_visible("This page needs WebGPU to draw the flower.")
 }
 
 test "the page counts the spirals and measures the turn" {
   set_time_limit(2m)
-  tab = open_slowly()
+  tab = open_page()
   expect tab.is_visible("Too few seeds to count") and tab.is_visible("no steady turn")
 
   sow_until(tab, 140)
@@ -28,7 +28,7 @@ test "the page counts the spirals and measures the turn" {
 }
 
 test "the tally follows seeds out of the packet and back in" {
-  tab = open_slowly()
+  tab = open_page()
   sow_until(tab, 12)
   wait(2s)
   expect tab.is_visible("12 placed + 1,588 left = 1,600")
@@ -39,7 +39,7 @@ test "the tally follows seeds out of the packet and back in" {
 
 test "at 1280 by 760, the tally is in sight with any number of endings" {
   set_time_limit(2m)
-  tab = open_slowly()
+  tab = open_page()
   tab.resize(1280, 760)
   go_to(tab, 300)
 
@@ -56,15 +56,14 @@ test "at 1280 by 760, the tally is in sight with any number of endings" {
 
 test "the tally is in sight on a touch screen of that size too, whose buttons are taller" {
   set_time_limit(2m)
-  tab = open_with_gpu(has_touch: true)
-  tab.resize(1280, 760)
+  tab = open_page(:touch_laptop)
   for _ in 0..4 { tab.press("e") }
   expect tab.count(css(".endings tbody tr")) == 5 and is_within(tab, "h1, #tally", "aside")
 }
 
 test "the counts follow a pebble, and go back with the seeds" {
   set_time_limit(2m)
-  tab = open_slowly()
+  tab = open_page()
   sow_until(tab, 120)
   tab.click("Wedge in a pebble")
   sow_until(tab, 200)
@@ -89,7 +88,7 @@ test "the counts follow a pebble, and go back with the seeds" {
 
 test "a wall of pebbles stops the spirals, and the page doesn't blame a lack of seeds" {
   set_time_limit(2m)
-  tab = open_slowly()
+  tab = open_page()
   sow_until(tab, 150)
   for _ in 0..40 { tab.click("Wedge in a pebble") }
   sow_until(tab, 170)
@@ -103,7 +102,7 @@ test "a wall of pebbles stops the spirals, and the page doesn't blame a lack of 
 
 test "once a head has had a count, it never again has too few seeds" {
   set_time_limit(4m)
-  tab = open_slowly()
+  tab = open_page()
   tab.type("Kind of seed", Packet.all[each(0..Packet.all.size)].label)
   sow_until(tab, 12)
   for _ in 0..each(3, 8, 20) { tab.press("w") }
@@ -115,7 +114,7 @@ test "once a head has had a count, it never again has too few seeds" {
 
 test "a right click wedges in no pebble" {
   set_time_limit(2m)
-  tab = open_slowly()
+  tab = open_page()
   for _ in 0..39 { tab.press("w") }
   tab.right_click(css("canvas"))
   expect tab.is_enabled("Wedge in a pebble")
@@ -124,7 +123,7 @@ test "a right click wedges in no pebble" {
 }
 
 test "the coming seeds ease toward the size that's chosen" {
-  tab = open_slowly()
+  tab = open_page()
   sow_until(tab, 24)
   tab.type("Seed size", "105")
   expect tab.is_visible("100% → 105%")
@@ -139,7 +138,7 @@ test "the coming seeds ease toward the size that's chosen" {
 
 test "another packet gives other counts" {
   set_time_limit(2m)
-  tab = open_slowly()
+  tab = open_page()
   tab.type("Kind of seed", "Seven alike")
   sow_until(tab, 260)
   expect tab.texts(css(".counts dd"))[..2] == ["18", "29"]
@@ -148,7 +147,7 @@ test "another packet gives other counts" {
 }
 
 test "the keys work the controls" {
-  tab = open_slowly()
+  tab = open_page()
   sow_until(tab, 12)
   expect tab.has_text(css(".hint"), "room for one more seed")
   for key in ["n", "l", "l", "s", "v"] { tab.press(key) }
@@ -163,7 +162,7 @@ test "the keys work the controls" {
 }
 
 test "P pauses a head whose packet has just been chosen, and doesn't swap it for Peas" {
-  tab = open_slowly()
+  tab = open_page()
   tab.type("Kind of seed", "Seven alike")
   wait(5s)
   before = placed(tab)
@@ -176,17 +175,9 @@ test "P pauses a head whose packet has just been chosen, and doesn't swap it for
 
 const question = "Discard this head?"
 
-fn open_experiment() -> BrowserTab {
-  tab = open_slowly()
-  sow_until(tab, 300)
-  tab.click("Wedge in a pebble")
-  sow_until(tab, 420)
-  tab
-}
-
 test "starting over asks about an experiment, and no key changes it meanwhile" {
   set_time_limit(4m)
-  tab = open_experiment()
+  tab = open_experiment(sow_until)
   expect counts(tab) == ["20", "33"]
   before = tab.screen()
 
@@ -206,7 +197,7 @@ test "starting over asks about an experiment, and no key changes it meanwhile" {
 
 test "the menu asks about an experiment, which stands still until it's kept or discarded" {
   set_time_limit(4m)
-  tab = open_experiment()
+  tab = open_experiment(sow_until)
   tab.press_in("Kind of seed", "down")
   expect tab.is_visible(question)
   tab.press("escape")
@@ -233,7 +224,7 @@ test "the menu asks about an experiment, which stands still until it's kept or d
 
 test "the slider makes an experiment once it has sized a seed, even one that's rewound" {
   set_time_limit(4m)
-  tab = open_slowly()
+  tab = open_page()
   sow_until(tab, 140)
   tab.type("Seed size", "150")
   tab.click("Start over")
@@ -257,7 +248,7 @@ test "the slider makes an experiment once it has sized a seed, even one that's r
 
 test "a finger that's lifted from the picture while the question is up wedges in no pebble" {
   set_time_limit(2m)
-  tab = open_slowly()
+  tab = open_page()
   for _ in 0..39 { tab.press("w") }
   tab.finger_down(css("canvas"), 200.0, 200.0)
   tab.press_in("Start over", "enter")
@@ -272,12 +263,12 @@ test "a finger that's lifted from the picture while the question is up wedges in
 
 test "no order of clicks breaks the page" {
   set_time_limit(3m)
-  open_slowly().run_random_steps(80)
+  open_page().run_random_steps(80)
 }
 
 test "going to a seed pauses there, and any other entry only shows the range" {
   set_time_limit(4m)
-  (tab, range) = (open_slowly(), "Enter a whole number from 0 to 1,600.")
+  (tab, range) = (open_page(), "Enter a whole number from 0 to 1,600.")
   go_to(tab, 1600)
   expect counts(tab) == ["55", "89"] and tab.attribute("Pause", "aria-pressed") == "true"
 
@@ -300,7 +291,7 @@ test "going to a seed pauses there, and any other entry only shows the range" {
 }
 
 test "the range is the packet's own, and a refused entry doesn't pause the head" {
-  tab = open_slowly()
+  tab = open_page()
   tab.type("Kind of seed", "Peas")
   tab.type("Go to seed", "801")
   tab.press("enter")
@@ -312,7 +303,7 @@ test "the range is the packet's own, and a refused entry doesn't pause the head"
 }
 
 test "there's no going back from the empty head" {
-  tab = open_slowly()
+  tab = open_page()
   go_to(tab, 1)
   tab.click("One seed back")
   tab.press("b")

@@ -1,11 +1,11 @@
 import test_tabs { BrowserTab, css, wait }
-import ./looking { counts, double_tap, go_to, listed, open_at, phone_at, tap_right_of_middle }
+import ./helpers/page { counts, double_tap, go_to, listed, open_page, tap_right_of_middle }
 
 with test_tabs
 
 test "a double click on either answer to \"Discard this head?\" wedges in no pebble" {
   set_time_limit(4m)
-  tab = open_at(300)
+  tab = open_page(:laptop, at: 300)
   tab.press("w")
   go_to(tab, 420)
   tab.click("Start over")
@@ -20,7 +20,7 @@ test "a double click on either answer to \"Discard this head?\" wedges in no peb
 
 test "a double click that discards an ending leaves the shown one alone" {
   set_time_limit(4m)
-  tab = open_at(300)
+  tab = open_page(:laptop, at: 300)
   for key in ["w", "u"] { tab.press(key) }
   tab.click("Remove ending A")
   tab.double_click("Discard")
@@ -29,7 +29,7 @@ test "a double click that discards an ending leaves the shown one alone" {
 
 test "a double click that closes the help wedges in no pebble, but a later click there does" {
   set_time_limit(4m)
-  tab = open_at(300, width: 1920, height: 1080)
+  tab = open_page(:projector, at: 300)
   tab.click("How it works")
   tab.focus("Close")
   close = tab.bounding_box("Close")
@@ -45,7 +45,7 @@ test "a double click that closes the help wedges in no pebble, but a later click
 
 test "a double tap on \"Back to the rim\" only goes back to the rim" {
   set_time_limit(4m)
-  tab = phone_at(300)
+  tab = open_page(:phone, at: 300)
   tap_right_of_middle(tab, 55.0)
   double_tap(tab, "Back to the rim")
   expect tab.is_visible("At the rim") and counts(tab) == ["21", "34"]
@@ -105,7 +105,7 @@ fn triple_tap_at(tab: BrowserTab, x: F64, y: F64) {
 test "no further click or tap changes the head, if the first was on something that has gone" {
   set_time_limit(8m)
   is_finger = each(false, true)
-  tab = open_at(20, width: 1920, height: 1080)
+  tab = open_page(:projector, at: 20)
   tab.press("w")
   go_to(tab, 30)
   for fleeting in [

@@ -1,5 +1,5 @@
 import test_tabs { BrowserTab, css, open_tab, wait }
-import ./looking { open_with_gpu, sow_until }
+import ./helpers/page { open_page, sow_and_settle, sow_until }
 
 with test_tabs
 
@@ -24,7 +24,7 @@ test "each key does the same in any control as it does on a button" {
 
 test "no key does anything while the question is up, wherever Tab has moved the focus" {
   set_time_limit(4m)
-  tab = open_with_gpu()
+  tab = open_page(:small_window)
   sow_until(tab, 12)
   tab.press("w")
   before = all_that_shows(tab)
@@ -44,7 +44,8 @@ test "no key does anything while the question is up, wherever Tab has moved the 
 
 test "keeping a head keeps its zoom and its ring" {
   set_time_limit(8m)
-  tab = settled(40)
+  tab = open_page(:small_window)
+  sow_and_settle(tab, 40)
   for key in ["w", "l", "v", "v"] { tab.press(key) }
   tab.click("Zoom in")
   for _ in 0..20 { tab.press("shift+right") }
@@ -58,16 +59,10 @@ test "keeping a head keeps its zoom and its ring" {
   expect (all_that_shows(tab), numbered_places(tab)) == before
 }
 
-fn settled(seeds: Int) -> BrowserTab {
-  tab = open_with_gpu()
-  sow_until(tab, seeds)
-  wait(3s)
-  tab
-}
-
 test "the keys can count on a ring inside the rim" {
   set_time_limit(8m)
-  tab = settled(140)
+  tab = open_page(:small_window)
+  sow_and_settle(tab, 140)
   for _ in 0..10 { tab.press("shift+right") }
   expect tab.is_visible("On your ring") and tab.texts(css(".counts dd"))[..2] == ["8", "13"]
 
@@ -83,7 +78,10 @@ fn numbered_places(tab: BrowserTab) -> List<(Int, Int)> {
 
 test "wherever they point, the keys count and wedge as the mouse does" {
   set_time_limit(8m)
-  (keys, mouse) = (settled(40), settled(40))
+  keys = open_page(:small_window)
+  sow_and_settle(keys, 40)
+  mouse = open_page(:small_window)
+  sow_and_settle(mouse, 40)
   for tab in [keys, mouse] { tab.click("Clockwise") }
 
   // The walk goes among the seeds, across the rim and around the ground beside them.
@@ -110,8 +108,7 @@ test "wherever they point, the keys count and wedge as the mouse does" {
 
   for tab in [keys, mouse] {
     tab.press("escape")
-    sow_until(tab, 80)
-    wait(3s)
+    sow_and_settle(tab, 80)
   }
 
   expect keys.is_visible("Not a famous pair")
@@ -120,7 +117,8 @@ test "wherever they point, the keys count and wedge as the mouse does" {
 
 test "the keys choose what's magnified, and push the picture along at the edge of the stage" {
   set_time_limit(8m)
-  tab = settled(40)
+  tab = open_page(:small_window)
+  sow_and_settle(tab, 40)
   tab.click("Clockwise")
   tab.click("Zoom in")
   (x, y) = numbered_places(tab)[0]

@@ -1,7 +1,7 @@
 import test_tabs { BrowserTab, css, wait }
 import ./disc { center }
 import ./helpers/heads { grow, grown, sunflower }
-import ./looking { go_to, open_at }
+import ./helpers/page { go_to, open_page }
 import ./packets { Packet, Percent }
 
 test "the spirals are numbered clockwise around the ring, from the top" {
@@ -45,7 +45,7 @@ fn one_to(last: Size) -> List<Text> { List.filled_by(last, k => "{k + 1}") }
 
 test "where a sunflower's rows have just split, every number can be read" with test_tabs {
   set_time_limit(4m)
-  tab = open_at(500)
+  tab = open_page(:laptop, at: 500)
   tab.click("Clockwise")
   expect read_ring(tab) == one_to(55)
   tab.resize(390, 800)
@@ -54,7 +54,7 @@ test "where a sunflower's rows have just split, every number can be read" with t
 
 test "where shrinking has just split the rows, every number can be read" with test_tabs {
   set_time_limit(4m)
-  tab = open_at(300)
+  tab = open_page(:laptop, at: 300)
   tab.type("Seed size", "40")
   go_to(tab, 450)
   tab.click("Other way")

@@ -1,5 +1,5 @@
 import test_tabs { BrowserTab, css }
-import ./looking { go_to, open_slowly }
+import ./helpers/page { go_to, open_page }
 
 with test_tabs
 
@@ -9,7 +9,7 @@ fn corners(tab: BrowserTab, line: Str) -> Text {
 
 test "the graph has the whole ending, a mark at each change, and a line at the seed reached" {
   set_time_limit(2m)
-  tab = open_slowly()
+  tab = open_page()
   go_to(tab, 100)
   for key in ["w", "w"] { tab.press(key) }
   go_to(tab, 225)
@@ -29,7 +29,7 @@ test "the graph has the whole ending, a mark at each change, and a line at the s
 
 test "the ending that was shown before is dashed, on the same axes" {
   set_time_limit(2m)
-  tab = open_slowly()
+  tab = open_page()
   go_to(tab, 600)
   solid = Hand.all.map(hand => corners(tab, ".solid.{hand.name} polyline"))
   expect tab.count(css(".dashed")) == 0

@@ -1,24 +1,15 @@
+// Each test goes back first. With seeds ahead, any move of the slider would begin an ending.
 import test_tabs { BrowserTab, css, open_blank_tab, wait }
-import ./looking { go_to, listed }
+import ./helpers/page { go_to, listed, open_page }
 
 with test_tabs
 
 const slider = "Seed size"
 
-// Seeds lie ahead, so any move of the slider would begin an ending.
-fn phone_gone_back(from: Int, to: Int) -> BrowserTab {
-  tab = open_blank_tab()
-  tab.add_touch_screen()
-  tab.resize(390, 800)
-  tab.visit("/")
-  tab.set_frame_rate(20)
-  for seeds in [from, to] { go_to(tab, seeds) }
-  tab
-}
-
 test "a swipe up from the slider's track only scrolls, and a drag along it sets the size" {
   set_time_limit(4m)
-  tab = phone_gone_back(300, 200)
+  tab = open_page(:phone_without_gpu, at: 300)
+  go_to(tab, 200)
   tab.focus(slider)
   track = tab.bounding_box(slider)
   tab.finger_down(slider, track.width * 0.8, track.height / 2.0)
@@ -38,7 +29,8 @@ test "a swipe up from the slider's track only scrolls, and a drag along it sets 
 // Each swipe scrolls by less than a control's height, so the finger lands on all of them in turn.
 test "no swipe up or down changes anything, wherever in the panel it begins" {
   set_time_limit(8m)
-  tab = phone_gone_back(40, 20)
+  tab = open_page(:phone_without_gpu, at: 40)
+  go_to(tab, 20)
   (panel, before) = (css("aside"), tab.screen())
 
   // A thumb may roll sideways before it sets off, and seldom goes straight.
@@ -63,7 +55,8 @@ test "no swipe up or down changes anything, wherever in the panel it begins" {
 
 test "a tap or a drag sets the size, and the keys and a mouse still do after a swipe" {
   set_time_limit(4m)
-  tab = phone_gone_back(40, 20)
+  tab = open_page(:phone_without_gpu, at: 40)
+  go_to(tab, 20)
   track = tab.bounding_box(slider)
   (end, middle) = (track.width - 2.0, track.height / 2.0)
   tab.finger_down(slider, end, middle)
@@ -95,7 +88,8 @@ test "a tap or a drag sets the size, and the keys and a mouse still do after a s
 // A test's panel doesn't coast, so this sends what Chromium does when a finger stops one.
 test "a finger that stops the coasting panel sets no size, though it lands on the slider" {
   set_time_limit(4m)
-  tab = phone_gone_back(40, 20)
+  tab = open_page(:phone_without_gpu, at: 40)
+  go_to(tab, 20)
   tab.finger_down(slider, 200.0, 12.0)
   tab.fire_event(css("aside"), "scrollend")
   tab.finger_up()

@@ -1,11 +1,11 @@
 import test_tabs { BrowserTab, css, open_tab, wait }
+import ./helpers/page { Device, counts, go_to, is_within, listed, open_page, sow_and_settle }
 import ./lens { Lens }
-import ./looking { counts, go_to, is_within, listed, open_at, open_with_gpu, sow_until }
 
 with test_tabs
 
 test "the legend explains the paint in every view, and the pale lines only where they're drawn" {
-  tab = open_tab("/")
+  tab = open_page()
   paint: List<Text> = ["A row splits or begins", "Rows merge or end", "Both"]
   for lens in Lens.all {
     tab.click(lens.label)
@@ -16,7 +16,7 @@ test "the legend explains the paint in every view, and the pale lines only where
 
 test "on a phone, whichever way it's held, the legend is in sight and hides none of the picture" {
   set_time_limit(2m)
-  tab = open_tab("/")
+  tab = open_page()
   tab.click("Contacts")
   for (width, height) in [(390, 800), (320, 568), (430, 932), (800, 390), (667, 375), (932, 430)] {
     tab.resize(width, height)
@@ -29,7 +29,7 @@ test "on a phone, whichever way it's held, the legend is in sight and hides none
 
 test "on a phone that's held sideways, or in a small window, the hint is off the zoom buttons" {
   set_time_limit(2m)
-  tab = open_tab("/")
+  tab = open_page()
   tab.click("Pause")
   for (width, height) in [
     (568, 320), (667, 375), (800, 390), (932, 430), (820, 1180), (1000, 560),
@@ -56,7 +56,7 @@ fn press_at(tab: BrowserTab, x: F64, y: F64, is_finger: Bool = false) {
 
 test "a click on the legend or the hint wedges in no pebble" {
   set_time_limit(4m)
-  tab = open_at(300)
+  tab = open_page(:laptop, at: 300)
   for part in [".legend", ".hint"] {
     box = tab.bounding_box(css(part))
     press_at(tab, box.x + box.width / 2.0, box.y + box.height / 2.0)
@@ -71,7 +71,7 @@ const overlays = ".legend, .stage > :not(:has(canvas), .numbers, .pointer)"
 test "nothing that lies over the picture passes on a click or a tap" {
   set_time_limit(8m)
   is_finger = each(false, true)
-  tab = open_at(20)
+  tab = open_page(:laptop, at: 20)
   for (width, height) in [(1280, 760), (800, 390)] {
     tab.resize(width, height)
     for index in 0..tab.count(css(overlays)) {
@@ -99,7 +99,7 @@ test "on a phone that's held sideways, each view's button can be read whole and 
   set_time_limit(8m)
 
   // A touch screen's buttons are taller.
-  tab = open_with_gpu(has_touch: each(true, false))
+  tab = open_page(each(Device.phone, Device.small_window))
   go_to(tab, 40)
   for (width, height) in [(667, 375), (568, 320), (640, 360), (740, 360), (800, 390)] {
     tab.resize(width, height)
@@ -117,14 +117,6 @@ test "on a phone that's held sideways, each view's button can be read whole and 
   }
 }
 
-fn phone_with(seeds: Int) -> BrowserTab {
-  tab = open_with_gpu()
-  tab.resize(390, 800)
-  sow_until(tab, seeds)
-  wait(3s)
-  tab
-}
-
 fn tap_picture(tab: BrowserTab, x: F64, y: F64) {
   tab.finger_down(css("canvas"), x, y)
   tab.finger_up()
@@ -132,14 +124,14 @@ fn tap_picture(tab: BrowserTab, x: F64, y: F64) {
 
 test "a tapped ring stays as the head grows, until its button is tapped" {
   set_time_limit(8m)
-  tab = phone_with(140)
+  tab = open_page(:phone)
+  sow_and_settle(tab, 140)
   canvas = tab.bounding_box(css("canvas"))
   tap_picture(tab, 195.0 + 45.0, canvas.height / 2.0)
   expect tab.is_visible("On your ring") and counts(tab) == ["8", "13"]
   expect tab.bounding_box(back).overlaps(canvas)
 
-  sow_until(tab, 521)
-  wait(3s)
+  sow_and_settle(tab, 521)
   expect tab.is_visible("On your ring") and counts(tab) == ["8", "13"]
   tab.tap(back)
   expect tab.is_visible("At the rim") and counts(tab) == ["55", "34"]
@@ -152,7 +144,8 @@ test "a tapped ring stays as the head grows, until its button is tapped" {
 
 test "the button is only for a ring that the keys or a finger left, and keeps the zoom" {
   set_time_limit(8m)
-  tab = phone_with(40)
+  tab = open_page(:narrow_window)
+  sow_and_settle(tab, 40)
   tab.click("Clockwise")
   tab.click("Zoom in")
   at_the_rim = tab.bounding_boxes(css(".numbers text"))
@@ -174,19 +167,20 @@ test "the button is only for a ring that the keys or a finger left, and keeps th
   expect tab.count(css(".pointer")) == 1 and not tab.is_visible(back)
 }
 
-// The head is magnified until there are seeds where the button will appear.
-fn with_seeds_under_the_button() -> (BrowserTab, F64, F64) {
-  tab = phone_with(40)
+// Magnifies the head until there are seeds where the button will appear, and returns that place.
+fn put_seeds_under_the_button(tab: BrowserTab) -> (F64, F64) {
+  sow_and_settle(tab, 40)
   for _ in 0..2 { tab.click("Zoom in") }
   tab.press("shift+right")
   box = tab.bounding_box(back)
   tab.press("escape")
-  (tab, box.x + box.width / 2.0, box.y + box.height / 2.0)
+  (box.x + box.width / 2.0, box.y + box.height / 2.0)
 }
 
 test "the tap that brings up the button doesn't also press it" {
   set_time_limit(8m)
-  (tab, x, y) = with_seeds_under_the_button()
+  tab = open_page(:phone)
+  (x, y) = put_seeds_under_the_button(tab)
   tap_picture(tab, x, y)
   wait(1s)
   expect tab.is_visible("On your ring") and tab.is_visible(back)
@@ -194,7 +188,8 @@ test "the tap that brings up the button doesn't also press it" {
 
 test "the keys keep their ring when the button appears under a resting mouse" {
   set_time_limit(8m)
-  (tab, x, y) = with_seeds_under_the_button()
+  tab = open_page(:narrow_window)
+  (x, y) = put_seeds_under_the_button(tab)
   tab.point_at(css("canvas"), x, y)
   tab.press("shift+right")
   wait(1s)
@@ -206,7 +201,7 @@ test "the keys keep their ring when the button appears under a resting mouse" {
 
 test "the keys keep their ring when the hint widens under a resting mouse" {
   set_time_limit(4m)
-  tab = open_at(20)
+  tab = open_page(:laptop, at: 20)
   tab.press("shift+right")
   wide = tab.bounding_box(css(".hint"))
   tab.press("p")

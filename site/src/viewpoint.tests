@@ -1,5 +1,5 @@
 import test_tabs { BrowserTab, css, wait }
-import ./looking { counts, double_tap, go_to, listed, open_at, phone_at, tap_right_of_middle }
+import ./helpers/page { counts, double_tap, go_to, listed, open_page, tap_right_of_middle }
 
 with test_tabs
 
@@ -17,7 +17,7 @@ fn left_ring(tab: BrowserTab) -> Text? {
 
 test "a tapped ring keeps its counts through zooming and growing, and stops at a small rim" {
   set_time_limit(4m)
-  tab = phone_at(300)
+  tab = open_page(:phone, at: 300)
   tap_right_of_middle(tab, 55.0)
   expect left_ring(tab) == "21 and 13"
   for button in ["Zoom in", "Zoom in", "Zoom in", "Show all"] {
@@ -37,7 +37,7 @@ test "a tapped ring keeps its counts through zooming and growing, and stops at a
 
 test "a ring that the keys left near the edge stays as the head grows" {
   set_time_limit(4m)
-  tab = open_at(330)
+  tab = open_page(:laptop, at: 330)
   for _ in 0..36 { tab.press("shift+right") }
   for seeds in [330, 360, 390] {
     go_to(tab, seeds)
@@ -47,7 +47,7 @@ test "a ring that the keys left near the edge stays as the head grows" {
 
 test "a ring that was tapped in a close view is still there after \"Show all\"" {
   set_time_limit(4m)
-  tab = phone_at(300)
+  tab = open_page(:phone, at: 300)
   for _ in 0..2 { tab.tap("Zoom in") }
   tap_right_of_middle(tab, 175.0)
   expect left_ring(tab) == "21 and 13"
@@ -70,7 +70,7 @@ fn pinch(tab: BrowserTab) {
 test "however the picture is zoomed or the head grows, a ring stays as it was left" {
   set_time_limit(8m)
   (is_tapped, steps) = each((true, 8), (true, 19), (false, 5), (false, 18))
-  tab = phone_at(230)
+  tab = open_page(:phone, at: 230)
   if is_tapped {
     tap_right_of_middle(tab, F64(steps) * 6.0)
   } else {
@@ -97,7 +97,7 @@ test "however the picture is zoomed or the head grows, a ring stays as it was le
 
 test "a ring stays even if it was the head that grew out to the keys' mark" {
   set_time_limit(4m)
-  tab = open_at(300)
+  tab = open_page(:laptop, at: 300)
   for _ in 0..37 { tab.press("shift+right") }
   expect left_ring(tab) is none
   tab.press("p")
@@ -107,7 +107,7 @@ test "a ring stays even if it was the head that grew out to the keys' mark" {
 
 test "the keys move a ring from where it shows, and a drag or a pebble still removes it" {
   set_time_limit(4m)
-  tab = phone_at(300)
+  tab = open_page(:phone, at: 300)
   tap_right_of_middle(tab, 55.0)
   tab.scroll_by(css("canvas"), 0.0, -200.0)
   expect left_ring(tab) == "21 and 13" and tab.is_enabled("Show all")
