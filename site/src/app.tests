@@ -2,11 +2,12 @@ import test_tabs { css, wait }
 import ./disc { Disc, Point, center, distance }
 import ./contacts { Hand }
 import ./helpers/heads { grow, grown, sunflower }
-import ./helpers/page { go_to, open_page, sow_until }
+import ./helpers/page { counts, go_to, open_page, sow_until }
 import ./helpers/picture {
   color_in_picture, color_in_plot, develop, has_hoop, is_blue, is_dark, is_gray, is_mint, is_rose,
   is_warm, point_in_plot,
 }
+import ./helpers/pressing { right_of_center, tap_at }
 
 with test_tabs
 
@@ -219,7 +220,7 @@ test "pointing at a seed traces its spirals, and counts those that cross its rin
   seed = garden.head.discs[150]
   point_in_plot(tab, garden, seed.at)
   develop(tab)
-  expect tab.is_visible("On your ring") and tab.texts(css(".counts dd"))[..2] == ["21", "13"]
+  expect tab.is_visible("On your ring") and counts(tab) == ["21", "13"]
   expect has_hoop(tab, garden, Disc { at: center, radius: seed.height().to_int_clamped() })
 
   // Where there are 13 spirals, each goes through every 13th seed.
@@ -260,7 +261,6 @@ test "on a phone, a tap among the seeds counts there, and nothing spills off the
   box = tab.bounding_box(css("canvas"))
   expect box.width == 390.0 and not tab.overflows_horizontally(css("aside"))
 
-  tab.finger_down(css("canvas"), 195.0 + 45.0, box.height / 2.0)
-  tab.finger_up()
-  expect tab.is_visible("On your ring") and tab.texts(css(".counts dd"))[..2] == ["8", "13"]
+  tap_at(tab, right_of_center(tab, 45.0))
+  expect tab.is_visible("On your ring") and counts(tab) == ["8", "13"]
 }

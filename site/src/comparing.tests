@@ -1,5 +1,6 @@
 import test_tabs { BrowserTab, css, wait }
 import ./helpers/page { counts, go_to, listed, open_experiment, open_page, placed }
+import ./helpers/pressing { Spot, tap_at }
 
 with test_tabs
 
@@ -206,8 +207,7 @@ test "on a phone, a tap on a row shows its ending, and nothing spills out of the
   tab.resize(320, 568)
   tab.tap("Remove ending A")
   tab.tap("Keep it")
-  tab.finger_down(css(".endings tbody tr:first-child"), 120.0, 15.0)
-  tab.finger_up()
+  tap_at(tab, Spot { target: css(".endings tbody tr:first-child"), x: 120.0, y: 15.0 })
   expect shown(tab) == "A" and placed(tab) == 1001
 }
 

@@ -1,7 +1,10 @@
 import test_tabs { BrowserTab, css, open_tab, wait }
 import ./disc { center }
 import ./helpers/heads { grow, sunflower }
-import ./helpers/page { counts, go_to, is_within, open_experiment, open_page, placed, sow_until }
+import ./helpers/page {
+  counts, go_to, is_within, listed, open_experiment, open_page, placed, sow_until,
+}
+import ./helpers/pressing { on_picture, tap_at }
 
 with test_tabs
 
@@ -17,7 +20,7 @@ test "the page counts the spirals and measures the turn" {
   expect tab.is_visible("Too few seeds to count") and tab.is_visible("no steady turn")
 
   sow_until(tab, 140)
-  expect tab.texts(css(".counts dd")) == ["21", "13", "137.5°"]
+  expect counts(tab) == ["21", "13"] and tab.texts(css(".turn dd")) == ["137.5°"]
   expect tab.is_visible("Fibonacci numbers")
   expect tab.texts(css(".history .clockwise text")) == ["3", "8", "21"]
   expect tab.texts(css(".history .counterclockwise text")) == ["2", "5", "13"]
@@ -47,7 +50,7 @@ test "at 1280 by 760, the tally is in sight with any number of endings" {
   tab.press("enter")
   expect tab.is_visible("Enter a whole number from 0 to 1,600.")
   for endings in 1..=5 {
-    expect tab.count(css(".endings tbody tr")) == endings
+    expect listed(tab).size == endings
     expect is_within(tab, "h1, #tally, .endings tbody tr:first-child", "aside")
     expect is_within(tab, "aside", "html") and not tab.overflows_horizontally(css(".tally"))
     tab.press("e")
@@ -58,7 +61,7 @@ test "the tally is in sight on a touch screen of that size too, whose buttons ar
   set_time_limit(2m)
   tab = open_page(:touch_laptop)
   for _ in 0..4 { tab.press("e") }
-  expect tab.count(css(".endings tbody tr")) == 5 and is_within(tab, "h1, #tally", "aside")
+  expect listed(tab).size == 5 and is_within(tab, "h1, #tally", "aside")
 }
 
 test "the counts follow a pebble, and go back with the seeds" {
@@ -71,16 +74,16 @@ test "the counts follow a pebble, and go back with the seeds" {
   var garden = sunflower(120)
   garden.wedge(center)
   grow(edit garden, 80)
-  counts = garden.latest().counts
-  expect counts != sunflower(200).latest().counts
-  expect tab.texts(css(".counts dd"))[..2] == ["{counts.clockwise}", "{counts.counterclockwise}"]
+  expected = garden.latest().counts
+  expect expected != sunflower(200).latest().counts
+  expect counts(tab) == ["{expected.clockwise}", "{expected.counterclockwise}"]
 
   labels = tab.texts(css(".history .clockwise text"))
   expect labels[..3] == ["3", "8", "21"]
   tab.click("Rewind")
   while placed(tab) > 60 { wait(50ms) }
   tab.click("Pause")
-  expect tab.texts(css(".counts dd"))[..2] == ["8", "13"]
+  expect counts(tab) == ["8", "13"]
 
   // The graph still has all of the ending.
   expect tab.texts(css(".history .clockwise text")) == labels
@@ -92,11 +95,11 @@ test "a wall of pebbles stops the spirals, and the page doesn't blame a lack of 
   sow_until(tab, 150)
   for _ in 0..40 { tab.click("Wedge in a pebble") }
   sow_until(tab, 170)
-  expect tab.texts(css(".counts dd"))[..2] == ["0", "0"]
+  expect counts(tab) == ["0", "0"]
   expect tab.texts(css("#verdict")) == ["No spirals cross here"]
 
   sow_until(tab, 190)
-  expect tab.texts(css(".counts dd"))[..2] == ["3", "0"]
+  expect counts(tab) == ["3", "0"]
   expect tab.texts(css("#verdict")) == ["Not a famous pair"]
 }
 
@@ -141,7 +144,7 @@ test "another packet gives other counts" {
   tab = open_page()
   tab.type("Kind of seed", "Seven alike")
   sow_until(tab, 260)
-  expect tab.texts(css(".counts dd"))[..2] == ["18", "29"]
+  expect counts(tab) == ["18", "29"]
   expect tab.is_visible("Lucas numbers")
   expect tab.is_visible("260 placed + 1,240 left = 1,500")
 }
@@ -256,8 +259,7 @@ test "a finger that's lifted from the picture while the question is up wedges in
   tab.click("Keep it")
   expect tab.is_enabled("Wedge in a pebble")
 
-  tab.finger_down(css("canvas"), 200.0, 200.0)
-  tab.finger_up()
+  tap_at(tab, on_picture(200.0, 200.0))
   expect tab.is_disabled("Wedge in a pebble")
 }
 

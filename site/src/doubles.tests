@@ -1,5 +1,6 @@
 import test_tabs { BrowserTab, css, wait }
-import ./helpers/page { counts, double_tap, go_to, listed, open_page, tap_right_of_middle }
+import ./helpers/page { counts, go_to, listed, open_page }
+import ./helpers/pressing { click_at, double_tap, in_window, on_picture, right_of_center, tap_at }
 
 with test_tabs
 
@@ -37,16 +38,14 @@ test "a double click that closes the help wedges in no pebble, but a later click
   expect listed(tab) == ["A left alone 21 and 34"]
 
   wait(2s)
-  tab.point_at(css("canvas"), close.x + close.width / 2.0, close.y + close.height / 2.0)
-  tab.pointer_down()
-  tab.pointer_up()
+  click_at(tab, on_picture(close.x + close.width / 2.0, close.y + close.height / 2.0))
   expect listed(tab) == ["A pebble after 300 21 and 34"]
 }
 
 test "a double tap on \"Back to the rim\" only goes back to the rim" {
   set_time_limit(4m)
   tab = open_page(:phone, at: 300)
-  tap_right_of_middle(tab, 55.0)
+  tap_at(tab, right_of_center(tab, 55.0))
   double_tap(tab, "Back to the rim")
   expect tab.is_visible("At the rim") and counts(tab) == ["21", "34"]
   expect listed(tab) == ["A left alone 21 and 34"]
@@ -79,29 +78,6 @@ fn bring_up(tab: BrowserTab, fleeting: Fleeting) -> (F64, F64) {
   (box.x + box.width * 0.1, box.y + box.height / 2.0)
 }
 
-// Gives a place in the window as one in whatever takes presses now.
-fn on_top(tab: BrowserTab, x: F64, y: F64) -> (Text, F64, F64) {
-  top = css(if tab.count(css("dialog[open]")) > 0 { "dialog[open]" } else { "html" })
-  corner = tab.bounding_box(top)
-  (top, x - corner.x, y - corner.y)
-}
-
-fn double_click_at(tab: BrowserTab, x: F64, y: F64) {
-  (top, across, down) = on_top(tab, x, y)
-  tab.point_at(top, across, down)
-  tab.double_click(top)
-}
-
-// A finger doesn't come down twice in just the same place.
-fn triple_tap_at(tab: BrowserTab, x: F64, y: F64) {
-  for (pause, drift) in [(0ms, 0.0), (100ms, 12.0), (350ms, 0.0)] {
-    wait(pause)
-    (top, across, down) = on_top(tab, x + drift, y)
-    tab.finger_down(top, across, down)
-    tab.finger_up()
-  }
-}
-
 test "no further click or tap changes the head, if the first was on something that has gone" {
   set_time_limit(8m)
   is_finger = each(false, true)
@@ -115,7 +91,18 @@ test "no further click or tap changes the head, if the first was on something th
     (x, y) = bring_up(tab, fleeting)
     before = (listed(tab), tab.value("Seed size"))
     wait(600ms)
-    if is_finger { triple_tap_at(tab, x, y) } else { double_click_at(tab, x, y) }
+    if is_finger {
+      // A finger doesn't come down twice in just the same place.
+      for (pause, drift) in [(0ms, 0.0), (100ms, 12.0), (350ms, 0.0)] {
+        wait(pause)
+        tap_at(tab, in_window(tab, x + drift, y))
+      }
+    } else {
+      spot = in_window(tab, x, y)
+      tab.point_at(spot.target, spot.x, spot.y)
+      tab.double_click(spot.target)
+    }
+
     wait(600ms)
     expect (listed(tab), tab.value("Seed size")) == before
     expect tab.count(css("dialog[open], .back, .toast")) == 0 and tab.is_disabled("Show all")

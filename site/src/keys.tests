@@ -1,5 +1,5 @@
 import test_tabs { BrowserTab, css, open_tab, wait }
-import ./helpers/page { open_page, sow_and_settle, sow_until }
+import ./helpers/page { counts, open_page, sow_and_settle, sow_until }
 
 with test_tabs
 
@@ -64,10 +64,10 @@ test "the keys can count on a ring inside the rim" {
   tab = open_page(:small_window)
   sow_and_settle(tab, 140)
   for _ in 0..10 { tab.press("shift+right") }
-  expect tab.is_visible("On your ring") and tab.texts(css(".counts dd"))[..2] == ["8", "13"]
+  expect tab.is_visible("On your ring") and counts(tab) == ["8", "13"]
 
   tab.press("escape")
-  expect tab.is_visible("At the rim") and tab.texts(css(".counts dd"))[..2] == ["21", "13"]
+  expect tab.is_visible("At the rim") and counts(tab) == ["21", "13"]
 }
 
 // The numbers mark where the rows cross the ring, so they show both the ring and the pattern.

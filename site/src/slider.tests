@@ -1,6 +1,7 @@
 // Each test goes back first. With seeds ahead, any move of the slider would begin an ending.
 import test_tabs { BrowserTab, css, open_blank_tab, wait }
 import ./helpers/page { go_to, listed, open_page }
+import ./helpers/pressing { Spot, tap_at }
 
 with test_tabs
 
@@ -59,8 +60,7 @@ test "a tap or a drag sets the size, and the keys and a mouse still do after a s
   go_to(tab, 20)
   track = tab.bounding_box(slider)
   (end, middle) = (track.width - 2.0, track.height / 2.0)
-  tab.finger_down(slider, end, middle)
-  tab.finger_up()
+  tap_at(tab, Spot { target: slider, x: end, y: middle })
   expect tab.is_visible("100% → 200%") and listed(tab).size == 2
 
   // The size follows a drag before the finger is lifted.

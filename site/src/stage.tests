@@ -1,5 +1,6 @@
 import test_tabs { BrowserTab, css, open_tab, wait }
 import ./helpers/page { Device, counts, go_to, is_within, listed, open_page, sow_and_settle }
+import ./helpers/pressing { click_at, in_window, on_picture, over, right_of_center, tap_at }
 import ./lens { Lens }
 
 with test_tabs
@@ -42,24 +43,11 @@ test "on a phone that's held sideways, or in a small window, the hint is off the
   }
 }
 
-// Clicks or taps whatever is at this place in the window.
-fn press_at(tab: BrowserTab, x: F64, y: F64, is_finger: Bool = false) {
-  if is_finger {
-    tab.finger_down(css("html"), x, y)
-    tab.finger_up()
-  } else {
-    tab.point_at(css("html"), x, y)
-    tab.pointer_down()
-    tab.pointer_up()
-  }
-}
-
 test "a click on the legend or the hint wedges in no pebble" {
   set_time_limit(4m)
   tab = open_page(:laptop, at: 300)
   for part in [".legend", ".hint"] {
-    box = tab.bounding_box(css(part))
-    press_at(tab, box.x + box.width / 2.0, box.y + box.height / 2.0)
+    click_at(tab, over(tab, tab.bounding_box(css(part))))
     expect listed(tab) == ["A left alone 21 and 34"]
   }
 }
@@ -79,8 +67,8 @@ test "nothing that lies over the picture passes on a click or a tap" {
         // The hint's width changes with its words.
         tab.hover(css("h1"))
         wait(1s)
-        box = tab.bounding_boxes(css(overlays))[index]
-        press_at(tab, box.x + box.width * along, box.y + box.height / 2.0, is_finger: is_finger)
+        spot = over(tab, tab.bounding_boxes(css(overlays))[index], along: along)
+        if is_finger { tap_at(tab, spot) } else { click_at(tab, spot) }
         expect listed(tab) == ["A left alone 4 and 5"] and tab.is_visible("At the rim")
       }
     }
@@ -89,7 +77,8 @@ test "nothing that lies over the picture passes on a click or a tap" {
   // The same press does wedge one where the picture is bare.
   tab.click("Zoom in")
   tab.click("Show all")
-  press_at(tab, 30.0, 200.0, is_finger: is_finger)
+  bare = in_window(tab, 30.0, 200.0)
+  if is_finger { tap_at(tab, bare) } else { click_at(tab, bare) }
   expect listed(tab) == ["A pebble after 20 4 and 5"]
 }
 
@@ -117,19 +106,13 @@ test "on a phone that's held sideways, each view's button can be read whole and 
   }
 }
 
-fn tap_picture(tab: BrowserTab, x: F64, y: F64) {
-  tab.finger_down(css("canvas"), x, y)
-  tab.finger_up()
-}
-
 test "a tapped ring stays as the head grows, until its button is tapped" {
   set_time_limit(8m)
   tab = open_page(:phone)
   sow_and_settle(tab, 140)
-  canvas = tab.bounding_box(css("canvas"))
-  tap_picture(tab, 195.0 + 45.0, canvas.height / 2.0)
+  tap_at(tab, right_of_center(tab, 45.0))
   expect tab.is_visible("On your ring") and counts(tab) == ["8", "13"]
-  expect tab.bounding_box(back).overlaps(canvas)
+  expect tab.bounding_box(back).overlaps(tab.bounding_box(css("canvas")))
 
   sow_and_settle(tab, 521)
   expect tab.is_visible("On your ring") and counts(tab) == ["8", "13"]
@@ -181,7 +164,7 @@ test "the tap that brings up the button doesn't also press it" {
   set_time_limit(8m)
   tab = open_page(:phone)
   (x, y) = put_seeds_under_the_button(tab)
-  tap_picture(tab, x, y)
+  tap_at(tab, on_picture(x, y))
   wait(1s)
   expect tab.is_visible("On your ring") and tab.is_visible(back)
 }

@@ -1,5 +1,6 @@
 import test_tabs { BrowserTab, css, wait }
-import ./helpers/page { counts, double_tap, go_to, listed, open_page, tap_right_of_middle }
+import ./helpers/page { counts, go_to, listed, open_page }
+import ./helpers/pressing { double_tap, right_of_center, tap_at }
 
 with test_tabs
 
@@ -18,7 +19,7 @@ fn left_ring(tab: BrowserTab) -> Text? {
 test "a tapped ring keeps its counts through zooming and growing, and stops at a small rim" {
   set_time_limit(4m)
   tab = open_page(:phone, at: 300)
-  tap_right_of_middle(tab, 55.0)
+  tap_at(tab, right_of_center(tab, 55.0))
   expect left_ring(tab) == "21 and 13"
   for button in ["Zoom in", "Zoom in", "Zoom in", "Show all"] {
     tab.tap(button)
@@ -49,7 +50,7 @@ test "a ring that was tapped in a close view is still there after \"Show all\"" 
   set_time_limit(4m)
   tab = open_page(:phone, at: 300)
   for _ in 0..2 { tab.tap("Zoom in") }
-  tap_right_of_middle(tab, 175.0)
+  tap_at(tab, right_of_center(tab, 175.0))
   expect left_ring(tab) == "21 and 13"
   tab.tap("Show all")
   expect left_ring(tab) == "21 and 13"
@@ -72,7 +73,7 @@ test "however the picture is zoomed or the head grows, a ring stays as it was le
   (is_tapped, steps) = each((true, 8), (true, 19), (false, 5), (false, 18))
   tab = open_page(:phone, at: 230)
   if is_tapped {
-    tap_right_of_middle(tab, F64(steps) * 6.0)
+    tap_at(tab, right_of_center(tab, F64(steps) * 6.0))
   } else {
     for _ in 0..steps { tab.press("shift+right") }
   }
@@ -108,7 +109,7 @@ test "a ring stays even if it was the head that grew out to the keys' mark" {
 test "the keys move a ring from where it shows, and a drag or a pebble still removes it" {
   set_time_limit(4m)
   tab = open_page(:phone, at: 300)
-  tap_right_of_middle(tab, 55.0)
+  tap_at(tab, right_of_center(tab, 55.0))
   tab.scroll_by(css("canvas"), 0.0, -200.0)
   expect left_ring(tab) == "21 and 13" and tab.is_enabled("Show all")
   tab.tap("Show all")
@@ -129,6 +130,6 @@ test "the keys move a ring from where it shows, and a drag or a pebble still rem
   expect tab.is_visible("At the rim") and not tab.is_visible(back)
 
   tab.tap("Show all")
-  for pixels in [30.0, 180.0] { tap_right_of_middle(tab, pixels) }
+  for pixels in [30.0, 180.0] { tap_at(tab, right_of_center(tab, pixels)) }
   expect tab.is_visible("At the rim") and listed(tab)[1] == "B pebble after 50 8 and 13"
 }

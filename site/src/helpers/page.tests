@@ -65,24 +65,6 @@ pub fn open_experiment(reach: fn(BrowserTab, Int)) -> BrowserTab {
   tab
 }
 
-// Taps the picture this far to the right of its middle.
-pub fn tap_right_of_middle(tab: BrowserTab, pixels: F64) {
-  box = tab.bounding_box(css("canvas"))
-  tab.finger_down(css("canvas"), box.width / 2.0 + pixels, box.height / 2.0)
-  tab.finger_up()
-}
-
-// Taps twice at the target's middle, whatever is there by the second time.
-pub fn double_tap(tab: BrowserTab, target: Str) {
-  tab.focus(target)
-  box = tab.bounding_box(target)
-  for _ in 0..2 {
-    tab.finger_down(css("html"), box.x + box.width / 2.0, box.y + box.height / 2.0)
-    tab.finger_up()
-    wait(150ms)
-  }
-}
-
 pub fn counts(tab: BrowserTab) -> List<Text> { tab.texts(css(".counts dd"))[..2] }
 pub fn listed(tab: BrowserTab) -> List<Text> { tab.texts(css(".endings tbody tr")) }
 
