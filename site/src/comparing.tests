@@ -1,13 +1,11 @@
 import test_tabs { BrowserTab, css, wait }
-import ./helpers/page { counts, go_to, listed, open_experiment, open_page, placed }
+import ./helpers/page { counts, go_to, listed, open_experiment, open_page, placed, pressed, shown }
 import ./helpers/pressing { Spot, tap_at }
 
 with test_tabs
 
 const pebble = "Wedge in a pebble"
 const lift = "Lift out a pebble"
-
-fn shown(tab: BrowserTab) -> Text { tab.texts(css(`.endings [aria-current="true"]`)).join(" ") }
 
 // The ending that the graph names as dashed, which has a line for each count.
 fn dashed(tab: BrowserTab) -> Text {
@@ -255,7 +253,7 @@ test "lifting a buried pebble heals the head, pauses it, and keeps the view and 
   wait(1s)
   expect tab.is_visible("420 placed + 1,180 left = 1,600") and counts(tab) == ["21", "34"]
   expect listed(tab) == ["A pebble after 300 20 and 33", "B left alone 21 and 34"]
-  expect tab.texts(css(`[aria-pressed="true"]`)) == ["Contacts", "Pause"]
+  expect pressed(tab) == ["Contacts", "Pause"]
   expect tab.is_enabled("Zoom out")
 
   // The button had the focus when it was disabled, and the keys still work.

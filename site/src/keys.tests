@@ -1,11 +1,9 @@
 import test_tabs { BrowserTab, css, open_tab, wait }
-import ./helpers/page { counts, open_page, sow_and_settle, sow_until }
+import ./helpers/page { counts, listed, open_page, placed, pressed, sow_and_settle, sow_until }
 
 with test_tabs
 
-fn all_that_shows(tab: BrowserTab) -> (Text, List<Text>) {
-  (tab.screen(), tab.texts(css(`[aria-pressed="true"]`)))
-}
+fn all_that_shows(tab: BrowserTab) -> (Text, List<Text>) { (tab.screen(), pressed(tab)) }
 
 test "each key does the same in any control as it does on a button" {
   set_time_limit(4m)
@@ -96,9 +94,9 @@ test "wherever they point, the keys count and wedge as the mouse does" {
     mouse.point_at(css("canvas"), x, y)
 
     // The one difference is that the keys' ring has a button.
-    (screen, pressed) = all_that_shows(keys)
+    (screen, chosen) = all_that_shows(keys)
     expect keys.is_visible("Back to the rim") == mouse.is_visible("On your ring")
-    expect (screen.replace(" [Back to the rim]", ""), pressed) == all_that_shows(mouse)
+    expect (screen.replace(" [Back to the rim]", ""), chosen) == all_that_shows(mouse)
     expect numbered_places(keys) == numbered_places(mouse)
 
     keys.press("shift+w")
@@ -140,4 +138,32 @@ test "the keys choose what's magnified, and push the picture along at the edge o
   expect tab.count(css(".pointer")) == 1
   tab.click("Start over")
   expect tab.count(css(".pointer")) == 0
+}
+
+test "V goes around the views, and L and S stop at the ends of the slider" {
+  set_time_limit(4m)
+  tab = open_page(:laptop, at: 300)
+  for label in ["Contacts", "Clockwise", "Other way", "Flower"] {
+    tab.press("v")
+    expect pressed(tab) == [label, "Pause"]
+  }
+
+  for _ in 0..11 { tab.press("l") }
+  expect tab.is_visible("100% → 200%")
+  for _ in 0..17 { tab.press("s") }
+  expect tab.is_visible("100% → 40%") and listed(tab) == ["A left alone 21 and 34"]
+}
+
+test "no key gets past the help, and the Escape that closes it leaves the ring" {
+  set_time_limit(4m)
+  tab = open_page(:laptop, at: 300)
+  for _ in 0..10 { tab.press("shift+right") }
+  expect tab.is_visible("On your ring") and counts(tab) == ["21", "13"]
+
+  tab.click("How it works")
+  expect tab.is_visible("One rule, and no angle")
+  for key in ["n", "w", "escape"] { tab.press(key) }
+  expect not tab.is_visible("One rule, and no angle")
+  expect tab.is_visible("On your ring") and counts(tab) == ["21", "13"]
+  expect placed(tab) == 300 and listed(tab) == ["A left alone 21 and 34"]
 }

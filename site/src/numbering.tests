@@ -61,6 +61,16 @@ test "where shrinking has just split the rows, every number can be read" with te
   expect read_ring(tab) == one_to(40)
 }
 
+test "as a sunflower's last rows split, only every second is numbered" with test_tabs {
+  set_time_limit(4m)
+  tab = open_page(:laptop)
+  tab.click("Other way")
+  go_to(tab, 1176)
+  expect read_ring(tab) == List.filled_by(43, k => "{2 * k + 2}") + ["89"]
+  go_to(tab, 1200)
+  expect read_ring(tab) == one_to(89)
+}
+
 // Where the rows meet the ring, on the stage and clockwise from the top. It halves each contact
 // until it's there.
 fn meetings(garden: Garden, ring: F64, hand: Hand, framing: Framing) -> List<(F64, F64)> {

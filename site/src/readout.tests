@@ -1,5 +1,5 @@
 import test_tabs { BrowserTab, css }
-import ./helpers/page { go_to, open_page }
+import ./helpers/page { counts, go_to, open_page }
 
 with test_tabs
 
@@ -43,4 +43,17 @@ test "the ending that was shown before is dashed, on the same axes" {
   // Choosing the ending that's shown leaves the comparison as it is.
   tab.click("Show ending B")
   expect tab.texts(css("figcaption .dashed")) == ["Ending A"]
+}
+
+test "the verdict names doubled Fibonacci numbers, and owns up to a pair that isn't famous" {
+  set_time_limit(4m)
+  tab = open_page(:laptop)
+  tab.type("Kind of seed", "Five alike")
+  go_to(tab, 600)
+  expect counts(tab) == ["42", "26"] and tab.is_visible("Fibonacci numbers, doubled")
+  expect tab.is_visible("no steady turn")
+
+  tab.type("Kind of seed", "Eight alike")
+  go_to(tab, 1600)
+  expect counts(tab) == ["50", "81"] and tab.is_visible("Not a famous pair")
 }

@@ -1,5 +1,5 @@
 import test_tabs { BrowserTab, css, wait }
-import ./helpers/page { counts, go_to, listed, open_page }
+import ./helpers/page { counts, go_to, listed, open_page, pressed, shown }
 import ./helpers/pressing { double_tap, right_of_center, tap_at }
 
 with test_tabs
@@ -132,4 +132,37 @@ test "the keys move a ring from where it shows, and a drag or a pebble still rem
   tab.tap("Show all")
   for pixels in [30.0, 180.0] { tap_at(tab, right_of_center(tab, pixels)) }
   expect tab.is_visible("At the rim") and listed(tab)[1] == "B pebble after 50 8 and 13"
+}
+
+test "a ring stays from one ending to another, takes no pebble, and goes at a fresh start" {
+  set_time_limit(4m)
+  tab = open_page(:phone, at: 300)
+  tab.press("w")
+  go_to(tab, 420)
+  tap_at(tab, right_of_center(tab, 40.0))
+  expect left_ring(tab) == "21 and 13"
+  tab.press("u")
+  expect left_ring(tab) == "21 and 13" and shown(tab) == "B"
+  tab.tap("Show ending A")
+  expect left_ring(tab) == "21 and 13" and shown(tab) == "A"
+
+  tab.press("shift+w")
+  expect listed(tab)[0] == "A pebble after 300 20 and 33"
+  for button in ["Start over", "Discard"] { tab.tap(button) }
+  expect tab.is_visible("At the rim") and not tab.is_visible(back)
+}
+
+test "the zoom stops at its tenth step, and a fresh start undoes it but keeps the view" {
+  set_time_limit(4m)
+  tab = open_page(:laptop, at: 300)
+  tab.click("Contacts")
+  for _ in 0..9 { tab.click("Zoom in") }
+  expect tab.is_enabled("Zoom in")
+  tab.click("Zoom in")
+  expect tab.is_disabled("Zoom in")
+
+  tab.click("Start over")
+  expect not tab.is_visible("Discard this head?")
+  expect tab.is_disabled("Zoom out") and tab.is_disabled("Show all")
+  expect pressed(tab) == ["Contacts", "Grow"]
 }

@@ -68,6 +68,11 @@ pub fn open_experiment(reach: fn(BrowserTab, Int)) -> BrowserTab {
 pub fn counts(tab: BrowserTab) -> List<Text> { tab.texts(css(".counts dd"))[..2] }
 pub fn listed(tab: BrowserTab) -> List<Text> { tab.texts(css(".endings tbody tr")) }
 
+pub fn shown(tab: BrowserTab) -> Text { tab.texts(css(`.endings [aria-current="true"]`)).join(" ") }
+
+// The view and the pace that are chosen.
+pub fn pressed(tab: BrowserTab) -> List<Text> { tab.texts(css(`[aria-pressed="true"]`)) }
+
 pub fn placed(tab: BrowserTab) -> Int {
   tab.texts(css("#tally"))[0].cut(' ').0.replace(",", "").to_int() else panic("no tally")
 }
