@@ -3,7 +3,7 @@ import fields
 import icons { Icon }
 import extra/data_table
 import ./changes { last_change }
-import ./controls { ask_to_discard }
+import ./discarding
 import ./endings { Endings, Letter }
 import ./state
 
@@ -46,17 +46,6 @@ pub view EndingList() {
   </section>
 }
 
-action remove(letter: Letter) {
-  skip if running
-
-  if state.world.endings.is_experiment(letter)
-      and not await ask_to_discard("ending {letter.label}") {
-    return
-  }
-
-  state.remove_ending(letter)
-}
-
 view Cell(row: Row, field: Text) {
   match field {
     "letter" => <button
@@ -72,7 +61,7 @@ view Cell(row: Row, field: Text) {
       <button
         class="ghost icon small"
         aria-label="Remove ending {row.letter.label}"
-        on.click={remove(row.letter)}
+        on.click={discarding.remove_ending(row.letter)}
       >
         <Icon name={icons.trash_2}/>
       </button>

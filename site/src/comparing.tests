@@ -1,18 +1,14 @@
 import test_tabs { BrowserTab, css, wait }
-import ./helpers/page { counts, go_to, listed, open_experiment, open_page, placed, pressed, shown }
+import ./helpers/page {
+  counts, dashed, go_to, listed, open_experiment, open_page, open_two_endings, placed, pressed,
+  shown,
+}
 import ./helpers/pressing { Spot, tap_at }
 
 with test_tabs
 
 const pebble = "Wedge in a pebble"
 const lift = "Lift out a pebble"
-
-// The ending that the graph names as dashed, which has a line for each count.
-fn dashed(tab: BrowserTab) -> Text {
-  names = tab.texts(css("figcaption .dashed"))
-  expect tab.count(css("polyline.dashed")) == names.size * 2
-  names.join(" ")
-}
 
 test "a head that's only gone back and forth in is one ending, left alone" {
   set_time_limit(2m)
@@ -21,37 +17,6 @@ test "a head that's only gone back and forth in is one ending, left alone" {
   go_to(tab, 140)
   tab.press("b")
   expect listed(tab) == ["A left alone 21 and 13"] and shown(tab) == "A"
-}
-
-test "a pebble that lies ahead is still asked about, and comes back when it's reached" {
-  set_time_limit(4m)
-  tab = open_experiment(go_to)
-  before = tab.screen()
-  expect counts(tab) == ["20", "33"]
-
-  go_to(tab, 300)
-  expect counts(tab) == ["21", "34"]
-  expect tab.is_visible("The dashed circle is the pebble that comes next.")
-  tab.click("Start over")
-  expect tab.is_visible("Discard this head?")
-  tab.click("Keep it")
-  tab.click("One more seed")
-  expect placed(tab) == 301 and tab.has_text(css(".hint"), "room for one more seed")
-
-  tab.click("Rewind")
-  while placed(tab) > 0 { wait(1s) }
-  tab.click("Hurry")
-  while placed(tab) < 420 { wait(100ms) }
-  go_to(tab, 420)
-  expect tab.screen() == before and listed(tab) == ["A pebble after 300 20 and 33"]
-}
-
-fn open_two_endings() -> BrowserTab {
-  tab = open_experiment(go_to)
-  go_to(tab, 300)
-  tab.click("New ending")
-  go_to(tab, 420)
-  tab
 }
 
 test "a new ending is compared with the old one after the same number of seeds" {
@@ -149,34 +114,6 @@ test "with five endings, nothing begins another until one is removed" {
   tab.press("l")
   tab.press("n")
   expect listed(tab)[2].starts_with("C 110% after 200 ")
-}
-
-test "removing an experiment asks, and the head stands still meanwhile" {
-  set_time_limit(4m)
-  tab = open_two_endings()
-  go_to(tab, 521)
-  tab.click("Grow")
-  expect tab.is_visible("Remove ending A") and not tab.is_visible("Remove ending B")
-
-  tab.click("Remove ending A")
-  held = placed(tab)
-  expect tab.is_visible("Discard ending A?") and tab.is_focused("Keep it")
-  for key in ["b", "e"] { tab.press(key) }
-  wait(2s)
-  expect placed(tab) == held
-  tab.click("Keep it")
-  wait(1s)
-  expect placed(tab) > held and listed(tab).size == 2 and shown(tab) == "B"
-
-  tab.type("Kind of seed", "Peas")
-  expect tab.is_visible("Discard this head?")
-  tab.click("Keep it")
-  tab.click("Remove ending A")
-  tab.click("Discard")
-  expect listed(tab).size == 1 and shown(tab) == "B" and dashed(tab) == ""
-
-  tab.click("Start over")
-  expect not tab.is_visible("Discard this head?") and listed(tab) == ["A left alone 0 and 0"]
 }
 
 test "the keys alone can choose and remove an ending, and still work once its row has gone" {

@@ -1,12 +1,11 @@
 // The controls for sowing the head, and for looking at it.
 import icons { Icon }
-import widgets/dialog
 import ./disc { center }
+import ./discarding
 import ./lens { Lens }
 import ./packets { Packet }
 import ./slider { SizeSlider }
 import ./state
-import ./viewpoint
 import ./world { Pace }
 
 pub view SowingControls() {
@@ -99,28 +98,6 @@ view PaceButton(pace: Pace) {
   </button>
 }
 
-// The head stands still until the question is answered.
-pub fn ask_to_discard(what: Str) -> Bool {
-  state.set_held(true)
-  discards = await dialog.confirm(
-    "Discard {what}?",
-    accept: "Discard",
-    decline: "Keep it",
-    is_destructive: true,
-  )
-  state.set_held(false)
-  discards
-}
-
-action start_over(packet: Packet) {
-  skip if running
-
-  if state.world.endings.has_experiment() and not await ask_to_discard("this head") { return }
-  state.open_packet(packet)
-  viewpoint.show_all()
-  viewpoint.stop_pointing()
-}
-
 pub view PacketControls() {
   live packet = state.world.garden.packet
   live left = state.world.garden.head.seeds_left
@@ -128,10 +105,12 @@ pub view PacketControls() {
   <section>
     <header><h2>"Packet"</h2></header>
     <div class="buttons">
-      <select aria-label="Kind of seed" value={@packet} on.change={start_over(value)}>
+      <select aria-label="Kind of seed" value={@packet} on.change={discarding.start_over(value)}>
         for choice in Packet.all { <option value={choice.name}>{choice.label}</option> }
       </select>
-      <button class.primary={@left == 0} on.click={start_over(@packet)}>"Start over"</button>
+      <button class.primary={@left == 0} on.click={discarding.start_over(@packet)}>
+        "Start over"
+      </button>
     </div>
     <small>{@packet.about}</small>
   </section>

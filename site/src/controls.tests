@@ -1,10 +1,7 @@
 import test_tabs { BrowserTab, css, open_tab, wait }
 import ./disc { center }
 import ./helpers/heads { grow, sunflower }
-import ./helpers/page {
-  counts, go_to, is_within, listed, open_experiment, open_page, placed, sow_until,
-}
-import ./helpers/pressing { on_picture, tap_at }
+import ./helpers/page { counts, go_to, is_within, listed, open_page, placed, sow_until }
 
 with test_tabs
 
@@ -176,93 +173,6 @@ test "P pauses a head whose packet has just been chosen, and doesn't swap it for
   expect tab.attribute("Pause", "aria-pressed") == "true"
 }
 
-const question = "Discard this head?"
-
-test "starting over asks about an experiment, and no key changes it meanwhile" {
-  set_time_limit(4m)
-  tab = open_experiment(sow_until)
-  expect counts(tab) == ["20", "33"]
-  before = tab.screen()
-
-  tab.click("Start over")
-  expect tab.is_visible(question) and tab.is_focused("Keep it")
-  for key in ["n", "w", "r", "s", "p"] { tab.press(key) }
-  wait(2s)
-  tab.click("Keep it")
-  wait(2s)
-  expect tab.is_visible("420 placed + 1,180 left = 1,600") and counts(tab) == ["20", "33"]
-  expect tab.screen() == before
-
-  // Only its pebble makes this head an experiment.
-  tab.click("Start over")
-  expect tab.is_visible(question)
-}
-
-test "the menu asks about an experiment, which stands still until it's kept or discarded" {
-  set_time_limit(4m)
-  tab = open_experiment(sow_until)
-  tab.press_in("Kind of seed", "down")
-  expect tab.is_visible(question)
-  tab.press("escape")
-  expect not tab.is_visible(question) and tab.value("Kind of seed") == "sunflower"
-
-  tab.click("Grow")
-  tab.type("Kind of seed", "Peas")
-  held = placed(tab)
-  wait(10s)
-  expect tab.is_visible(question) and placed(tab) == held
-
-  // It grows by twenty seeds a second.
-  tab.click("Keep it")
-  wait(1s)
-  expect 19 <= placed(tab) - held <= 21 and tab.value("Kind of seed") == "sunflower"
-
-  tab.type("Seed size", "150")
-  tab.type("Kind of seed", "Peas")
-  tab.click("Discard")
-  wait(100ms)
-  expect tab.is_visible("1 placed + 799 left = 800") and tab.is_visible("100%")
-  expect tab.value("Kind of seed") == "peas"
-}
-
-test "the slider makes an experiment once it has sized a seed, even one that's rewound" {
-  set_time_limit(4m)
-  tab = open_page()
-  sow_until(tab, 140)
-  tab.type("Seed size", "150")
-  tab.click("Start over")
-  expect not tab.is_visible(question) and placed(tab) <= 1
-
-  sow_until(tab, 140)
-  tab.type("Seed size", "150")
-  tab.click("One more seed")
-  tab.type("Seed size", "100")
-  tab.click("Start over")
-  expect tab.is_visible(question)
-
-  tab.click("Keep it")
-  tab.click("Rewind")
-  while placed(tab) > 140 { wait(50ms) }
-  tab.click("Pause")
-  expect placed(tab) > 130
-  tab.click("Start over")
-  expect tab.is_visible(question)
-}
-
-test "a finger that's lifted from the picture while the question is up wedges in no pebble" {
-  set_time_limit(2m)
-  tab = open_page()
-  for _ in 0..39 { tab.press("w") }
-  tab.finger_down(css("canvas"), 200.0, 200.0)
-  tab.press_in("Start over", "enter")
-  tab.finger_up()
-  tab.click("Keep it")
-  expect tab.is_enabled("Wedge in a pebble")
-
-  tap_at(tab, on_picture(200.0, 200.0))
-  expect tab.is_disabled("Wedge in a pebble")
-}
-
 test "no order of clicks breaks the page" {
   set_time_limit(3m)
   open_page().run_random_steps(80)
@@ -289,7 +199,7 @@ test "going to a seed pauses there, and any other entry only shows the range" {
   }
 
   tab.click("Start over")
-  expect not tab.is_visible(question) and placed(tab) <= 1
+  expect not tab.is_visible("Discard this head?") and placed(tab) <= 1
 }
 
 test "the range is the packet's own, and a refused entry doesn't pause the head" {

@@ -8,7 +8,7 @@ import ./packets { largest_size, smallest_size }
 import ./state
 import ./viewpoint
 
-type Action =
+pub type Action =
   | pause
   | sow
   | back
@@ -23,7 +23,7 @@ type Action =
   | wedge_at_pointer
   | stop_pointing
 
-const commands: List<Command<Action>> = [
+pub const commands: List<Command<Action>> = [
   Command { id: :pause, label: "Pause or grow", keys: "p" },
   Command { id: :sow, label: "Place the next seed", keys: "n" },
   Command { id: :back, label: "Go one seed back", keys: "b" },

@@ -1,9 +1,9 @@
 import test_tabs { BrowserTab, css, open_tab, wait }
-import ./helpers/page { counts, listed, open_page, placed, pressed, sow_and_settle, sow_until }
+import ./helpers/page {
+  all_that_shows, counts, listed, numbered_places, open_page, placed, pressed, sow_and_settle,
+}
 
 with test_tabs
-
-fn all_that_shows(tab: BrowserTab) -> (Text, List<Text>) { (tab.screen(), pressed(tab)) }
 
 test "each key does the same in any control as it does on a button" {
   set_time_limit(4m)
@@ -20,43 +20,6 @@ test "each key does the same in any control as it does on a button" {
   }
 }
 
-test "no key does anything while the question is up, wherever Tab has moved the focus" {
-  set_time_limit(4m)
-  tab = open_page(:small_window)
-  sow_until(tab, 12)
-  tab.press("w")
-  before = all_that_shows(tab)
-
-  // Two tabs take the focus past the question's last button, where nothing has it.
-  tab.click("Start over")
-  for _ in 0..each(0, 2) { tab.press("tab") }
-  for command in commands {
-    expect tab.is_visible("Discard this head?")
-    tab.press(command.keys)
-    wait(1s)
-  }
-
-  // The last of those keys is Escape.
-  expect all_that_shows(tab) == before
-}
-
-test "keeping a head keeps its zoom and its ring" {
-  set_time_limit(8m)
-  tab = open_page(:small_window)
-  sow_and_settle(tab, 40)
-  for key in ["w", "l", "v", "v"] { tab.press(key) }
-  tab.click("Zoom in")
-  for _ in 0..20 { tab.press("shift+right") }
-  wait(3s)
-  before = (all_that_shows(tab), numbered_places(tab))
-  expect tab.is_visible("On your ring")
-
-  tab.click("Start over")
-  tab.press("escape")
-  wait(1s)
-  expect (all_that_shows(tab), numbered_places(tab)) == before
-}
-
 test "the keys can count on a ring inside the rim" {
   set_time_limit(8m)
   tab = open_page(:small_window)
@@ -66,12 +29,6 @@ test "the keys can count on a ring inside the rim" {
 
   tab.press("escape")
   expect tab.is_visible("At the rim") and counts(tab) == ["21", "13"]
-}
-
-// The numbers mark where the rows cross the ring, so they show both the ring and the pattern.
-fn numbered_places(tab: BrowserTab) -> List<(Int, Int)> {
-  tab.bounding_boxes(css(".numbers text"))
-    .map(box => (box.x.round().to_int_clamped(), box.y.round().to_int_clamped()))
 }
 
 test "wherever they point, the keys count and wedge as the mouse does" {

@@ -65,16 +65,40 @@ pub fn open_experiment(reach: fn(BrowserTab, Int)) -> BrowserTab {
   tab
 }
 
+// Adds ending B, which is left alone as far as 420.
+pub fn open_two_endings() -> BrowserTab {
+  tab = open_experiment(go_to)
+  go_to(tab, 300)
+  tab.click("New ending")
+  go_to(tab, 420)
+  tab
+}
+
 pub fn counts(tab: BrowserTab) -> List<Text> { tab.texts(css(".counts dd"))[..2] }
 pub fn listed(tab: BrowserTab) -> List<Text> { tab.texts(css(".endings tbody tr")) }
 
 pub fn shown(tab: BrowserTab) -> Text { tab.texts(css(`.endings [aria-current="true"]`)).join(" ") }
+
+// The ending that the graph names as dashed, which has a line for each count.
+pub fn dashed(tab: BrowserTab) -> Text {
+  names = tab.texts(css("figcaption .dashed"))
+  expect tab.count(css("polyline.dashed")) == names.size * 2
+  names.join(" ")
+}
 
 // The view and the pace that are chosen.
 pub fn pressed(tab: BrowserTab) -> List<Text> { tab.texts(css(`[aria-pressed="true"]`)) }
 
 pub fn placed(tab: BrowserTab) -> Int {
   tab.texts(css("#tally"))[0].cut(' ').0.replace(",", "").to_int() else panic("no tally")
+}
+
+pub fn all_that_shows(tab: BrowserTab) -> (Text, List<Text>) { (tab.screen(), pressed(tab)) }
+
+// The numbers mark where the rows cross the ring, so they show both the ring and the pattern.
+pub fn numbered_places(tab: BrowserTab) -> List<(Int, Int)> {
+  tab.bounding_boxes(css(".numbers text"))
+    .map(box => (box.x.round().to_int_clamped(), box.y.round().to_int_clamped()))
 }
 
 // Whether the elements that match `inner` lie wholly in the one that matches `outer`.
