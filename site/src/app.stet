@@ -4,7 +4,8 @@ import ./comparing { EndingList }
 import ./controls { PacketControls, SowingControls }
 import ./doubles
 import ./endings { Endings }
-import ./keys { Help }
+import ./help { Help }
+import ./keys
 import ./readout { Readout }
 import ./slider
 import ./stage { Legend, Stage }

@@ -264,3 +264,8 @@ test "on a phone, a tap among the seeds counts there, and nothing spills off the
   tap_at(tab, right_of_center(tab, 45.0))
   expect tab.is_visible("On your ring") and counts(tab) == ["8", "13"]
 }
+
+test "no order of clicks breaks the page" {
+  set_time_limit(3m)
+  open_page().run_random_steps(80)
+}

@@ -1,4 +1,4 @@
-import ./disc { Kind, Point }
+import ./disc { Kind }
 import ./helpers/heads { disc_at, grown, sunflower }
 import ./spirals { Pair }
 

@@ -1,9 +1,37 @@
-import test_tabs { BrowserTab, css, open_tab, wait }
+import test_tabs { css, open_tab, wait }
 import ./helpers/page {
   all_that_shows, counts, listed, numbered_places, open_page, placed, pressed, sow_and_settle,
+  sow_until,
 }
 
 with test_tabs
+
+test "the keys work the controls" {
+  tab = open_page()
+  sow_until(tab, 12)
+  expect tab.has_text(css(".hint"), "room for one more seed")
+  for key in ["n", "l", "l", "s", "v"] { tab.press(key) }
+  expect placed(tab) == 13 and tab.value("Seed size") == "110"
+  expect tab.attribute("Contacts", "aria-pressed") == "true"
+
+  tab.press("p")
+  expect tab.is_visible("Each seed drops into the lowest notch it can find.")
+  tab.click("How it works")
+  expect tab.is_visible("Swell the coming seeds")
+  expect tab.has_text(css(".help"), "Lift out a pebble")
+}
+
+test "P pauses a head whose packet has just been chosen, and doesn't swap it for Peas" {
+  tab = open_page()
+  tab.type("Kind of seed", "Seven alike")
+  wait(5s)
+  before = placed(tab)
+  expect before > 5 and tab.is_focused("Kind of seed")
+
+  tab.press("p")
+  expect tab.value("Kind of seed") == "seven_alike" and placed(tab) == before
+  expect tab.attribute("Pause", "aria-pressed") == "true"
+}
 
 test "each key does the same in any control as it does on a button" {
   set_time_limit(4m)

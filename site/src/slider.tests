@@ -1,5 +1,5 @@
 // Each test goes back first. With seeds ahead, any move of the slider would begin an ending.
-import test_tabs { BrowserTab, css, open_blank_tab, wait }
+import test_tabs { css }
 import ./helpers/page { go_to, listed, open_page }
 import ./helpers/pressing { Spot, tap_at }
 

@@ -1,4 +1,3 @@
-import ./disc { Point }
 import ./head { Head }
 import ./helpers/heads { disc_at }
 

@@ -1,9 +1,15 @@
-import test_tabs { BrowserTab, css, open_tab, wait }
+import test_tabs { BrowserTab, css, wait }
 import ./helpers/page { Device, counts, go_to, is_within, listed, open_page, sow_and_settle }
 import ./helpers/pressing { click_at, in_window, on_picture, over, right_of_center, tap_at }
 import ./lens { Lens }
 
 with test_tabs
+
+test "a browser with no GPU is told so" {
+  tab = open_page()
+  wait(100ms)
+  expect tab.is_visible("This page needs WebGPU to draw the flower.")
+}
 
 test "the legend explains the paint in every view, and the pale lines only where they're drawn" {
   tab = open_page()

@@ -166,3 +166,13 @@ test "the zoom stops at its tenth step, and a fresh start undoes it but keeps th
   expect tab.is_disabled("Zoom out") and tab.is_disabled("Show all")
   expect pressed(tab) == ["Contacts", "Grow"]
 }
+
+test "a right click wedges in no pebble" {
+  set_time_limit(2m)
+  tab = open_page()
+  for _ in 0..39 { tab.press("w") }
+  tab.right_click(css("canvas"))
+  expect tab.is_enabled("Wedge in a pebble")
+  tab.click(css("canvas"))
+  expect tab.is_disabled("Wedge in a pebble")
+}
