@@ -6,7 +6,7 @@ import ./grazes { Graze, are_the_grazes }
 import ./head { Head, is_sown, is_wedged }
 import ./notch { is_settled, settle }
 import ./packets { Packet, Percent, eased, smallest_size }
-import ./rim { buried_ring, drawn_along }
+import ./rim { next_rim }
 import ./room { has_no_room, is_nearest_room, nearest_room }
 import ./spirals { Pair, Spirals, are_counted, describes, differ_by_the_last }
 
@@ -229,13 +229,7 @@ pub fn Garden.sow(edit self, wanted: Percent) {
   grazes.add_last(edit @grazes, @head.discs)
   seed = @head.discs[@head.discs.size - 1]
   edge = max(before.edge, seed.height() + F64(seed.radius))
-  smallest = @packet.smallest_after(@head.seeds_placed(), scale, wanted)
-  var rim = max(before.rim, buried_ring(@head.discs, smallest) else before.rim)
-
-  // Once the slider has been moved down, the smallest seed may fit holes all through the head. A
-  // rim that waited for it would stand still for hundreds of seeds, just as their rows were
-  // splitting.
-  if @diary.any(entry => entry.wanted > wanted) { rim = drawn_along(rim, seed) }
+  rim = next_rim(@head, @packet, @diary, wanted, scale)
   @diary.push(Entry { wanted, scale, edge, rim, counts: @spirals.counts_at(rim) })
   proof the_last_disc_alters_no_earlier_entry(
     @diary,
