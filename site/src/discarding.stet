@@ -3,6 +3,7 @@
 import widgets/dialog
 import ./endings { Letter }
 import ./packets { Packet }
+import ./pointing
 import ./state
 import ./viewpoint
 
@@ -12,7 +13,7 @@ pub action start_over(packet: Packet) {
   if state.world.endings.has_experiment() and not await ask_to_discard("this head") { return }
   state.open_packet(packet)
   viewpoint.show_all()
-  viewpoint.stop_pointing()
+  pointing.clear()
 }
 
 pub action remove_ending(letter: Letter) {

@@ -20,6 +20,8 @@ fn Framing.unzoomed_pixels_per_unit(self) -> F64 {
   max(min(@width, @height), 1.0) / 2.0 / half_view
 }
 
+pub fn Framing.middle(self) -> (F64, F64) { (@width / 2.0, @height / 2.0) }
+
 fn Framing.center_on_stage(self) -> (F64, F64) { (@width / 2.0 + @zoom.x, @height / 2.0 + @zoom.y) }
 
 pub fn Framing.camera(self) -> Camera2d {

@@ -3,8 +3,8 @@ import widgets/shortcuts { Command, Listener }
 import ./disc { center }
 import ./lens { Lens }
 import ./packets { largest_size, smallest_size }
+import ./pointing
 import ./state
-import ./viewpoint
 
 pub type Action =
   | pause
@@ -57,8 +57,8 @@ pub fn press(event: KeyEvent) {
     :rewind => state.set_pace(:rewind)
     :new_ending => state.begin_ending()
     :next_lens => state.set_lens(Lens.all[(Int(state.chosen_lens) + 1) % Lens.all.size])
-    :point(across, down) => viewpoint.nudge(across, down)
-    :wedge_at_pointer => _ = viewpoint.wedge_at_pointer()
-    :stop_pointing => viewpoint.stop_pointing()
+    :point(across, down) => pointing.nudge(across, down)
+    :wedge_at_pointer => _ = pointing.wedge_offered_pebble()
+    :stop_pointing => pointing.clear()
   }
 }

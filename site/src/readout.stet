@@ -4,18 +4,18 @@ import ./contacts { Hand }
 import ./findings { sequence_of, steady_turn }
 import ./garden { Entry }
 import ./graph { Axes, by_seeds }
+import ./pointing
 import ./spirals { Pair }
 import ./state
-import ./viewpoint
 
 pub view Readout() {
-  live counts = state.world.garden.counts_at(viewpoint.focus.ring_in(state.world.garden))
+  live counts = state.world.garden.counts_at(pointing.focus.ring_in(state.world.garden))
   live turn = steady_turn(state.world.garden.head.discs)
 
   <section>
     <header>
       <h2>
-        if viewpoint.focus is :probe(_, _) { "On your ring" } else { "At the rim" }
+        if pointing.focus is :probe(_, _) { "On your ring" } else { "At the rim" }
       </h2>
       <span id="verdict">{verdict(@counts, state.world.garden.diary)}</span>
     </header>

@@ -1,7 +1,8 @@
-// The canvas that the flower is drawn on.
+// Draws the flower, and lays out all that goes over it.
 import browser
 import gpu
 import graphics
+import extra/gestures { Motion }
 import extra/zoomable/buttons
 import ./art/scene
 import ./contacts { Hand }
@@ -9,6 +10,8 @@ import ./controls { LensPicker }
 import ./framing { most_zoom }
 import ./hints { hint }
 import ./numbering { digits_width, labels }
+import ./picture { Picture }
+import ./pointing
 import ./state
 import ./viewpoint
 
@@ -35,23 +38,23 @@ task paint {
     _ = await Window.next_frame()
     graphics.resize_to_display(canvas)
     viewpoint.resize(F64(canvas.client_width), F64(canvas.client_height))
-    scene.draw(canvas, state.world, state.chosen_lens, viewpoint.focus, viewpoint.framing)
+    scene.draw(canvas, state.world, state.chosen_lens, pointing.focus, viewpoint.framing)
   }
 }
 
 pub view Stage() {
   <div class="stage">
-    <Picture/>
+    <Picture on.mount={@screen = element}/>
     if state.chosen_lens.hand is some(hand) { <Numbers hand={hand}/> }
-    if viewpoint.keys_mark is some((x, y)) {
+    if pointing.keys_mark is some((x, y)) {
       <div class="pointer" style.left="{x}px" style.top="{y}px"></div>
     }
     <LensPicker/>
-    <p class="hint">{hint(state.world, viewpoint.focus)}</p>
+    <p class="hint">{hint(state.world, pointing.focus)}</p>
     <buttons.Buttons
       can_zoom_in={viewpoint.framing.zoom.scale < most_zoom}
       can_zoom_out={viewpoint.framing.zoom.scale > 1.0}
-      on.zoom={if value == 0.0 { viewpoint.show_all() } else { viewpoint.zoom_by(value) }}
+      on.zoom={if value == 0.0 { viewpoint.show_all() } else { zoom_by(value) }}
     />
     if @has_gpu == false {
       <p class="alert warning">"This page needs WebGPU to draw the flower."</p>
@@ -59,25 +62,10 @@ pub view Stage() {
   </div>
 }
 
-// The button can appear right under the pointer. So a mouse that's over it hasn't left the picture,
-// and a tap on the canvas is kept from ending in a click, which would land on it.
-view Picture() {
-  <div on.pointerleave={viewpoint.leave(event)}>
-    <canvas
-      role="img"
-      aria-label="A flower head, which grows by one seed at a time"
-      on.mount={@screen = element}
-      on.pointerdown={viewpoint.press(event)}
-      on.pointerup={viewpoint.lift(event)}
-      on.pointercancel={viewpoint.cancel(event)}
-      on.wheel={viewpoint.turn_wheel(event)}
-      on.pointermove={viewpoint.move(event)}
-      on.touchend={event.prevent_default()}
-    ></canvas>
-    if viewpoint.has_lasting_ring {
-      <button class="back" on.click={viewpoint.stop_pointing()}>"Back to the rim"</button>
-    }
-  </div>
+// Zooms about the place that the keys are pointing at, or else the middle of the stage.
+fn zoom_by(scale: F64) {
+  (x, y) = pointing.keys_mark else viewpoint.framing.middle()
+  viewpoint.follow(Motion { x, y, scale })
 }
 
 // It's outside the stage, so that a small screen can put it beside the picture and not over it.
@@ -91,7 +79,7 @@ pub view Legend() {
 }
 
 view Numbers(hand: Hand) {
-  live ring = viewpoint.focus.ring_in(state.world.garden)
+  live ring = pointing.focus.ring_in(state.world.garden)
 
   <svg class="numbers">
     for label in labels(state.world.garden, @ring, hand, viewpoint.framing) {
