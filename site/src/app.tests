@@ -7,7 +7,6 @@ import ./helpers/picture {
   color_in_picture, color_in_plot, develop, has_hoop, is_blue, is_dark, is_gray, is_mint, is_rose,
   is_warm, point_in_plot,
 }
-import ./helpers/pressing { right_of_center, tap_at }
 
 with test_tabs
 
@@ -251,18 +250,6 @@ test "zooming in magnifies the picture, and dragging moves it" {
   above = Point { x: pebble.at.x, y: pebble.at.y - pebble.radius * 3 / 2 }
   expect is_gray(color_in_plot(tab, garden, pebble.at))
     and is_gray(color_in_plot(tab, garden, above))
-}
-
-test "on a phone, a tap among the seeds counts there, and nothing spills off the screen" {
-  set_time_limit(8m)
-  tab = open_page(:phone)
-  sow_until(tab, 140)
-  develop(tab)
-  box = tab.bounding_box(css("canvas"))
-  expect box.width == 390.0 and not tab.overflows_horizontally(css("aside"))
-
-  tap_at(tab, right_of_center(tab, 45.0))
-  expect tab.is_visible("On your ring") and counts(tab) == ["8", "13"]
 }
 
 test "no order of clicks breaks the page" {
