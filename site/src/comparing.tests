@@ -116,6 +116,22 @@ test "with five endings, nothing begins another until one is removed" {
   expect listed(tab)[2].starts_with("C 110% after 200 ")
 }
 
+test "the page says to remove an ending, even for a move that would have done nothing" {
+  set_time_limit(2m)
+  tab = open_page(at: 10)
+  tab.type("Seed size", "40")
+  for _ in 0..40 { tab.press("w") }
+  go_to(tab, 12)
+  for _ in 0..4 { tab.press("e") }
+  tab.press("b")
+  expect tab.value("Seed size") == "40"
+    and tab.is_disabled(pebble)
+    and tab.count(css(".toast")) == 0
+
+  tab.press(each("s", "w"))
+  expect tab.has_text(css(".toast"), "Remove an ending") and listed(tab).size == 5
+}
+
 test "the keys alone can choose and remove an ending, and still work once its row has gone" {
   tab = open_page()
   go_to(tab, 12)
