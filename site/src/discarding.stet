@@ -29,13 +29,13 @@ pub action remove_ending(letter: Letter) {
 
 // The head stands still until the question is answered.
 fn ask_to_discard(what: Str) -> Bool {
-  state.set_held(true)
+  state.set_awaiting_answer(true)
   discards = await dialog.confirm(
     "Discard {what}?",
     accept: "Discard",
     decline: "Keep it",
     is_destructive: true,
   )
-  state.set_held(false)
+  state.set_awaiting_answer(false)
   discards
 }

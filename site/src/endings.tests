@@ -1,7 +1,8 @@
 import ./disc { center }
-import ./world { World }
+import ./world { NoLetterLeft, World }
 
-// A plain model of the ticket's words. It keeps lists of moves, and never takes a head apart.
+// A plain model of README.md's rules for going back and forth, and for endings. It keeps lists of
+// moves, and never takes a head apart.
 type Move = seed(Percent) | pebble(Point)
 
 data Model {
@@ -29,6 +30,7 @@ fn grown_by(edit heads: Map<List<Move>, Garden>, moves: List<Move>) -> Garden {
 
 fn Model.behind(self) -> List<Move> { @endings[@shown][..@played] }
 fn Model.has_moves_ahead(self) -> Bool { @played < @endings[@shown].size }
+fn Model.is_full(self) -> Bool { @endings.size == 5 }
 
 fn Model.stand_at(edit self, played: Int) {
   (@played, @slider) = (played, 100)
@@ -49,7 +51,7 @@ fn Model.go_to(edit self, seeds: Int) {
 }
 
 fn Model.begin(edit self) -> Bool {
-  if @endings.size == 5 { return false }
+  if @is_full() { return false }
   free = Letter.all.filter(letter => not @endings.has(letter))[0]
   @endings[free] = @behind()
   (@shown, @previous) = (free, @shown)
@@ -76,6 +78,11 @@ type Step =
 
 type Steps = List<Step> where it.size <= 40
 
+fn is_refused(attempt: fn() fails NoLetterLeft) -> Bool {
+  attempt() catch _ { return true }
+  false
+}
+
 fn take_step(edit world: World, edit model: Model, step: Step) {
   match step {
     :go_to(seeds) => {
@@ -101,27 +108,29 @@ fn take_step(edit world: World, edit model: Model, step: Step) {
     }
     :slide(setting) => {
       size: Percent = [40, 100, 170][Int(setting)]
-      world.set_seed_size(size)
+      expect is_refused(() => world.set_seed_size(size))
+        == (model.is_full() and model.has_moves_ahead())
       if size != model.slider and model.may_change() { model.slider = size }
     }
     :wedge(is_aside) => {
       goal = if is_aside { Point { x: 20_000, y: 9000 } } else { center }
-      world.wedge(goal)
+      expect is_refused(() => world.wedge(goal)) == (model.is_full() and model.has_moves_ahead())
       if model.may_change() {
         model.endings[model.shown].push(:pebble(goal))
         model.played += 1
       }
     }
     :lift => {
-      world.lift_pebble()
-      newest = model.behind().find_last_where(move => move is :pebble(_)) else return
+      found = model.behind().find_last_where(move => move is :pebble(_))
+      expect is_refused(() => world.lift_pebble()) == (model.is_full() and found is not none)
+      newest = found else return
       if not model.begin() { return }
       expect world.pace == :pause
       _ = model.endings[model.shown].remove(newest)
       model.stand_at(model.played - 1)
     }
     :begin => {
-      world.begin_ending()
+      expect is_refused(() => world.begin_ending()) == model.is_full()
       _ = model.begin()
     }
     :show(letter) => {

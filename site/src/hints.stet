@@ -13,7 +13,7 @@ pub fn hint(world: World, focus: Focus) -> Text {
   }
 
   if focus is :offer(_) {
-    if world.is_locked() { return "Remove an ending before you put a pebble here." }
+    if world.refuses_changes() { return "Remove an ending before you put a pebble here." }
     return "Click, or press Shift+W, to put a pebble here."
   }
 

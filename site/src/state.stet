@@ -4,7 +4,7 @@ import ./disc { Point }
 import ./endings { Letter }
 import ./lens { Lens }
 import ./packets { Packet, Percent }
-import ./world { Pace, World }
+import ./world { NoLetterLeft, Pace, World }
 
 pub var world = World(:sunflower)
 pub var chosen_lens = Lens.flower
@@ -22,7 +22,7 @@ task keep_time {
 
 pub fn open_packet(packet: Packet) { @world = World(packet) }
 pub fn set_lens(choice: Lens) { @chosen_lens = choice }
-pub fn set_held(is_held: Bool) { @world.is_held = is_held }
+pub fn set_awaiting_answer(is_awaiting: Bool) { @world.is_awaiting_answer = is_awaiting }
 pub fn set_pace(pace: Pace) { @world.pace = pace }
 pub fn go_to(seeds: Size) { @world.go_to(seeds) }
 pub fn show_ending(letter: Letter) { @world.show_ending(letter) }
@@ -39,20 +39,19 @@ pub fn sow_one() {
 }
 
 pub fn set_seed_size(size: Percent) {
-  if @world.is_locked() { refuse() } else { @world.set_seed_size(size) }
+  @world.set_seed_size(size) catch NoLetterLeft(_) { show_refusal() }
 }
 
 pub fn wedge(goal: Point) {
-  if @world.is_locked() { refuse() } else { @world.wedge(goal) }
+  @world.wedge(goal) catch NoLetterLeft(_) { show_refusal() }
 }
 
 pub fn begin_ending() {
-  if @world.endings.is_full() { refuse() } else { @world.begin_ending() }
+  @world.begin_ending() catch NoLetterLeft(_) { show_refusal() }
 }
 
 pub fn lift_pebble() {
-  if not @world.garden.has_pebble() { return }
-  if @world.endings.is_full() { refuse() } else { @world.lift_pebble() }
+  @world.lift_pebble() catch NoLetterLeft(_) { show_refusal() }
 }
 
 pub const no_letters_left = "Five endings is the most. Remove an ending to begin another."
@@ -60,7 +59,7 @@ pub const no_letters_left = "Five endings is the most. Remove an ending to begin
 const notice_time = 5s
 
 // A drag of the slider is refused many times, and gets one notice.
-action refuse() {
+action show_refusal() {
   skip if running
 
   toasts.show(no_letters_left, kind: :warning, duration: notice_time)

@@ -15,14 +15,17 @@ pub table Pace | label: Str | speed: F64 {
 // This many seeds come slowly enough to follow one by one.
 pub const slow_seeds = 36
 
+// Something would have begun an ending, and there are five already. Nothing has changed.
+pub data NoLetterLeft {}
+
 // `garden` is the pictured head, which is the shown ending as far as the class has gone in it.
 // `laid_at` has the time at which each disc was laid. `span` is the length in the plot that's drawn
 // as the radius of the flower's face, and follows the edge of the seeds smoothly. `next_disc` is
-// only worked out when there's time to look at it. While `is_held`, time stands still and nothing
-// is laid or lifted.
+// only worked out when there's time to look at it. While a question `is_awaiting_answer`, time
+// stands still and nothing is laid or lifted.
 pub type World {
   pub pace: Pace = :grow,
-  pub is_held: Bool = false,
+  pub is_awaiting_answer: Bool = false,
   pub readonly seed_size: Percent = 100,
   pub readonly garden: Garden,
   pub readonly endings: Endings,
@@ -58,9 +61,9 @@ pub fn World.newest_at(self, time: F64) -> Size {
 }
 
 pub fn World.step(edit self, seconds: F64) {
-  claim if old @is_held { identical(self, old self) }
+  claim if old @is_awaiting_answer { identical(self, old self) }
 
-  if @is_held { return }
+  if @is_awaiting_answer { return }
   @time += seconds
   @seeds_due += @seeds_a_second() * @pace.speed * seconds
   while @seeds_due >= 1.0 {
@@ -84,20 +87,20 @@ fn World.seeds_a_second(self) -> F64 { min(1.5 + F64(@garden.head.seeds_placed()
 pub fn World.move_ahead(self) -> Disc? { @endings.whole().head.discs.get(@garden.head.discs.size) }
 
 // The slider and the pebbles would have to begin an ending, and there are five already.
-pub fn World.is_locked(self) -> Bool { @move_ahead() is not none and @endings.is_full() }
+pub fn World.refuses_changes(self) -> Bool { @move_ahead() is not none and @endings.is_full() }
 
 // Goes on to the next seed, by way of any pebbles that come before it.
 pub fn World.sow(edit self) {
-  claim if old @is_held { identical(self, old self) }
+  claim if old @is_awaiting_answer { identical(self, old self) }
 
-  if @is_held { return }
+  if @is_awaiting_answer { return }
   @reach(@garden.head.seeds_placed() + 1)
 }
 
 // Pauses just after this seed, before any pebble that followed it.
 pub fn World.go_to(edit self, seeds: Size) {
-  claim if old @is_held { identical(self, old self) }
-  claim if not old @is_held {
+  claim if old @is_awaiting_answer { identical(self, old self) }
+  claim if not old @is_awaiting_answer {
     @pace == :pause
       and @endings.shown == old @endings.shown
       and if seeds <= @endings.whole().head.seeds_placed() { is_just_after(@garden.head, seeds) }
@@ -105,7 +108,7 @@ pub fn World.go_to(edit self, seeds: Size) {
 
   claim if seeds <= old @endings.whole().head.seeds_placed() { identical(@endings, old @endings) }
 
-  if @is_held { return }
+  if @is_awaiting_answer { return }
   @reach(seeds)
   @stand_still()
 }
@@ -128,32 +131,41 @@ fn World.stand_still(edit self) {
 }
 
 pub fn World.wedge(edit self, goal: Point) {
-  claim if old @is_held or old @is_locked() { identical(self, old self) }
+  claim fails == old @refuses_changes()
+  claim if old @is_awaiting_answer or old @refuses_changes() { identical(self, old self) }
   claim if old @move_ahead() is not none {
     identical(self, old self) or not (old @endings.gardens).has(@endings.shown)
   }
 
-  if @is_held or @is_locked() or not @garden.can_wedge() { return }
-  if @move_ahead() is not none { @begin_ending() }
+  if not @make_way_for_change(has_effect: @garden.can_wedge()) { return }
   @endings.wedge(goal)
   @garden = @endings.whole()
   @note_change()
 }
 
 pub fn World.set_seed_size(edit self, size: Percent) {
-  claim if old @is_held or old @is_locked() { identical(self, old self) }
+  claim fails == old @refuses_changes()
+  claim if old @is_awaiting_answer or old @refuses_changes() { identical(self, old self) }
   claim if old @move_ahead() is not none {
     identical(self, old self) or not (old @endings.gardens).has(@endings.shown)
   }
 
-  if @is_held or @is_locked() or size == @seed_size { return }
-  if @move_ahead() is not none { @begin_ending() }
+  if not @make_way_for_change(has_effect: size != @seed_size) { return }
   @seed_size = size
   @note_change()
 }
 
+// Returns whether to go on with a pebble or a new size. If moves lie ahead, that's in a new ending.
+fn World.make_way_for_change(edit self, has_effect: Bool) -> Bool {
+  if @refuses_changes() { fail NoLetterLeft {} }
+  if @is_awaiting_answer or not has_effect { return false }
+  if @move_ahead() is not none { @begin_ending() }
+  true
+}
+
 pub fn World.begin_ending(edit self) {
-  claim if old @is_held or old @endings.is_full() {
+  claim fails == old @endings.is_full()
+  claim if old @is_awaiting_answer or old @endings.is_full() {
     identical(self, old self)
   } else {
     not (old @endings.gardens).has(@endings.shown) and identical(@endings.whole(), old @garden)
@@ -161,7 +173,8 @@ pub fn World.begin_ending(edit self) {
 
   claim identical(@garden, old @garden)
 
-  if @is_held or @endings.is_full() { return }
+  if @endings.is_full() { fail NoLetterLeft {} }
+  if @is_awaiting_answer { return }
   @endings.begin(@garden)
   @set_slider_to_newest()
 
@@ -176,7 +189,8 @@ pub fn World.lift_pebble(edit self) {
   claim @garden.head.seeds_left == old @garden.head.seeds_left
 
   spec has_none = every disc in old @garden.head.discs { disc.kind != :pebble }
-  claim if old @is_held or old @endings.is_full() or has_none {
+  claim fails == (old @endings.is_full() and not has_none)
+  claim if old @is_awaiting_answer or old @endings.is_full() or has_none {
     identical(self, old self)
   } else {
     is_lifted(old @garden, @garden)
@@ -186,7 +200,9 @@ pub fn World.lift_pebble(edit self) {
       and @endings.previous == old @endings.shown
   }
 
-  if @is_held or @endings.is_full() or not @garden.has_pebble() { return }
+  if not @garden.has_pebble() { return }
+  if @endings.is_full() { fail NoLetterLeft {} }
+  if @is_awaiting_answer { return }
   @garden = @garden.without_newest_pebble()
   @endings.begin(@garden)
   @set_slider_to_newest()
@@ -196,7 +212,7 @@ pub fn World.lift_pebble(edit self) {
 // Pauses at the same number of seeds in this ending, or at its last seed if it has fewer.
 pub fn World.show_ending(edit self, letter: Letter) {
   require @endings.gardens.has(letter)
-  claim if old @is_held { identical(self, old self) } else { @endings.shown == letter }
+  claim if old @is_awaiting_answer { identical(self, old self) } else { @endings.shown == letter }
   claim identical(@endings.gardens, old @endings.gardens)
   claim if @endings.shown != old @endings.shown {
     is_just_after(
@@ -205,7 +221,7 @@ pub fn World.show_ending(edit self, letter: Letter) {
     )
   }
 
-  if @is_held { return }
+  if @is_awaiting_answer { return }
   if letter != @endings.shown {
     @endings.show(letter)
     head = @endings.whole().head
@@ -218,14 +234,14 @@ pub fn World.show_ending(edit self, letter: Letter) {
 }
 
 pub fn World.remove_ending(edit self, letter: Letter) {
-  claim if old @is_held { identical(self, old self) }
+  claim if old @is_awaiting_answer { identical(self, old self) }
   claim every other, garden in old @endings.gardens {
     if other != letter or other == old @endings.shown {
       identical(@endings.gardens.get(other), some(garden))
     }
   }
 
-  if @is_held { return }
+  if @is_awaiting_answer { return }
   @endings.remove(letter)
 }
 

@@ -12,7 +12,7 @@ pub data Hoop { at: Vec2, radius: F32, thickness: F32 }
 pub fn all(world: World, lens: Lens, focus: Focus, framing: Framing) -> List<Hoop> {
   var hoops = List<Hoop>()
   if world.next_disc is some(next) { hoops.push(around(next.at, F64(next.radius), framing)) }
-  if focus is :offer(pebble) and not world.is_locked() {
+  if focus is :offer(pebble) and not world.refuses_changes() {
     hoops.push(around(pebble.at, F64(pebble.radius), framing))
   }
 
