@@ -24,7 +24,7 @@ view Page() {
   <main
     class="dark"
     on.keydown={keys.press(event)}
-    on.pointerdown={doubles.note_press(event, :other)}
+    on.pointerdown={doubles.note_press(event)}
     on.mousedown={doubles.note_mouse_down(event)}
   >
     <Stage/>

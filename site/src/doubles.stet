@@ -1,6 +1,9 @@
 // A button or a dialog may go away at the first half of a double click, and the rest then falls on
 // whatever was behind it. Stet keeps that from other buttons, but not from the picture or the
 // slider.
+//
+// Those two say that a press is theirs, by `mark_press`, and it then bubbles up to the page like
+// any other. The page gives each to `note_press`. When the press ends, they ask if it `is_stray`.
 
 pub type Target = picture | slider | other
 
@@ -13,15 +16,18 @@ const longest_gap_ms = 750.0
 const mouse_slack = 8.0
 const finger_slack = 40.0
 
+var marked: Target? = none
 var latest: Press? = none
 var earlier: Press? = none
 
 // Whether the latest press is the rest of a double click or tap that began on something else.
 pub live is_stray = @latest?.began_on != @latest?.target
 
-// Every press on the page has to come here, and only once.
-pub fn note_press(event: PointerEvent, target: Target) {
-  event.stop_propagation()
+pub fn mark_press(target: Target) { @marked = target }
+
+// This is for the outermost element that a press reaches, which is the page or the help's dialog.
+pub fn note_press(event: PointerEvent) {
+  target = @marked.take() else :other
   @earlier = @latest
   began_on = if @earlier is some(last) and last.is_repeated_by(event) {
     last.began_on

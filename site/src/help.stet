@@ -14,7 +14,7 @@ pub view Help() {
       class="help"
       aria-label="About this page"
       on.close={@is_open = false}
-      on.pointerdown={doubles.note_press(event, :other)}
+      on.pointerdown={doubles.note_press(event)}
     >
       // With the focus on its button, a sheet that's taller than the window would open at its end.
       <h2 tabindex="-1" autofocus>"One rule, and no angle"</h2>

@@ -31,7 +31,7 @@ pub view Picture(...canvas) {
 }
 
 fn press(event: PointerEvent) {
-  doubles.note_press(event, :picture)
+  doubles.mark_press(:picture)
   if event.button == main_button { @presses.press(event) }
 
   // A pinch lasts until its last finger has gone.

@@ -15,7 +15,7 @@ fn hear(signal: Signal) {
 pub fn note_scroll_end() { hear(:panel_stopped) }
 
 fn press(event: PointerEvent) {
-  doubles.note_press(event, :slider)
+  doubles.mark_press(:slider)
   is_finger = event.touch or event.pen
   hear(if is_finger { :finger_down(event.client_x, event.client_y) } else { :mouse_down })
 }
