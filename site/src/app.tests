@@ -133,7 +133,7 @@ test "a pause shows where the next seed will go" {
   expect has_hoop(tab, garden, sunflower(31).head.discs[31])
 }
 
-test "going back lifts a pebble out of the picture, and one more seed puts it where it was" {
+test "going back takes a pebble out of the picture, and one more seed puts it where it was" {
   set_time_limit(8m)
   (tab, before) = (open_page(:small_window), sunflower(300))
   var after = copy before

@@ -152,7 +152,7 @@ test "no key does anything while the question is up, wherever Tab has moved the 
   expect all_that_shows(tab) == before
 }
 
-test "a finger that's lifted from the picture while the question is up wedges in no pebble" {
+test "a finger that's released from the picture while the question is up wedges in no pebble" {
   set_time_limit(2m)
   tab = open_page()
   for _ in 0..39 { tab.press("w") }

@@ -47,7 +47,7 @@ pub proof fn a_point_is_always_the_same(
 
   claim first.head.discs == again.head.discs and identical(first.diary, again.diary)
   claim first.counts_at(ring) == again.counts_at(ring)
-  claim lens.change_at(first, index) == lens.change_at(again, index)
+  claim lens.paint_at(first, index) == lens.paint_at(again, index)
 
   the_discs_settle_the_contacts(first.spirals.contacts, again.spirals.contacts, first.head.discs)
 }

@@ -3,13 +3,13 @@ import ./disc { Disc }
 import ./garden { Entry }
 import ./spirals { Pair }
 
-// A stretch of the diary over which the counts didn't change.
+// A stretch of entries over which the counts didn't change.
 pub data Plateau { counts: Pair, start: Int, length: Int }
 
 // The counts that lasted for over half a lap of the rim, which has a seed for each spiral.
-pub fn plateaus(diary: [Entry]) -> List<Plateau> {
+pub fn plateaus(entries: [Entry]) -> List<Plateau> {
   var runs = List<Plateau>()
-  for index, entry in diary {
+  for index, entry in entries {
     if runs.last()?.counts == entry.counts {
       runs[runs.size - 1].length += 1
     } else {

@@ -10,12 +10,12 @@ expect sequence_of(pair(34, 56)) is none
 expect sequence_of(pair(0, 0)) is none
 
 test "a count that soon passes isn't a plateau" {
-  var diary = List<Entry>()
+  var entries = List<Entry>()
   for (counts, length) in [(pair(0, 0), 9), (pair(5, 8), 7), (pair(6, 8), 7), (pair(13, 8), 11)] {
-    diary.grow_by(length, Entry { counts })
+    entries.grow_by(length, Entry { counts })
   }
 
-  expect plateaus(diary) == [
+  expect plateaus(entries) == [
     Plateau { counts: pair(5, 8), start: 9, length: 7 },
     Plateau { counts: pair(13, 8), start: 23, length: 11 },
   ]

@@ -11,9 +11,8 @@ const headroom = 16.0
 const label_spacing = 22.0
 const room_for_last_tick = 75.0
 
-// The diary without its pebbles, so that each entry's position is its number of seeds. The axes go
-// by diaries like this one.
-pub fn by_seeds(garden: Garden) -> List<Entry> {
+// A history is a diary without its pebbles, so each entry's position is its number of seeds.
+pub fn history_of(garden: Garden) -> List<Entry> {
   var entries = List<Entry>()
   for index, disc in garden.head.discs {
     if disc.kind != :pebble { entries.push(garden.diary[index]) }
@@ -46,8 +45,8 @@ fn Axes.y(self, count: Int) -> F64 {
 }
 
 // The corners of one count's line, as SVG writes them.
-pub fn Axes.line(self, diary: [Entry], hand: Hand) -> Text {
-  counts = diary.map(entry => entry.counts.of(hand))
+pub fn Axes.line(self, history: [Entry], hand: Hand) -> Text {
+  counts = history.map(entry => entry.counts.of(hand))
   var corners = List<Text>()
   for index, count in counts {
     if counts.get(index - 1) == count and counts.get(index + 1) == count { continue }
@@ -75,11 +74,11 @@ fn Label.crowds(self, other: Label) -> Bool {
 }
 
 // Whether the label is inside the graph, and off both of the lines.
-fn Axes.has_room_for(self, label: Label, diary: [Entry]) -> Bool {
+fn Axes.has_room_for(self, label: Label, history: [Entry]) -> Bool {
   if label.x < 0.0 or label.right() > width or label.y < ascent or label.y > height { return false }
   first = @seeds_at(label.x - margin).floor().to_int_clamped()
   last = @seeds_at(label.right() + margin).ceil().to_int_clamped()
-  beside = diary[min(first, diary.size - 1)..min(last + 1, diary.size)]
+  beside = history[min(first, history.size - 1)..min(last + 1, history.size)]
   Hand.all.all(hand => {
     beside.all(entry => @y(entry.counts.of(hand)) > label.y + margin)
       or beside.all(entry => @y(entry.counts.of(hand)) < label.y - ascent - margin)
@@ -112,16 +111,16 @@ fn Axes.places_for(self, plateau: Plateau, hand: Hand) -> List<Label> {
 }
 
 // Each count that held is written once, unless there's no room for it.
-pub fn Axes.labels(self, diary: [Entry]) -> List<Label> {
+pub fn Axes.labels(self, history: [Entry]) -> List<Label> {
   var labels = List<Label>()
-  for plateau in plateaus(diary) {
+  for plateau in plateaus(history) {
     for hand in Hand.all {
       if labels.last_where(label => label.hand == hand)?.count == plateau.counts.of(hand) {
         continue
       }
 
       found = @places_for(plateau, hand).first_where(
-        label => not labels.any(other => other.crowds(label)) and @has_room_for(label, diary)
+        label => not labels.any(other => other.crowds(label)) and @has_room_for(label, history)
       )
       if found is some(label) { labels.push(label) }
     }

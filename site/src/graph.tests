@@ -3,17 +3,17 @@ import ./helpers/heads { sunflower }
 import ./spirals { Pair }
 
 test "a line has corners only where its count changes" {
-  diary = List.filled(4, Entry {}) + List.filled(13, Entry { counts: Pair { clockwise: 9 } })
-  axes = Axes.fitting(diary, 64)
-  expect axes.line(diary, :clockwise) == "0.0,130.0 73.6,130.0 85.0,73.0 170.0,73.0"
-  expect axes.line(diary, :counterclockwise) == "0.0,130.0 170.0,130.0"
+  history = List.filled(4, Entry {}) + List.filled(13, Entry { counts: Pair { clockwise: 9 } })
+  axes = Axes.fitting(history, 64)
+  expect axes.line(history, :clockwise) == "0.0,130.0 73.6,130.0 85.0,73.0 170.0,73.0"
+  expect axes.line(history, :counterclockwise) == "0.0,130.0 170.0,130.0"
 }
 
 test "pebbles take no room on the scale of seeds" {
   var garden = sunflower(30)
   for _ in 0..3 { garden.wedge(center) }
   garden.sow(100)
-  expect by_seeds(garden) == garden.diary[..31] + [garden.latest()]
+  expect history_of(garden) == garden.diary[..31] + [garden.latest()]
 }
 
 expect Axes { length: 1600, top: 36 }.ticks() == [0, 100, 400, 900]
@@ -41,11 +41,11 @@ fn crosses(line: Str, label: Label) -> Bool {
   false
 }
 
-fn check_labels(diary: [Entry], seeds: Int) -> List<Label> {
-  axes = Axes.fitting(diary, seeds)
-  labels = axes.labels(diary)
+fn check_labels(history: [Entry], seeds: Int) -> List<Label> {
+  axes = Axes.fitting(history, seeds)
+  labels = axes.labels(history)
   for hand in Hand.all {
-    line = axes.line(diary, hand)
+    line = axes.line(history, hand)
     expect not labels.any(label => crosses(line, label))
   }
 
@@ -54,9 +54,9 @@ fn check_labels(diary: [Entry], seeds: Int) -> List<Label> {
 
 test "a sunflower's counts are all written, and off the lines at every stage of its growth" {
   set_time_limit(2m)
-  diary = by_seeds(sunflower(1600))
-  for seeds in 0..1600 by 7 { _ = check_labels(diary[..=seeds], 1600) }
-  expect check_labels(diary, 1600).map(label => label.count).sorted()
+  history = history_of(sunflower(1600))
+  for seeds in 0..1600 by 7 { _ = check_labels(history[..=seeds], 1600) }
+  expect check_labels(history, 1600).map(label => label.count).sorted()
     == [2, 3, 5, 8, 13, 21, 34, 55, 89]
 }
 
@@ -65,10 +65,10 @@ type Spell = Int where 1 <= it <= 130
 type Spells = List<(Count, Count, Spell)> where it.size <= 12
 
 test "no label is on a line, however the counts rise and fall" (spells: Spells) {
-  var diary: List<Entry> = [Entry {}]
+  var history: List<Entry> = [Entry {}]
   for (clockwise, counterclockwise, seeds) in spells {
-    diary.grow_by(seeds, Entry { counts: Pair { clockwise, counterclockwise } })
+    history.grow_by(seeds, Entry { counts: Pair { clockwise, counterclockwise } })
   }
 
-  _ = check_labels(diary, 1600)
+  _ = check_labels(history, 1600)
 }

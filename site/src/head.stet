@@ -99,7 +99,7 @@ pub fn Head.wedge(edit self, radius: Radius, goal: Point) -> Bool {
   true
 }
 
-// Lifts out the seed or pebble that was laid last. A seed goes back in the packet.
+// Removes the seed or pebble that was laid last. A seed goes back in the packet.
 pub fn Head.take_back(edit self) {
   claim @discs == (old @discs)[..max(old @discs.size - 1, 1)]
   claim @starting_count == old @starting_count

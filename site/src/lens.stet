@@ -1,4 +1,4 @@
-// The ways to look at a head, and the changes in the counts that each one shows.
+// The ways to look at a head, and the splits and merges that each one paints.
 import ./contacts { Hand }
 import ./gains { gain_at }
 import ./garden { Garden }
@@ -19,10 +19,10 @@ pub fn Lens.shows(self, hand: Hand) -> Bool {
 }
 
 // At a seed that does both, a row splits one way and rows merge the other way.
-pub type Change = split | merge | both
+pub type Paint = split | merge | both
 
 // Beyond the rim, a row that stops hasn't merged. It's only waiting for its next seed.
-pub fn Lens.change_at(self, garden: Garden, index: Size) -> Change? {
+pub fn Lens.paint_at(self, garden: Garden, index: Size) -> Paint? {
   require index < garden.head.discs.size
   spec contacts = garden.spirals.contacts
   spec is_beyond_rim = garden.head.discs[index].height() > garden.latest().rim
@@ -35,13 +35,13 @@ pub fn Lens.change_at(self, garden: Garden, index: Size) -> Change? {
 
   junction = garden.spirals.junctions[index]
   if junction.height > garden.latest().rim { return none }
-  change_of(
+  paint_for(
     Hand.all.any(hand => @shows(hand) and junction.gain(hand) > 0),
     Hand.all.any(hand => @shows(hand) and junction.gain(hand) < 0),
   )
 }
 
-table change_of(splits: Bool, merges: Bool) -> Change? {
+table paint_for(splits: Bool, merges: Bool) -> Paint? {
   true  | true  => :both
   true  | false => :split
   false | true  => :merge

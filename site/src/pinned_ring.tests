@@ -100,7 +100,7 @@ test "a ring that was tapped in a close view is still there after \"Show all\"" 
   expect pinned_counts(tab) == "21 and 13"
 }
 
-// The fingers land and lift one at a time, and each slips a little while it's alone.
+// The fingers land and leave one at a time, and each slips a little while it's alone.
 fn pinch(tab: BrowserTab) {
   picture = css("canvas")
   tab.finger_down(picture, 120.0, 200.0)

@@ -3,7 +3,7 @@ import ./changes { Change, changes_in }
 import ./contacts { Hand }
 import ./findings { sequence_of, steady_turn }
 import ./garden { Entry }
-import ./graph { Axes, by_seeds }
+import ./graph { Axes, history_of }
 import ./pointing
 import ./spirals { Pair }
 import ./state
@@ -43,9 +43,9 @@ fn verdict(counts: Pair, diary: [Entry]) -> Text {
 
 view History() {
   live endings = state.world.endings
-  live shown = by_seeds(@endings.whole())
+  live shown = history_of(@endings.whole())
   live previous = if @endings.previous is some(letter) {
-    by_seeds(@endings.gardens[letter])
+    history_of(@endings.gardens[letter])
   } else {
     []
   }

@@ -66,7 +66,7 @@ test "the counts and the paint keep up with seeds that shrink from the largest s
 
   grow(edit garden, 200, size: 40)
   expect Hand.all.all(hand => garden.latest().counts.of(hand) > 34)
-  expect List.filled_by(200, k => Lens.flower.change_at(garden, 601 + k)).has(:split)
+  expect List.filled_by(200, k => Lens.flower.paint_at(garden, 601 + k)).has(:split)
 
   // None is small enough for a hole yet, so this shows that the rim hasn't gone too far.
   expect latecomers(garden) == []

@@ -31,7 +31,7 @@ task find_gpu {
   }
 }
 
-task paint {
+task draw_frames {
   run while @has_gpu == true and @screen is some(canvas)
 
   loop {

@@ -140,7 +140,7 @@ pub fn World.wedge(edit self, goal: Point) {
   if not @make_way_for_change(has_effect: @garden.can_wedge()) { return }
   @endings.wedge(goal)
   @garden = @endings.whole()
-  @note_change()
+  @catch_up_with_garden()
 }
 
 pub fn World.set_seed_size(edit self, size: Percent) {
@@ -152,7 +152,7 @@ pub fn World.set_seed_size(edit self, size: Percent) {
 
   if not @make_way_for_change(has_effect: size != @seed_size) { return }
   @seed_size = size
-  @note_change()
+  @next_disc = none
 }
 
 // Returns whether to go on with a pebble or a new size. If moves lie ahead, that's in a new ending.
@@ -256,10 +256,11 @@ fn World.take_back(edit self) {
 
 fn World.set_slider_to_newest(edit self) {
   @seed_size = @garden.newest_setting()
-  @note_change()
+  @catch_up_with_garden()
 }
 
-fn World.note_change(edit self) {
+// The pictured head may have gained or lost discs. Any new ones count as laid just now.
+fn World.catch_up_with_garden(edit self) {
   count = @garden.head.discs.size
   @laid_at.truncate(count)
   @laid_at.grow_by(count - @laid_at.size, @time)

@@ -21,8 +21,8 @@ pub fn seeds(world: World, lens: Lens, framing: Framing) -> List<Bead> {
 
     // A new seed swells into its place, so that it's never seen to overlap another.
     radius = framing.length(F64(disc.radius)) * (1 - 0.8 * exp(-age * 12))
-    if lens.change_at(world.garden, index) is some(change) {
-      (left, right) = dyes.of_change(change)
+    if lens.paint_at(world.garden, index) is some(paint) {
+      (left, right) = dyes.of_paint(paint)
       beads.push(Bead { at, radius, left: left * 0.8, right: right * 0.8, age, floret: 0 })
       continue
     }

@@ -1,7 +1,7 @@
 // The colors that mean something. style.css has the same ones, for the panel and the legend.
 import shading { Rgb, random, smoothstep, srgb }
 import ../contacts { Hand }
-import ../lens { Change }
+import ../lens { Paint }
 
 const mint = srgb(0x3fe8c0)
 const rose = srgb(0xff4f9e)
@@ -17,8 +17,8 @@ const amber = srgb(0xc9781f)
 const warm_shades: List<Rgb> = [srgb(0xc8401c), srgb(0xf07f1a), srgb(0xffc832), srgb(0xfff0c4)]
 const cool_shades: List<Rgb> = [srgb(0x3f55e0), srgb(0x9a72f5), srgb(0x55aaff), srgb(0xdfe9ff)]
 
-// The paint for a seed's left half, and for its right.
-pub table of_change(change: Change) -> (Rgb, Rgb) {
+// The color of a painted seed's left half, and of its right.
+pub table of_paint(paint: Paint) -> (Rgb, Rgb) {
   :split => (mint, mint)
   :merge => (rose, rose)
   :both  => (mint, rose)

@@ -95,9 +95,9 @@ pub data Glow { at: Vec2, radius: F32, color: Rgb }
 pub fn glows(world: World, lens: Lens, framing: Framing) -> List<Glow> {
   var found = List<Glow>()
   for index, disc in world.garden.head.discs {
-    change = lens.change_at(world.garden, index) else continue
+    paint = lens.paint_at(world.garden, index) else continue
     radius = framing.length(F64(disc.radius) * 2.6)
-    (left, right) = dyes.of_change(change)
+    (left, right) = dyes.of_paint(paint)
     found.push(Glow { at: framing.place(disc.at), radius, color: left.mix(right, 0.5) })
   }
 
