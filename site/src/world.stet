@@ -87,7 +87,12 @@ fn World.seeds_a_second(self) -> F64 { min(1.5 + F64(@garden.head.seeds_placed()
 pub fn World.move_ahead(self) -> Disc? { @endings.whole().head.discs.get(@garden.head.discs.size) }
 
 // The slider and the pebbles would have to begin an ending, and there are five already.
-pub fn World.refuses_changes(self) -> Bool { @move_ahead() is not none and @endings.is_full() }
+pub fn World.refuses_changes(self) -> Bool {
+  claim result == (@garden.head.discs.size < @endings.whole().head.discs.size
+    and every letter: Letter { @endings.gardens.has(letter) })
+
+  @move_ahead() is not none and @endings.is_full()
+}
 
 // Goes on to the next seed, by way of any pebbles that come before it.
 pub fn World.sow(edit self) {
