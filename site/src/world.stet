@@ -88,8 +88,9 @@ pub fn World.move_ahead(self) -> Disc? { @endings.whole().head.discs.get(@garden
 
 // The slider and the pebbles would have to begin an ending, and there are five already.
 pub fn World.refuses_changes(self) -> Bool {
-  claim result == (@garden.head.discs.size < @endings.whole().head.discs.size
-    and every letter: Letter { @endings.gardens.has(letter) })
+  claim result
+    == (@garden.head.discs.size < @endings.whole().head.discs.size
+      and every letter: Letter { @endings.gardens.has(letter) })
 
   @move_ahead() is not none and @endings.is_full()
 }
